@@ -1,0 +1,61 @@
+// The latest sample from each collector, and the load that they add up to.
+import bytes { Bytes }
+import ./refusal { Refusal }
+import ./units { CollectorWatts, Watts, max_collector_watts, max_collectors }
+
+// One sample from far in the future would make all of its collector's later ones look old.
+const max_clock_lead = 5m
+
+const name_bytes = ascii_set_where(c => c.is_letter() or c.is_digit() or c is '-' | '_' | '.')
+
+pub type Name = Text where 1 <= it.size <= 64 and it.bytes.all(c => name_bytes.has(c))
+
+pub data Sample is Bytes { taken: Moment, watts: CollectorWatts }
+
+pub type Collectors {
+  pub readonly latest: Map<Text, Sample> = Map(),
+  pub readonly load: Watts = 0,
+  pub readonly ignored: Int = 0,  // how many samples have come out of order
+}
+  claim @latest.size <= max_collectors
+  claim @load == @latest.values().sum(sample => sample.watts)
+
+pub Collectors is Bytes
+
+pub fn Collectors.new() -> Collectors { Collectors {} }
+
+pub type Outcome = accepted | ignored
+
+pub fn Collectors.add(edit self, name: Name, sample: Sample, now: Moment) -> Outcome {
+  spec is_older = (old @latest).get(name) is some(last) and sample.taken < last.taken
+  spec has_room = (old @latest).has(name) or old @latest.size < max_collectors
+
+  // An older sample is counted, and changes nothing else.
+  claim if is_older {
+    succeeds
+      and result == :ignored
+      and identical(self, Collectors { ..old self, ignored: @ignored })
+  }
+
+  claim @ignored == old @ignored + if is_older { 1 } else { 0 }
+
+  // Any other replaces its own collector's, unless it's refused.
+  claim fails == (not is_older and (sample.taken > now + 5m or not has_room))
+  claim if fails { identical(self, old self) }
+  claim if succeeds and not is_older { result == :accepted and @latest.get(name) == sample }
+  claim every other: Text {
+    other == name or @latest.get(other) == (old @latest).get(other)
+  }
+
+  previous = @latest.get(name)
+  if previous is some(last) and sample.taken < last.taken {
+    @ignored += 1
+    return :ignored
+  }
+
+  if sample.taken > now + max_clock_lead { fail Refusal.future }
+  if previous is none and @latest.size >= max_collectors { fail Refusal.too_many_collectors }
+  @load = @load - (previous?.watts else 0) + sample.watts
+  @latest[name] = sample
+  :accepted
+}

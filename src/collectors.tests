@@ -1,0 +1,38 @@
+const noon = Moment.from_seconds(1_800_000_000)
+
+fn at(offset: Duration, watts: CollectorWatts) -> Sample { Sample { taken: noon + offset, watts } }
+
+test "the load is the sum of each collector's latest sample" {
+  var collectors = Collectors {}
+  expect collectors.add("a", at(0s, 100), noon) == :accepted
+  expect collectors.add("b", at(-1h, 20), noon) == :accepted
+  expect collectors.add("a", at(1s, 300), noon) == :accepted
+  expect collectors.load == 320
+}
+
+test "an older sample is counted and ignored, and a tie is accepted" {
+  var collectors = Collectors {}
+  _ = collectors.add("a", at(0s, 100), noon)
+  expect collectors.add("a", at(-1us, 999), noon) == :ignored
+  expect collectors.load == 100 and collectors.ignored == 1
+  expect collectors.add("a", at(0s, 200), noon) == :accepted
+  expect collectors.load == 200 and collectors.ignored == 1
+}
+
+test "a sample from the future doesn't shut its collector out" {
+  var collectors = Collectors {}
+  expect collectors.add("a", at(5m + 1us, 999), noon) fails :future
+  expect collectors.add("a", at(0s, 100), noon) == :accepted
+  expect collectors.add("a", at(5m, 200), noon) == :accepted
+}
+
+test "a full table refuses only new names" {
+  var collectors = Collectors {}
+  for i in 0..max_collectors {
+    _ = collectors.add("pdu-{i}", at(0s, max_collector_watts), noon)
+  }
+
+  expect collectors.load == units.max_watts
+  expect collectors.add("new", at(0s, 1), noon) fails :too_many_collectors
+  expect collectors.add("pdu-0", at(1s, 1), noon) == :accepted
+}

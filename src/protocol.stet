@@ -1,0 +1,40 @@
+// Reads request lines and writes replies. README.md describes the protocol.
+import time
+import ./collectors { Name, Sample }
+import ./model { Answer, Command }
+import ./units { CollectorWatts }
+
+pub type Request =
+  | command(Command)
+  | bad_argument  // It begins as a request does, and the rest is wrong.
+  | unknown       // The client may be speaking some other protocol.
+
+pub fn parse(line: [u8], now: Moment) -> Request {
+  text = line.utf8() else return :unknown
+  words = text.words().list()
+  request: Request? = match words {
+    ["SAMPLE", ..] => parse_sample(words[1..], now)
+    else => :unknown
+  }
+
+  request else :bad_argument
+}
+
+fn parse_sample(arguments: [Str], now: Moment) -> Request? {
+  [name, taken, watts] = arguments else return none
+  sample = Sample {
+    taken: try time.parse(taken),
+    watts: try CollectorWatts.of(try watts.parse_digits(10)),
+  }
+
+  :command(:sample(try Name.of(name), sample, now))
+}
+
+pub fn format_answer(answer: Answer) -> Text {
+  match answer {
+    :done => "OK\n"
+    :ignored => "OK ignored\n"
+  }
+}
+
+pub fn format_error(word: Str) -> Text { "ERR {word}\n" }

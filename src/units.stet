@@ -1,0 +1,12 @@
+// The quantities that the server works with, and their ranges. A number is checked against its
+// range where it comes in.
+
+pub const max_collectors = 10_000
+pub const max_collector_watts = 10_000_000
+pub const max_watts = max_collectors * max_collector_watts
+
+// The load on one power distribution unit.
+pub type CollectorWatts = Int where 0 <= it <= max_collector_watts
+
+// The load on the batteries.
+pub type Watts = Int where 0 <= it <= max_watts
