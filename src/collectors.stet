@@ -6,6 +6,9 @@ import ./units { CollectorWatts, Watts, max_collector_watts, max_collectors }
 // One sample from far in the future would make all of its collector's later ones look old.
 const max_clock_lead = 5m
 
+// A collector is silent once its latest sample is older than this.
+const max_sample_age = 2m
+
 const name_bytes = ascii_set_where(c => c.is_letter() or c.is_digit() or c is '-' | '_' | '.')
 
 pub type Name = Text where 1 <= it.size <= 64 and it.bytes.all(c => name_bytes.has(c))
@@ -58,4 +61,9 @@ pub fn Collectors.add(edit self, name: Name, sample: Sample, now: Moment) -> Out
   @load = @load - (previous?.watts else 0) + sample.watts
   @latest[name] = sample
   :accepted
+}
+
+// A silent collector's last sample stays in the load, since its equipment may still be running.
+pub fn Collectors.count_silent(self, now: Moment) -> Int {
+  @latest.count((_, sample) => now - sample.taken > max_sample_age)
 }

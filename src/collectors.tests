@@ -36,3 +36,10 @@ test "a full table refuses only new names" {
   expect collectors.add("new", at(0s, 1), noon) fails :too_many_collectors
   expect collectors.add("pdu-0", at(1s, 1), noon) == :accepted
 }
+
+test "a collector is silent after two minutes" {
+  var collectors = Collectors {}
+  _ = collectors.add("a", at(0s, 100), noon)
+  expect collectors.count_silent(noon + 2m) == 0
+  expect collectors.count_silent(noon + 2m + 1us) == 1
+}

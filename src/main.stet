@@ -36,7 +36,7 @@ fn main() {
       folder,
       Model.new,
       execute: Model.execute,
-      look_up: (_, _) => (),
+      look_up: Model.look_up,
       serve: () => serve(options.listen),
     )
   }

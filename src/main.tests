@@ -1,5 +1,8 @@
 // These tests run the real main on a simulated network, disk and clock.
-import server/scenarios { checkpoint, power_loss, send_sigterm, start, write_bytes }
+import tasks
+import server/scenarios {
+  set_disk_fault, wait, checkpoint, power_loss, send_sigterm, start, write_bytes,
+}
 
 fn with_server(scene: fn()) {
   scenarios.run(main, settings: ["--listen", "127.0.0.1:8090"], scene)
@@ -15,6 +18,14 @@ fn now() -> Moment { Moment.from_ms(checkpoint().at) }
 fn sample(name: Str, watts: Int, age: Duration = 0s) -> Text {
   ask(name, "SAMPLE {name} {now() - age} {watts}")
 }
+
+// Returns the number that a reply gives for a name.
+fn field(reply: Str, name: Str) -> Int {
+  value = reply.words().filter_map(word => word.strip_prefix("{name}=")).first()
+  value?.to_int() else panic("no {name} in {reply}")
+}
+
+fn status(name: Str) -> Int { field(ask("dashboard", "STATUS"), name) }
 
 test "a collector's last time outlasts a power failure" with scenarios {
   with_server(() => {
@@ -46,5 +57,67 @@ test "a shutdown doesn't wait for an idle client" with scenarios {
     send_sigterm()
     expect since.exit_codes() == [0]
     expect checkpoint().at - since.at < 1000
+  })
+}
+
+test "a silent collector is reported, and its load still counts" with scenarios {
+  with_server(() => {
+    expect sample("a", 500) == "OK"
+    wait(3m)
+    expect sample("b", 70) == "OK"
+    expect status("load") == 570 and status("collectors") == 2 and status("silent") == 1
+  })
+}
+
+test "requests that are sent together are answered in order" with scenarios {
+  with_server(() => {
+    lines: List<Text> = [
+      "SAMPLE a {now()} 100\r",
+      "SAMPLE a {now() - 1s} 200\r",
+      "SAMPLE a {now() + 1h} 300",
+      "SAMPLE a",
+      "SAMPLE b {now()} 20",
+      "STATUS",
+      "SAMPLE b {now()} 30",
+    ]
+    replies = ask("a", lines.join("\n")).lines().map(line => copy line)
+    expect replies[..5].join(",") == "OK,OK ignored,ERR future,ERR bad_argument,OK"
+    expect field(replies[5], "load") == 120 and field(replies[5], "ignored") == 1
+    expect replies[6..].join(",") == "OK"
+  })
+}
+
+test "of one collector's samples that race, the newest wins" with scenarios {
+  with_server(() => {
+    first = now()
+    replies = simulate(
+      only: [],
+      () => tasks.map_index(3, i => ask("link-{i}", "SAMPLE a {first + 1s * i} {100 + i}")),
+    )
+    expect replies[2] == "OK" and status("load") == 102
+    expect status("ignored") == replies.count(reply => reply == "OK ignored")
+  })
+}
+
+test "a full disk refuses samples, and queries go on" with scenarios {
+  with_server(() => {
+    expect sample("a", 500) == "OK"
+    set_disk_fault(:full)
+    expect write_bytes("a", "SAMPLE a {now()} 900\n", 10s).bytes() == "ERR unavailable\n"
+    expect status("load") == 500
+    set_disk_fault(:ok)
+    wait(10s)
+    expect sample("a", 700) == "OK" and status("load") == 700
+  })
+}
+
+test "a slow disk delays a sample's OK, and doesn't leave a script waiting" with scenarios {
+  with_server(() => {
+    set_disk_fault(:slow(20s))
+    expect sample("a", 900) == ""
+    expect write_bytes("script", "STATUS\n", 6s).bytes() == "ERR unavailable\n"
+    set_disk_fault(:ok)
+    expect write_bytes("a", "", 1m).bytes() == "OK\n"
+    expect status("load") == 900
   })
 }

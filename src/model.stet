@@ -5,8 +5,9 @@ import bytes { Bytes }
 import server/state_machine
 import ./collectors { Collectors, Name, Sample }
 import ./refusal { Refusal }
+import ./units { Watts }
 
-pub shared port Oracle = state_machine.Machine<Model, Command, (), Answer, Refusal, ()>
+pub shared port Oracle = state_machine.Machine<Model, Command, Query, Answer, Refusal, Report>
 
 pub type Model { collectors: Collectors = Collectors.new() }
 pub Model is Bytes
@@ -24,5 +25,26 @@ pub fn Model.execute(edit self, command: Command) -> Answer {
       :accepted => :done
       :ignored => :ignored
     }
+  }
+}
+
+pub type Query = status(now: Moment)
+
+pub type Report = status(Status)
+
+pub data Status { load: Watts, collectors: Size, silent: Int, ignored: Int }
+
+pub fn Model.look_up(self, query: Query) -> Report {
+  match query {
+    :status(now) => :status(@status(now))
+  }
+}
+
+fn Model.status(self, now: Moment) -> Status {
+  Status {
+    load: @collectors.load,
+    collectors: @collectors.latest.size,
+    silent: @collectors.count_silent(now),
+    ignored: @collectors.ignored,
   }
 }

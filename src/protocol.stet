@@ -1,11 +1,12 @@
 // Reads request lines and writes replies. README.md describes the protocol.
 import time
 import ./collectors { Name, Sample }
-import ./model { Answer, Command }
+import ./model { Answer, Command, Query, Report, Status }
 import ./units { CollectorWatts }
 
 pub type Request =
   | command(Command)
+  | query(Query)
   | bad_argument  // It begins as a request does, and the rest is wrong.
   | unknown       // The client may be speaking some other protocol.
 
@@ -14,6 +15,8 @@ pub fn parse(line: [u8], now: Moment) -> Request {
   words = text.words().list()
   request: Request? = match words {
     ["SAMPLE", ..] => parse_sample(words[1..], now)
+    ["STATUS"] => :query(:status(now))
+    ["STATUS", ..] => none
     else => :unknown
   }
 
@@ -35,6 +38,23 @@ pub fn format_answer(answer: Answer) -> Text {
     :done => "OK\n"
     :ignored => "OK ignored\n"
   }
+}
+
+pub fn format_report(report: Report) -> Text {
+  match report {
+    :status(status) => format_status(status)
+  }
+}
+
+fn format_status(status: Status) -> Text {
+  fields: List<Text> = [
+    "load={status.load}",
+    "collectors={status.collectors}",
+    "silent={status.silent}",
+    "ignored={status.ignored}",
+  ]
+
+  "OK {fields.join(" ")}\n"
 }
 
 pub fn format_error(word: Str) -> Text { "ERR {word}\n" }

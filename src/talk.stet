@@ -1,16 +1,16 @@
 // Handles one connection: it reads each request, passes it to the model, and sends the reply.
-import error
 import net
 import tasks
 import server/listener
 import server/state_machine
-import ./model { Command, Oracle }
+import ./model { Command, Oracle, Query }
 import ./protocol { format_error }
-import ./refusal { Refusal }
 
 const max_line_size = 256
+const max_batch_size = 256
 
-// A shutdown script is better off with an error than with waiting for a stalled disk.
+// A shutdown script is better off with an error than with waiting for a slow disk. A command that
+// the model has already received does wait, so that its sender learns whether it was saved.
 const max_model_wait = 5s
 
 pub const options: listener.Options = listener.Options {
@@ -21,27 +21,50 @@ pub const options: listener.Options = listener.Options {
   limits: tasks.Limits { cpu: :per_slice(10s), memory: 2 << 20 },
 }
 
+type Call = state_machine.Call<Command, Query>
+
 pub fn handle_connection(edit connection: listener.Connection) {
   loop {
     connection.mark_idle()
     line = connection.read_line(max_line_size)
     match protocol.parse(line, Clock.now()) {
-      :command(command) => connection.send(execute(command))
+      :command(command) => {
+        calls = [Call.execute(command)] + take_waiting_commands(edit connection)
+        connection.send(call_model(calls))
+      }
+      :query(query) => connection.send(call_model([:look_up(query)]))
       :bad_argument => connection.send(format_error("bad_argument"))
       :unknown => return connection.send(format_error("unknown_request"))
     }
   }
 }
 
-fn execute(command: Command) -> Text {
-  answer = tasks.limit_waits(max_model_wait, () => state_machine.execute(Oracle, command)) catch e {
-    return match e {
-      Refusal(refusal) => format_error(refusal.name)
-      error.Error(_) => format_error("unavailable")
-    }
+// Consumes the commands that have already arrived, up to the first line that's anything else. They
+// then share one wait for the disk, so that a collector with a backlog soon catches up.
+fn take_waiting_commands(edit connection: listener.Connection) -> List<Call> {
+  var calls = List<Call>()
+  while calls.size < max_batch_size {
+    size = connection.buffered().find('\n') else break
+    if size > max_line_size { break }
+    :command(command) = protocol.parse(connection.buffered()[..size], Clock.now()) else break
+    calls.push(:execute(command))
+    connection.skip(size + 1)
   }
 
-  protocol.format_answer(answer)
+  calls
+}
+
+// Returns the replies to the calls, in order.
+fn call_model(take calls: List<Call>) -> Text {
+  replies = tasks.limit_waits(max_model_wait, () => state_machine.call_all(Oracle, calls))
+  lines = replies.map(reply => match reply {
+    :answered(answer) => protocol.format_answer(answer)
+    :looked_up(report) => protocol.format_report(report)
+    :refused(refusal) => format_error(refusal.name)
+    :failed(_) => format_error("unavailable")
+  })
+
+  lines.join("")
 }
 
 // The listener calls this whenever a connection ends, unless handle_connection returned normally.
