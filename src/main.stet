@@ -3,18 +3,53 @@ import cli
 import error
 import net
 import system
+import tasks
+import time
 import server/listener
 import server/state_machine
+import ./battery { Datasheet, Percent }
 import ./model { Model, Oracle }
+import ./peukert { Curve, Exponent, RatedWatts }
 import ./talk
+import ./units { joules_per_watt_hour, max_watt_hours }
+
+const aging_interval = 10m
+
+type WattHours = Int where 1 <= it <= max_watt_hours
 
 // Says how long the backup batteries would carry the load.
 data Options is cli.Cli {
-  listen: net.Address,  // where collectors and clients connect
-  data: cli.File?,      // the folder for saved data (data by default)
+  listen: net.Address,       // where collectors and clients connect
+  data: cli.File?,           // the folder for saved data (data by default)
+  nameplate_wh: WattHours,   // the batteries' capacity when they were new
+  rated_watts: RatedWatts,   // the load at which they deliver that capacity
+  installed: time.Date,      // the day on which they were new
+  peukert: Exponent = 1.2,   // their Peukert exponent
+  yearly_fade: Percent = 4,  // the percentage of the nameplate that they lose each year
+}
+
+fn Options.datasheet(self) -> Datasheet {
+  Datasheet {
+    nameplate: @nameplate_wh * joules_per_watt_hour,
+    curve: Curve { rated_watts: @rated_watts, exponent: @peukert },
+    installed: @installed,
+    yearly_fade: @yearly_fade,
+  }
+}
+
+// If this fails, the next call makes up for it.
+fn age_batteries() {
+  _ = state_machine.execute(Oracle, :age(time.date(Clock.now()))) catch e {
+    Log.line("couldn't age the batteries: {e}")
+  }
+}
+
+fn keep_aging_batteries() {
+  while tasks.sleep(aging_interval) is :woke { age_batteries() }
 }
 
 fn serve(address: net.Address) {
+  age_batteries()
   has_listened = listener.serve(
     address.host,
     address.port,
@@ -22,6 +57,7 @@ fn serve(address: net.Address) {
     port => Console.line("listening on {address.line_with_port(port)}"),
     connection => talk.handle_connection(edit connection),
     talk.send_goodbye,
+    background: keep_aging_batteries,
   )
   if not has_listened { fail error.other("couldn't listen") }
 }
@@ -34,7 +70,7 @@ fn main() {
     state_machine.run(
       Oracle,
       folder,
-      Model.new,
+      () => Model.new(options.datasheet()),
       execute: Model.execute,
       look_up: Model.look_up,
       serve: () => serve(options.listen),

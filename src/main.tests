@@ -1,12 +1,14 @@
 // These tests run the real main on a simulated network, disk and clock.
 import tasks
 import server/scenarios {
-  set_disk_fault, wait, checkpoint, power_loss, send_sigterm, start, write_bytes,
+  move_clock, set_disk_fault, wait, checkpoint, power_loss, send_sigterm, start, write_bytes,
 }
 
-fn with_server(scene: fn()) {
-  scenarios.run(main, settings: ["--listen", "127.0.0.1:8090"], scene)
-}
+// 10 kWh at 1 kW, which is a year old when a scene begins, and so has 9.6 kWh left.
+const flags =
+  "--listen 127.0.0.1:8090 --nameplate-wh 10000 --rated-watts 1000 --installed 2026-03-01"
+
+fn with_server(scene: fn()) { scenarios.run(main, settings: flags.words().list(), scene) }
 
 // Sends a line on the named connection, which stays open, and returns the reply.
 fn ask(connection: Str, line: Str) -> Text {
@@ -119,5 +121,26 @@ test "a slow disk delays a sample's OK, and doesn't leave a script waiting" with
     set_disk_fault(:ok)
     expect write_bytes("a", "", 1m).bytes() == "OK\n"
     expect status("load") == 900
+  })
+}
+
+test "a hypothetical load's runtime is derated for age and for rate" with scenarios {
+  with_server(() => {
+    expect status("capacity_wh") == 9600 and status("nameplate_wh") == 10_000
+    expect ask("a", "RUNTIME 1000") == "OK seconds=34560 load=1000"
+    expect ask("a", "RUNTIME 2000") == "OK seconds=15043 load=2000"
+  })
+}
+
+test "batteries age with no traffic, and stay aged when the clock is set back" with scenarios {
+  with_server(() => {
+    move_clock(24h * 365)
+    wait(11m)
+    expect status("capacity_wh") == 9200
+
+    move_clock(-24h * 730)
+    power_loss()
+    start([])
+    expect field(ask("a", "STATUS"), "capacity_wh") == 9200
   })
 }

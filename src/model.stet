@@ -2,19 +2,21 @@
 // each command before it's answered. Commands are run again after a crash, so each carries its own
 // time.
 import bytes { Bytes }
+import time { Date }
 import server/state_machine
+import ./battery { Battery, Datasheet }
 import ./collectors { Collectors, Name, Sample }
 import ./refusal { Refusal }
-import ./units { Watts }
+import ./units { Joules, Seconds, Watts }
 
 pub shared port Oracle = state_machine.Machine<Model, Command, Query, Answer, Refusal, Report>
 
-pub type Model { collectors: Collectors = Collectors.new() }
+pub type Model { battery: Battery, collectors: Collectors = Collectors.new() }
 pub Model is Bytes
 
-pub fn Model.new() -> Model { Model {} }
+pub fn Model.new(datasheet: Datasheet) -> Model { Model { battery: Battery.new(datasheet) } }
 
-pub type Command = sample(name: Name, sample: Sample, now: Moment)
+pub type Command = sample(name: Name, sample: Sample, now: Moment) | age(today: Date)
 pub Command is Bytes
 
 pub type Answer = done | ignored
@@ -25,17 +27,29 @@ pub fn Model.execute(edit self, command: Command) -> Answer {
       :accepted => :done
       :ignored => :ignored
     }
+    :age(today) => {
+      @battery.age(today)
+      :done
+    }
   }
 }
 
-pub type Query = status(now: Moment)
+pub type Query = runtime_at(Watts) | status(now: Moment)
 
-pub type Report = status(Status)
+pub type Report = runtime_at(seconds: Seconds, load: Watts) | status(Status)
 
-pub data Status { load: Watts, collectors: Size, silent: Int, ignored: Int }
+pub data Status {
+  load: Watts,
+  collectors: Size,
+  silent: Int,
+  ignored: Int,
+  capacity: Joules,
+  nameplate: Joules,
+}
 
 pub fn Model.look_up(self, query: Query) -> Report {
   match query {
+    :runtime_at(load) => :runtime_at(@battery.runtime(load), load)
     :status(now) => :status(@status(now))
   }
 }
@@ -46,5 +60,7 @@ fn Model.status(self, now: Moment) -> Status {
     collectors: @collectors.latest.size,
     silent: @collectors.count_silent(now),
     ignored: @collectors.ignored,
+    capacity: @battery.capacity,
+    nameplate: @battery.datasheet.nameplate,
   }
 }

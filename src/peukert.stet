@@ -8,7 +8,7 @@ pub const whole = 1_000_000
 // A part of the capacity, in millionths.
 pub type Share = Int where 0 <= it <= whole
 
-type Thousandths = Decimal(3)
+pub type Thousandths = Decimal(3)
 pub type Exponent = Thousandths where 1 <= it <= 2
 pub type RatedWatts = Int where 1 <= it <= max_watts
 
@@ -30,6 +30,8 @@ pub proof fn higher_load_gets_no_more(curve: Curve, lower: Watts, higher: Watts)
 fn Curve.search(self, load: Watts, low: Share, high: Share) -> Share {
   require low <= high
   claim low <= result <= high
+  claim terminates
+  decreases high - low
 
   if low == high { return low }
   middle = (low + high + 1) / 2

@@ -2,7 +2,7 @@
 import time
 import ./collectors { Name, Sample }
 import ./model { Answer, Command, Query, Report, Status }
-import ./units { CollectorWatts }
+import ./units { CollectorWatts, Watts, joules_per_watt_hour }
 
 pub type Request =
   | command(Command)
@@ -15,6 +15,7 @@ pub fn parse(line: [u8], now: Moment) -> Request {
   words = text.words().list()
   request: Request? = match words {
     ["SAMPLE", ..] => parse_sample(words[1..], now)
+    ["RUNTIME", ..] => parse_runtime(words[1..])
     ["STATUS"] => :query(:status(now))
     ["STATUS", ..] => none
     else => :unknown
@@ -33,6 +34,11 @@ fn parse_sample(arguments: [Str], now: Moment) -> Request? {
   :command(:sample(try Name.of(name), sample, now))
 }
 
+fn parse_runtime(arguments: [Str]) -> Request? {
+  [watts] = arguments else return none
+  :query(:runtime_at(try Watts.of(try watts.parse_digits(10))))
+}
+
 pub fn format_answer(answer: Answer) -> Text {
   match answer {
     :done => "OK\n"
@@ -42,6 +48,7 @@ pub fn format_answer(answer: Answer) -> Text {
 
 pub fn format_report(report: Report) -> Text {
   match report {
+    :runtime_at(seconds, load) => "OK seconds={seconds} load={load}\n"
     :status(status) => format_status(status)
   }
 }
@@ -52,6 +59,8 @@ fn format_status(status: Status) -> Text {
     "collectors={status.collectors}",
     "silent={status.silent}",
     "ignored={status.ignored}",
+    "capacity_wh={status.capacity / joules_per_watt_hour}",
+    "nameplate_wh={status.nameplate / joules_per_watt_hour}",
   ]
 
   "OK {fields.join(" ")}\n"

@@ -15,6 +15,10 @@ test "a request with a wrong argument is told so" {
     "SAMPLE a 2027-01-15T08:00:00Z 10000001",
     "SAMPLE a 2027-01-15T08:00:00Z 99999999999999999999999",
     "SAMPLE a 2027-01-15T08:00:00Z 450 W",
+    "RUNTIME -1",
+    "RUNTIME 100000000001",
+    "RUNTIME 1 2",
+    "STATUS now",
     "SAMPLE a=b 2027-01-15T08:00:00Z 450",
   )
   expect parse(line, noon) == :bad_argument

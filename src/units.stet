@@ -10,3 +10,13 @@ pub type CollectorWatts = Int where 0 <= it <= max_collector_watts
 
 // The load on the batteries.
 pub type Watts = Int where 0 <= it <= max_watts
+
+pub const joules_per_watt_hour = 3600
+pub const max_watt_hours = 100_000_000
+pub const max_joules = max_watt_hours * joules_per_watt_hour
+
+// Energy, in watt-seconds.
+pub type Joules = Int where 0 <= it <= max_joules
+
+// A runtime. The longest is that of the largest battery at one watt.
+pub type Seconds = Int where 0 <= it <= max_joules
