@@ -11,7 +11,7 @@ import ./battery { Datasheet, Percent }
 import ./model { Model, Oracle }
 import ./peukert { Curve, Exponent, RatedWatts }
 import ./talk
-import ./units { joules_per_watt_hour, max_watt_hours }
+import ./units { Watts, joules_per_watt_hour, max_watt_hours }
 
 const aging_interval = 10m
 
@@ -26,6 +26,7 @@ data Options is cli.Cli {
   installed: time.Date,      // the day on which they were new
   peukert: Exponent = 1.2,   // their Peukert exponent
   yearly_fade: Percent = 4,  // the percentage of the nameplate that they lose each year
+  tolerance: Watts = 100,    // how many watts a steady load may vary by, either way
 }
 
 fn Options.datasheet(self) -> Datasheet {
@@ -70,7 +71,7 @@ fn main() {
     state_machine.run(
       Oracle,
       folder,
-      () => Model.new(options.datasheet()),
+      () => Model.new(options.datasheet(), options.tolerance),
       execute: Model.execute,
       look_up: Model.look_up,
       serve: () => serve(options.listen),

@@ -144,3 +144,23 @@ test "batteries age with no traffic, and stay aged when the clock is set back" w
     expect field(ask("a", "STATUS"), "capacity_wh") == 9200
   })
 }
+
+test "the runtime isn't guessed before the first sample" with scenarios {
+  with_server(() => {
+    expect ask("script", "RUNTIME") == "ERR no_samples"
+    expect sample("a", 1000) == "OK"
+    expect ask("script", "RUNTIME") == "OK seconds=34560 load=1000 fitted_load=1000 silent=0"
+  })
+}
+
+test "a steady load's runtime doesn't rise after a restart, or as its collector goes silent"
+    with scenarios {
+  with_server(() => {
+    expect sample("a", 1000) == "OK" and sample("a", 900) == "OK"
+    if each(true, false) { power_loss() }
+    start([])
+    expect ask("b", "SAMPLE a {now()} 850") == "OK"
+    wait(3m)
+    expect ask("script", "RUNTIME") == "OK seconds=34560 load=850 fitted_load=1000 silent=1"
+  })
+}

@@ -6,15 +6,47 @@ import time { Date }
 import server/state_machine
 import ./battery { Battery, Datasheet }
 import ./collectors { Collectors, Name, Sample }
+import ./fit { Step }
 import ./refusal { Refusal }
 import ./units { Joules, Seconds, Watts }
 
 pub shared port Oracle = state_machine.Machine<Model, Command, Query, Answer, Refusal, Report>
 
-pub type Model { battery: Battery, collectors: Collectors = Collectors.new() }
+pub type Model {
+  tolerance: Watts,
+  battery: Battery,
+  collectors: Collectors = Collectors.new(),
+  step: Step? = none,  // There's none until the first sample.
+}
+
 pub Model is Bytes
 
-pub fn Model.new(datasheet: Datasheet) -> Model { Model { battery: Battery.new(datasheet) } }
+pub fn Model.new(datasheet: Datasheet, tolerance: Watts) -> Model {
+  claim result.is_fitted()
+
+  Model { tolerance, battery: Battery.new(datasheet) }
+}
+
+// The step covers the present load, and its runtime is no longer than that load's.
+spec fn Model.is_fitted(self) -> Bool {
+  step = @step else return @collectors.latest.size == 0
+  step.low <= @collectors.load <= step.peak and step.runtime <= @battery.runtime(@collectors.load)
+}
+
+// If the new load and those of the step so far are all within the tolerance of a level, the step
+// goes on and its runtime doesn't rise. So the same holds for any number of commands in a row.
+spec fn holds_runtime(before: Model, after: Model) -> Bool {
+  step = before.step else return true
+  next = after.step else return false
+  tolerance = after.tolerance
+  every level: Int {
+    if step.is_around(level, tolerance) and (after.collectors.load - level).abs() <= tolerance {
+      next.is_around(level, tolerance) and next.runtime <= step.runtime
+    }
+  }
+}
+
+// ## Commands
 
 pub type Command = sample(name: Name, sample: Sample, now: Moment) | age(today: Date)
 pub Command is Bytes
@@ -22,21 +54,50 @@ pub Command is Bytes
 pub type Answer = done | ignored
 
 pub fn Model.execute(edit self, command: Command) -> Answer {
-  match command {
-    :sample(name, sample, now) => match @collectors.add(name, sample, now) {
-      :accepted => :done
-      :ignored => :ignored
-    }
-    :age(today) => {
-      @battery.age(today)
-      :done
-    }
+  claim holds_runtime(old self, self)
+  claim if (old self).is_fitted() { @is_fitted() }
+  claim battery.has_not_risen(old @battery, @battery)
+  claim if fails { identical(self, old self) }
+
+  // A sample that's older than its collector's last one changes only the count.
+  claim if command is :sample(name, sample, _)
+      and (old @collectors).latest.get(name) is some(last)
+      and sample.taken < last.taken {
+    succeeds
+      and @collectors.ignored == old @collectors.ignored + 1
+      and identical(@collectors.latest, old @collectors.latest)
+      and identical(self, Model { ..old self, collectors: @collectors })
   }
+
+  match command {
+    :sample(name, sample, now) => {
+      if @collectors.add(name, sample, now) is :ignored { return :ignored }
+    }
+    :age(today) => @battery.age(today)
+  }
+
+  @refit()
+  :done
 }
 
-pub type Query = runtime_at(Watts) | status(now: Moment)
+fn Model.refit(edit self) {
+  if @collectors.latest.is_empty() and @step is none { return }
+  step = fit.next_step(@step, @collectors.load, @tolerance, @battery)
+  proof battery.higher_load_runs_no_longer(@battery, @collectors.load, step.peak)
+  @step = step
+}
 
-pub type Report = runtime_at(seconds: Seconds, load: Watts) | status(Status)
+// ## Queries
+
+pub type Query = runtime(now: Moment) | runtime_at(Watts) | status(now: Moment)
+
+pub type Report =
+  | runtime(Runtime)
+  | runtime_at(seconds: Seconds, load: Watts)
+  | status(Status)
+  | refused(Refusal)
+
+pub data Runtime { seconds: Seconds, load: Watts, fitted_load: Watts, silent: Int }
 
 pub data Status {
   load: Watts,
@@ -48,9 +109,28 @@ pub data Status {
 }
 
 pub fn Model.look_up(self, query: Query) -> Report {
+  claim if query is :runtime(_) and @collectors.latest.size > 0 and @step is some(step) {
+    result is :runtime(runtime) and runtime.seconds == step.runtime
+  }
+
+  claim if query is :runtime_at(load) {
+    result is :runtime_at(seconds, _) and seconds == @battery.runtime(load)
+  }
+
   match query {
+    :runtime(now) => :runtime(@runtime(now) else return :refused(:no_samples))
     :runtime_at(load) => :runtime_at(@battery.runtime(load), load)
     :status(now) => :status(@status(now))
+  }
+}
+
+fn Model.runtime(self, now: Moment) -> Runtime? {
+  step = try @step
+  Runtime {
+    seconds: step.runtime,
+    load: @collectors.load,
+    fitted_load: step.peak,
+    silent: @collectors.count_silent(now),
   }
 }
 

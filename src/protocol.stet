@@ -1,7 +1,7 @@
 // Reads request lines and writes replies. README.md describes the protocol.
 import time
 import ./collectors { Name, Sample }
-import ./model { Answer, Command, Query, Report, Status }
+import ./model { Answer, Command, Query, Report, Runtime, Status }
 import ./units { CollectorWatts, Watts, joules_per_watt_hour }
 
 pub type Request =
@@ -15,7 +15,8 @@ pub fn parse(line: [u8], now: Moment) -> Request {
   words = text.words().list()
   request: Request? = match words {
     ["SAMPLE", ..] => parse_sample(words[1..], now)
-    ["RUNTIME", ..] => parse_runtime(words[1..])
+    ["RUNTIME"] => :query(:runtime(now))
+    ["RUNTIME", ..] => parse_runtime_at(words[1..])
     ["STATUS"] => :query(:status(now))
     ["STATUS", ..] => none
     else => :unknown
@@ -34,7 +35,7 @@ fn parse_sample(arguments: [Str], now: Moment) -> Request? {
   :command(:sample(try Name.of(name), sample, now))
 }
 
-fn parse_runtime(arguments: [Str]) -> Request? {
+fn parse_runtime_at(arguments: [Str]) -> Request? {
   [watts] = arguments else return none
   :query(:runtime_at(try Watts.of(try watts.parse_digits(10))))
 }
@@ -48,8 +49,12 @@ pub fn format_answer(answer: Answer) -> Text {
 
 pub fn format_report(report: Report) -> Text {
   match report {
+    :runtime(Runtime { seconds, load, fitted_load, silent }) => {
+      "OK seconds={seconds} load={load} fitted_load={fitted_load} silent={silent}\n"
+    }
     :runtime_at(seconds, load) => "OK seconds={seconds} load={load}\n"
     :status(status) => format_status(status)
+    :refused(refusal) => format_error(refusal.name)
   }
 }
 

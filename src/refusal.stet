@@ -1,4 +1,5 @@
 // Why the model refused a request. The client is sent the case's name.
 pub type Refusal =
   | future               // The sample's time is too far ahead of the server's clock.
+  | no_samples           // No collector has reported a load.
   | too_many_collectors  // There's no room for another name.

@@ -1,0 +1,39 @@
+// Fits the load curve with a series of flat steps. A step lasts for as long as the load stays
+// within the tolerance of some one level, and its runtime is worked out for its peak. Only the
+// present step is kept.
+import bytes { Bytes }
+import ./battery { Battery }
+import ./units { Seconds, Watts }
+
+pub type Step {
+  pub readonly low: Watts,
+  pub readonly peak: Watts,
+  pub readonly runtime: Seconds,  // the shortest that there has been in this step
+}
+
+pub Step is Bytes
+
+// Every load in the step was within the tolerance of this level.
+pub spec fn Step.is_around(self, level: Int, tolerance: Int) -> Bool {
+  level - tolerance <= @low and @peak <= level + tolerance
+}
+
+// Returns the step that follows a change to the load or to the batteries.
+pub fn next_step(previous: Step?, load: Watts, tolerance: Watts, battery: Battery) -> Step {
+  claim result.low <= load <= result.peak <= load + 2 * tolerance
+  claim result.runtime <= battery.runtime(result.peak)
+
+  // The runtime is only ever shorter than the peak's in order to keep it from rising.
+  claim result.runtime == battery.runtime(result.peak)
+    or (previous is some(step) and result.runtime == step.runtime and result.peak >= step.peak)
+
+  if previous is some(step) {
+    low = min(step.low, load)
+    peak = max(step.peak, load)
+    if peak - low <= 2 * tolerance {
+      return Step { low, peak, runtime: min(step.runtime, battery.runtime(peak)) }
+    }
+  }
+
+  Step { low: load, peak: load, runtime: battery.runtime(load) }
+}
