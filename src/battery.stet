@@ -2,7 +2,8 @@
 import bytes { Bytes }
 import time { Date }
 import ./peukert { Curve, whole }
-import ./units { Joules, Seconds, Watts }
+import ./refusal { Refusal }
+import ./units { Joules, Seconds, Watts, max_watts }
 
 const days_per_year = 365
 
@@ -17,15 +18,25 @@ pub data Datasheet is Bytes {
   yearly_fade: Percent,  // of the nameplate
 }
 
+pub type TestWatts = Int where 1 <= it <= max_watts
+pub type TestSeconds = Int where 0 <= it <= 10_000_000
+
+// A discharge at a constant load, from full until the batteries could no longer carry it.
+pub data Test is Bytes { date: Date, watts: TestWatts, seconds: TestSeconds }
+
+// A known capacity, and how fast it falls from there.
+data Calibration is Bytes { date: Date, capacity: Joules, yearly_loss: Joules }
+
 pub type Battery {
   pub readonly datasheet: Datasheet,
 
   // What's left of the nameplate at the rated load. It's stored, and not worked out from the date
   // for each query, so that it can't rise when the clock is set back.
   pub readonly capacity: Joules,
+  last_test: Calibration? = none,
 }
   claim @capacity <= @datasheet.nameplate
-  claim every method { has_not_risen(old self, self) }
+  claim every method except [record_test] { has_not_risen(old self, self) }
 
 pub Battery is Bytes
 
@@ -74,9 +85,44 @@ pub fn Battery.age(edit self, today: Date) {
   @capacity = min(@capacity, @projected_capacity(today))
 }
 
-// The capacity falls in a straight line, until there's none left.
+// The capacity falls in a straight line from the last test, or from new, until there's none left.
+// It never falls more slowly than the datasheet says, however good a test was.
 fn Battery.projected_capacity(self, today: Date) -> Joules {
-  yearly_loss = (@datasheet.nameplate * @datasheet.yearly_fade.units).ceil_div(100 * 100)
-  days = max(time.days_between(@datasheet.installed, today), 0)
-  max(@datasheet.nameplate - (yearly_loss * days).ceil_div(days_per_year), 0)
+  nameplate = @datasheet.nameplate
+  start = @last_test
+    else Calibration { date: @datasheet.installed, capacity: nameplate, yearly_loss: 0 }
+  least_yearly_loss = (nameplate * @datasheet.yearly_fade.units).ceil_div(100 * 100)
+  days = max(time.days_between(start.date, today), 0)
+  loss = (max(start.yearly_loss, least_yearly_loss) * days).ceil_div(days_per_year)
+  max(start.capacity - loss, 0)
+}
+
+// ## Capacity tests
+
+// Sets the capacity to what the test measured, and the yearly loss to the average since the
+// batteries were new.
+pub fn Battery.record_test(edit self, discharge: Test) {
+  claim fails == (discharge.date < old @datasheet.installed)
+  claim if fails { identical(self, old self) }
+
+  // At the test's own load, the batteries aren't promised to last longer than they just did.
+  claim if succeeds { @runtime(discharge.watts) <= discharge.seconds }
+
+  if discharge.date < @datasheet.installed { fail Refusal.not_installed }
+  capacity = @datasheet.measured_capacity(discharge)
+
+  // A young battery's shortfall is spread over a year, or one low reading would wear it out in
+  // weeks.
+  days = max(time.days_between(@datasheet.installed, discharge.date), days_per_year)
+  yearly_loss = ((@datasheet.nameplate - capacity) * days_per_year).ceil_div(days)
+  @last_test = Calibration { date: discharge.date, capacity, yearly_loss }
+  @capacity = capacity
+}
+
+// Returns what a test would have delivered at the rated load, up to the nameplate.
+fn Datasheet.measured_capacity(self, discharge: Test) -> Joules {
+  delivered = discharge.watts * discharge.seconds
+  share = @curve.share_at(discharge.watts)
+  if delivered > @nameplate or delivered * whole >= @nameplate * share { return @nameplate }
+  delivered * whole / share
 }

@@ -50,3 +50,39 @@ test "setting the clock back doesn't restore capacity" {
   battery.age(day(730))
   expect battery.watt_hours() == 9200
 }
+
+// Returns the watt-hours just after a test, and a year later.
+fn tested(days: Int, watts: TestWatts, seconds: TestSeconds) -> (Int, Int) {
+  var battery = Battery.new(datasheet())
+  battery.age(day(days))
+  battery.record_test(Test { date: day(days), watts, seconds })
+  measured = battery.watt_hours()
+  battery.age(day(days + 365))
+  (measured, battery.watt_hours())
+}
+
+test "a poor test lowers the capacity and speeds up the aging" {
+  expect tested(730, 1000, 28_800) == (8000, 7000)
+}
+
+test "a good test raises the capacity, and the aging goes on" {
+  expect tested(730, 1000, 35_640) == (9900, 9500)
+}
+
+test "no test shows more than the nameplate" {
+  expect tested(730, 1000, 50_000) == (10_000, 9600)
+  expect tested(730, max_watts, 10_000_000) == (10_000, 9600)
+}
+
+test "a fast discharge is converted to the rated load" {
+  // It delivered 6,964 Wh, and at twice the rated load a battery delivers 87% of its capacity.
+  expect tested(730, 2000, 12_536) == (8000, 7000)
+}
+
+test "a new battery's shortfall is spread over a year" {
+  expect tested(0, 1000, 34_200) == (9500, 9000)
+}
+
+test "batteries that carried nothing have no capacity" { expect tested(10, 1000, 0) == (0, 0) }
+
+expect tested(-1, 1000, 36_000) fails :not_installed

@@ -2,9 +2,11 @@
 import cli
 import error
 import net
+import settings
 import system
 import tasks
 import time
+import server/config
 import server/listener
 import server/state_machine
 import ./battery { Datasheet, Percent }
@@ -49,14 +51,23 @@ fn keep_aging_batteries() {
   while tasks.sleep(aging_interval) is :woke { age_batteries() }
 }
 
-fn serve(address: net.Address) {
+// Without any tokens, nobody is staff.
+fn read_staff_tokens() -> config.Tokens {
+  if settings.has("STAFF_TOKENS") {
+    config.tokens_from_env("STAFF_TOKENS")
+  } else {
+    config.empty_tokens()
+  }
+}
+
+fn serve(address: net.Address, staff_tokens: config.Tokens) {
   age_batteries()
   has_listened = listener.serve(
     address.host,
     address.port,
     talk.options,
     port => Console.line("listening on {address.line_with_port(port)}"),
-    connection => talk.handle_connection(edit connection),
+    connection => talk.handle_connection(edit connection, staff_tokens),
     talk.send_goodbye,
     background: keep_aging_batteries,
   )
@@ -66,6 +77,7 @@ fn serve(address: net.Address) {
 fn main() {
   system.private_file_modes()
   options = cli.read<Options>("oracle")
+  staff_tokens = read_staff_tokens()
   folder: Path = options.data?.path() else "data"
   with Oracle = state_machine.new() {
     state_machine.run(
@@ -74,7 +86,7 @@ fn main() {
       () => Model.new(options.datasheet(), options.tolerance),
       execute: Model.execute,
       look_up: Model.look_up,
-      serve: () => serve(options.listen),
+      serve: () => serve(options.listen, staff_tokens),
     )
   }
 }

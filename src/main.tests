@@ -8,7 +8,12 @@ import server/scenarios {
 const flags =
   "--listen 127.0.0.1:8090 --nameplate-wh 10000 --rated-watts 1000 --installed 2026-03-01"
 
-fn with_server(scene: fn()) { scenarios.run(main, settings: flags.words().list(), scene) }
+const token = "0123456789abcdef0123"
+const staff_setting = "STAFF_TOKENS=ann:0123456789abcdef0123"
+
+fn with_server(scene: fn()) {
+  scenarios.run(main, settings: flags.words().list() + [staff_setting], scene)
+}
 
 // Sends a line on the named connection, which stays open, and returns the reply.
 fn ask(connection: Str, line: Str) -> Text {
@@ -19,6 +24,11 @@ fn now() -> Moment { Moment.from_ms(checkpoint().at) }
 
 fn sample(name: Str, watts: Int, age: Duration = 0s) -> Text {
   ask(name, "SAMPLE {name} {now() - age} {watts}")
+}
+
+fn as_staff(line: Str) -> Text {
+  expect ask("ann", "STAFF {token}") == "OK"
+  ask("ann", line)
 }
 
 // Returns the number that a reply gives for a name.
@@ -162,5 +172,43 @@ test "a steady load's runtime doesn't rise after a restart, or as its collector 
     expect ask("b", "SAMPLE a {now()} 850") == "OK"
     wait(3m)
     expect ask("script", "RUNTIME") == "OK seconds=34560 load=850 fitted_load=1000 silent=1"
+  })
+}
+
+test "only staff record a test, and the log says who" with scenarios {
+  with_server(() => {
+    since = checkpoint()
+    expect as_staff("TEST 1000 28800") == "OK capacity_wh=8000"
+    expect since.log_lines().any(line => line.contains("ann") and line.contains("TEST 1000 28800"))
+    expect since.places_reached(token).is_empty()
+
+    expect ask("a", "TEST 1000 36000") == "ERR denied"
+    expect ask("a", "SAMPLE a {now()} 5\nTEST 1000 36000") == "OK\nERR denied"
+    guess = write_bytes("a", "STAFF guess\nTEST 1000 36000\n", 1s)
+    expect guess.bytes() == "ERR denied\n" and guess.is_closed()
+    expect status("capacity_wh") == 8000
+  })
+}
+
+test "with no tokens, nobody is staff" with scenarios {
+  scenarios.run(main, settings: flags.words().list(), () => {
+    expect ask("a", "STAFF {token}") == "ERR denied"
+  })
+}
+
+test "a poor test shortens the runtime at once, and a good one waits for the load to move"
+    with scenarios {
+  with_server(() => {
+    expect sample("a", 1000) == "OK"
+    expect as_staff("TEST 1000 28800") == "OK capacity_wh=8000"
+    expect field(ask("script", "RUNTIME"), "seconds") == 28_800
+
+    expect as_staff("TEST 1000 36000") == "OK capacity_wh=10000"
+    expect sample("a", 900) == "OK"
+    expect field(ask("script", "RUNTIME"), "seconds") == 28_800
+    expect field(ask("script", "RUNTIME 1000"), "seconds") == 36_000
+
+    expect sample("a", 500) == "OK"
+    expect field(ask("script", "RUNTIME"), "seconds") == 72_000
   })
 }

@@ -4,7 +4,7 @@
 import bytes { Bytes }
 import time { Date }
 import server/state_machine
-import ./battery { Battery, Datasheet }
+import ./battery { Battery, Datasheet, Test }
 import ./collectors { Collectors, Name, Sample }
 import ./fit { Step }
 import ./refusal { Refusal }
@@ -48,15 +48,19 @@ spec fn holds_runtime(before: Model, after: Model) -> Bool {
 
 // ## Commands
 
-pub type Command = sample(name: Name, sample: Sample, now: Moment) | age(today: Date)
+pub type Command =
+  | sample(name: Name, sample: Sample, now: Moment)
+  | age(today: Date)
+  | record_test(Test)
+
 pub Command is Bytes
 
-pub type Answer = done | ignored
+pub type Answer = done | ignored | tested(capacity: Joules)
 
 pub fn Model.execute(edit self, command: Command) -> Answer {
   claim holds_runtime(old self, self)
   claim if (old self).is_fitted() { @is_fitted() }
-  claim battery.has_not_risen(old @battery, @battery)
+  claim command is :record_test(_) or battery.has_not_risen(old @battery, @battery)
   claim if fails { identical(self, old self) }
 
   // A sample that's older than its collector's last one changes only the count.
@@ -74,10 +78,11 @@ pub fn Model.execute(edit self, command: Command) -> Answer {
       if @collectors.add(name, sample, now) is :ignored { return :ignored }
     }
     :age(today) => @battery.age(today)
+    :record_test(discharge) => @battery.record_test(discharge)
   }
 
   @refit()
-  :done
+  if command is :record_test(_) { :tested(@battery.capacity) } else { :done }
 }
 
 fn Model.refit(edit self) {

@@ -1,12 +1,15 @@
 // Reads request lines and writes replies. README.md describes the protocol.
 import time
+import ./battery { Test, TestSeconds, TestWatts }
 import ./collectors { Name, Sample }
 import ./model { Answer, Command, Query, Report, Runtime, Status }
 import ./units { CollectorWatts, Watts, joules_per_watt_hour }
 
 pub type Request =
   | command(Command)
+  | staff_command(Command)
   | query(Query)
+  | sign_in(token: Text)
   | bad_argument  // It begins as a request does, and the rest is wrong.
   | unknown       // The client may be speaking some other protocol.
 
@@ -18,7 +21,9 @@ pub fn parse(line: [u8], now: Moment) -> Request {
     ["RUNTIME"] => :query(:runtime(now))
     ["RUNTIME", ..] => parse_runtime_at(words[1..])
     ["STATUS"] => :query(:status(now))
-    ["STATUS", ..] => none
+    ["STAFF", token] => :sign_in(token)
+    ["TEST", ..] => parse_test(words[1..], now)
+    ["STATUS", ..] | ["STAFF", ..] => none
     else => :unknown
   }
 
@@ -40,10 +45,22 @@ fn parse_runtime_at(arguments: [Str]) -> Request? {
   :query(:runtime_at(try Watts.of(try watts.parse_digits(10))))
 }
 
+fn parse_test(arguments: [Str], now: Moment) -> Request? {
+  [watts, seconds] = arguments else return none
+  discharge = Test {
+    date: time.date(now),
+    watts: try TestWatts.of(try watts.parse_digits(10)),
+    seconds: try TestSeconds.of(try seconds.parse_digits(10)),
+  }
+
+  :staff_command(:record_test(discharge))
+}
+
 pub fn format_answer(answer: Answer) -> Text {
   match answer {
     :done => "OK\n"
     :ignored => "OK ignored\n"
+    :tested(capacity) => "OK capacity_wh={capacity / joules_per_watt_hour}\n"
   }
 }
 

@@ -19,6 +19,10 @@ test "a request with a wrong argument is told so" {
     "RUNTIME 100000000001",
     "RUNTIME 1 2",
     "STATUS now",
+    "STAFF",
+    "TEST 0 60",
+    "TEST 1000",
+    "TEST 1000 10000001",
     "SAMPLE a=b 2027-01-15T08:00:00Z 450",
   )
   expect parse(line, noon) == :bad_argument

@@ -2,4 +2,5 @@
 pub type Refusal =
   | future               // The sample's time is too far ahead of the server's clock.
   | no_samples           // No collector has reported a load.
+  | not_installed        // By the server's clock, the batteries haven't been installed yet.
   | too_many_collectors  // There's no room for another name.

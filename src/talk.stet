@@ -1,6 +1,8 @@
 // Handles one connection: it reads each request, passes it to the model, and sends the reply.
 import net
 import tasks
+import server/auth_throttle
+import server/config
 import server/listener
 import server/state_machine
 import ./model { Command, Oracle, Query }
@@ -23,7 +25,8 @@ pub const options: listener.Options = listener.Options {
 
 type Call = state_machine.Call<Command, Query>
 
-pub fn handle_connection(edit connection: listener.Connection) {
+pub fn handle_connection(edit connection: listener.Connection, staff_tokens: config.Tokens) {
+  var staff_member: Text? = none
   loop {
     connection.mark_idle()
     line = connection.read_line(max_line_size)
@@ -32,11 +35,26 @@ pub fn handle_connection(edit connection: listener.Connection) {
         calls = [Call.execute(command)] + take_waiting_commands(edit connection)
         connection.send(call_model(calls))
       }
+      :staff_command(command) => connection.send(execute_for(staff_member, command, line))
+      :sign_in(token) => {
+        :valid(name) = auth_throttle.verify_token_text(connection.socket, token, staff_tokens)
+          else return connection.send(format_error("denied"))
+        staff_member = name
+        connection.send("OK\n")
+      }
       :query(query) => connection.send(call_model([:look_up(query)]))
       :bad_argument => connection.send(format_error("bad_argument"))
       :unknown => return connection.send(format_error("unknown_request"))
     }
   }
+}
+
+// Staff's commands can lengthen the runtime, so each is logged with who sent it.
+fn execute_for(staff_member: Text?, command: Command, line: [u8]) -> Text {
+  name = staff_member else return format_error("denied")
+  reply = call_model([:execute(command)])
+  Log.line("{name} sent {line.utf8_lossy()} and got {reply.trim_end()}")
+  reply
 }
 
 // Consumes the commands that have already arrived, up to the first line that's anything else. They
