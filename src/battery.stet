@@ -1,7 +1,7 @@
 // The batteries' capacity, derated for their age and for the rate at which they're drained.
 import bytes { Bytes }
 import time { Date }
-import ./peukert { Curve, whole }
+import ./peukert { Curve, Share, whole }
 import ./refusal { Refusal }
 import ./units { Joules, Seconds, Watts, max_watts }
 
@@ -34,6 +34,10 @@ pub type Battery {
   // for each query, so that it can't rise when the clock is set back.
   pub readonly capacity: Joules,
   last_test: Calibration? = none,
+
+  // The curves of the datasheets that have been replaced since the last test. They go on limiting
+  // the capacity, so that a restart with other settings can't raise it at any load.
+  former_curves: List<Curve> = [],
 }
   claim @capacity <= @datasheet.nameplate
   claim every method except [record_test] { has_not_risen(old self, self) }
@@ -50,9 +54,31 @@ pub fn Battery.new(datasheet: Datasheet) -> Battery {
   Battery { datasheet, capacity: datasheet.nameplate }
 }
 
+// Whatever lowers the capacity applies at once. Whatever would raise it waits for the next test.
+pub fn Battery.set_datasheet(edit self, datasheet: Datasheet) {
+  claim @datasheet == datasheet
+
+  if datasheet.curve != @datasheet.curve { @former_curves.push_unique(@datasheet.curve) }
+  @capacity = min(@capacity, datasheet.nameplate)
+  @datasheet = datasheet
+}
+
 // ## Runtime
 
-fn Battery.share_at(self, load: Watts) -> peukert.Share { @datasheet.curve.share_at(load) }
+fn Battery.share_at(self, load: Watts) -> Share {
+  least_share(@datasheet.curve, @former_curves, load)
+}
+
+fn least_share(current: Curve, former: [Curve], load: Watts) -> Share {
+  claim result <= current.share_at(load)
+  claim every curve in former { result <= curve.share_at(load) }
+  claim result == current.share_at(load) or any curve in former { result == curve.share_at(load) }
+
+  var least = current.share_at(load)
+  for curve in former { least = min(least, curve.share_at(load)) }
+
+  least
+}
 
 // Returns the energy that the batteries would deliver at a load.
 pub fn Battery.derated_capacity(self, load: Watts) -> Joules {
@@ -77,6 +103,11 @@ pub proof fn higher_load_runs_no_longer(battery: Battery, lower: Watts, higher: 
   claim battery.runtime(higher) <= battery.runtime(lower)
 
   peukert.higher_load_gets_no_more(battery.datasheet.curve, lower, higher)
+  prove every curve in battery.former_curves {
+    curve.share_at(higher) <= curve.share_at(lower)
+  } by {
+    peukert.higher_load_gets_no_more(curve, lower, higher)
+  }
 }
 
 // ## Aging
@@ -94,7 +125,7 @@ fn Battery.projected_capacity(self, today: Date) -> Joules {
   least_yearly_loss = (nameplate * @datasheet.yearly_fade.units).ceil_div(100 * 100)
   days = max(time.days_between(start.date, today), 0)
   loss = (max(start.yearly_loss, least_yearly_loss) * days).ceil_div(days_per_year)
-  max(start.capacity - loss, 0)
+  max(min(start.capacity, nameplate) - loss, 0)
 }
 
 // ## Capacity tests
@@ -117,6 +148,7 @@ pub fn Battery.record_test(edit self, discharge: Test) {
   yearly_loss = ((@datasheet.nameplate - capacity) * days_per_year).ceil_div(days)
   @last_test = Calibration { date: discharge.date, capacity, yearly_loss }
   @capacity = capacity
+  @former_curves.clear()
 }
 
 // Returns what a test would have delivered at the rated load, up to the nameplate.

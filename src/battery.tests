@@ -86,3 +86,38 @@ test "a new battery's shortfall is spread over a year" {
 test "batteries that carried nothing have no capacity" { expect tested(10, 1000, 0) == (0, 0) }
 
 expect tested(-1, 1000, 36_000) fails :not_installed
+
+test "a better datasheet changes nothing until a test" {
+  var battery = Battery.new(datasheet())
+  battery.age(day(365))
+  before = battery.runtime(2000)
+  battery.set_datasheet(Datasheet {
+    nameplate: 20_000 * joules_per_watt_hour,
+    curve: Curve { rated_watts: 2000, exponent: 1.1 },
+    installed: day(365),
+    yearly_fade: 2,
+  })
+
+  battery.age(day(365))
+  expect battery.watt_hours() == 9600 and battery.runtime(2000) == before
+
+  battery.record_test(Test { date: day(365), watts: 2000, seconds: 36_000 })
+  expect battery.watt_hours() == 20_000 and battery.runtime(2000) == 36_000
+}
+
+test "a worse datasheet applies at once, and the aging goes on from it" {
+  var battery = Battery.new(datasheet())
+  if each(true, false) {
+    battery.record_test(Test { date: day(0), watts: 1000, seconds: 36_000 })
+  }
+
+  battery.set_datasheet(Datasheet {
+    ..datasheet(),
+    nameplate: 5000 * joules_per_watt_hour,
+    curve: Curve { rated_watts: 500, exponent: 2 },
+  })
+
+  expect battery.watt_hours() == 5000 and battery.runtime(1000) == 9000
+  battery.age(day(365))
+  expect battery.watt_hours() == 4800
+}

@@ -10,8 +10,9 @@ import server/config
 import server/listener
 import server/state_machine
 import ./battery { Datasheet, Percent }
-import ./model { Model, Oracle }
+import ./model { Model, Oracle, Settings }
 import ./peukert { Curve, Exponent, RatedWatts }
+import ./refusal { Refusal }
 import ./talk
 import ./units { Watts, joules_per_watt_hour, max_watt_hours }
 
@@ -31,13 +32,21 @@ data Options is cli.Cli {
   tolerance: Watts = 100,    // how many watts a steady load may vary by, either way
 }
 
-fn Options.datasheet(self) -> Datasheet {
-  Datasheet {
+fn Options.model_settings(self) -> Settings {
+  datasheet = Datasheet {
     nameplate: @nameplate_wh * joules_per_watt_hour,
     curve: Curve { rated_watts: @rated_watts, exponent: @peukert },
     installed: @installed,
     yearly_fade: @yearly_fade,
   }
+
+  Settings { datasheet, tolerance: @tolerance }
+}
+
+// The saved model has the settings of the previous start.
+fn configure(model_settings: Settings) {
+  _ = state_machine.execute(Oracle, :configure(model_settings)) catch Refusal(_) { return }
+  Log.line("the settings have changed, but only a capacity test can raise the capacity")
 }
 
 // If this fails, the next call makes up for it.
@@ -61,7 +70,6 @@ fn read_staff_tokens() -> config.Tokens {
 }
 
 fn serve(address: net.Address, staff_tokens: config.Tokens) {
-  age_batteries()
   has_listened = listener.serve(
     address.host,
     address.port,
@@ -83,10 +91,15 @@ fn main() {
     state_machine.run(
       Oracle,
       folder,
-      () => Model.new(options.datasheet(), options.tolerance),
+      () => Model.new(options.model_settings()),
       execute: Model.execute,
       look_up: Model.look_up,
-      serve: () => serve(options.listen, staff_tokens),
+      precheck: Model.precheck,
+      serve: () => {
+        configure(options.model_settings())
+        age_batteries()
+        serve(options.listen, staff_tokens)
+      },
     )
   }
 }

@@ -212,3 +212,39 @@ test "a poor test shortens the runtime at once, and a good one waits for the loa
     expect field(ask("script", "RUNTIME"), "seconds") == 72_000
   })
 }
+
+fn restart_with(changed_flags: Str) { start(changed_flags.words().map(word => copy word)) }
+
+test "new batteries count once they've been tested" with scenarios {
+  with_server(() => {
+    since = checkpoint()
+    restart_with(flags)
+    expect not since.was_logged("the settings have changed")
+
+    restart_with(flags.replace("10000", "20000").replace("2026-03-01", "2027-03-01"))
+    expect since.was_logged("the settings have changed")
+    expect status("capacity_wh") == 9600 and status("nameplate_wh") == 20_000
+    expect as_staff("TEST 1000 72000") == "OK capacity_wh=20000"
+  })
+}
+
+test "a smaller nameplate and a new tolerance apply at the restart" with scenarios {
+  with_server(() => {
+    expect sample("a", 1000) == "OK"
+    restart_with("{flags.replace("10000", "5000")} --tolerance 0")
+    expect field(ask("script", "RUNTIME"), "seconds") == 17_280
+    expect ask("b", "SAMPLE a {now()} 960") == "OK"
+    expect field(ask("script", "RUNTIME"), "seconds") == 18_000
+  })
+}
+
+test "a restart on a full disk still answers queries" with scenarios {
+  with_server(() => {
+    expect sample("a", 1000) == "OK"
+    power_loss()
+    set_disk_fault(:full)
+    start([])
+    expect field(ask("script", "RUNTIME"), "seconds") == 34_560
+    set_disk_fault(:ok)
+  })
+}

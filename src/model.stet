@@ -12,6 +12,8 @@ import ./units { Joules, Seconds, Watts }
 
 pub shared port Oracle = state_machine.Machine<Model, Command, Query, Answer, Refusal, Report>
 
+pub data Settings is Bytes { datasheet: Datasheet, tolerance: Watts }
+
 pub type Model {
   tolerance: Watts,
   battery: Battery,
@@ -21,10 +23,10 @@ pub type Model {
 
 pub Model is Bytes
 
-pub fn Model.new(datasheet: Datasheet, tolerance: Watts) -> Model {
+pub fn Model.new(settings: Settings) -> Model {
   claim result.is_fitted()
 
-  Model { tolerance, battery: Battery.new(datasheet) }
+  Model { tolerance: settings.tolerance, battery: Battery.new(settings.datasheet) }
 }
 
 // The step covers the present load, and its runtime is no longer than that load's.
@@ -52,10 +54,18 @@ pub type Command =
   | sample(name: Name, sample: Sample, now: Moment)
   | age(today: Date)
   | record_test(Test)
+  | configure(Settings)
 
 pub Command is Bytes
 
 pub type Answer = done | ignored | tested(capacity: Joules)
+
+// A command that's refused here isn't written, so a restart on a full disk can still answer
+// queries.
+pub fn Model.precheck(self, command: Command) {
+  current = Settings { datasheet: @battery.datasheet, tolerance: @tolerance }
+  if command is :configure(settings) and settings == current { fail Refusal.unchanged }
+}
 
 pub fn Model.execute(edit self, command: Command) -> Answer {
   claim holds_runtime(old self, self)
@@ -79,6 +89,10 @@ pub fn Model.execute(edit self, command: Command) -> Answer {
     }
     :age(today) => @battery.age(today)
     :record_test(discharge) => @battery.record_test(discharge)
+    :configure(settings) => {
+      @battery.set_datasheet(settings.datasheet)
+      @tolerance = settings.tolerance
+    }
   }
 
   @refit()

@@ -1,6 +1,7 @@
-// Why the model refused a request. The client is sent the case's name.
+// Why the model refused a request. A client is sent the case's name.
 pub type Refusal =
   | future               // The sample's time is too far ahead of the server's clock.
   | no_samples           // No collector has reported a load.
   | not_installed        // By the server's clock, the batteries haven't been installed yet.
   | too_many_collectors  // There's no room for another name.
+  | unchanged            // The server was started with the settings that it already had.
