@@ -63,6 +63,21 @@ pub fn Collectors.add(edit self, name: Name, sample: Sample, now: Moment) -> Out
   :accepted
 }
 
+// Forgets a collector, and takes its load off the total.
+pub fn Collectors.retire(edit self, name: Name) {
+  claim succeeds == (old @latest).has(name)
+  claim not @latest.has(name)
+  claim every other: Text {
+    other == name or @latest.get(other) == (old @latest).get(other)
+  }
+
+  claim if fails { identical(self, old self) }
+
+  watts = @latest.get(name)?.watts else fail Refusal.unknown_collector
+  @latest.swap_remove(name)
+  @load -= watts
+}
+
 // A silent collector's last sample stays in the load, since its equipment may still be running.
 pub fn Collectors.count_silent(self, now: Moment) -> Int {
   @latest.count((_, sample) => now - sample.taken > max_sample_age)

@@ -248,3 +248,16 @@ test "a restart on a full disk still answers queries" with scenarios {
     set_disk_fault(:ok)
   })
 }
+
+test "staff retire a collector, and its load stops counting" with scenarios {
+  with_server(() => {
+    expect sample("a", 1000) == "OK" and sample("b", 1000) == "OK"
+    expect ask("a", "RETIRE b") == "ERR denied"
+    expect as_staff("RETIRE b") == "OK"
+    expect as_staff("RETIRE b") == "ERR unknown_collector"
+    expect ask("script", "RUNTIME") == "OK seconds=34560 load=1000 fitted_load=1000 silent=0"
+
+    expect as_staff("RETIRE a") == "OK"
+    expect ask("script", "RUNTIME") == "ERR no_samples"
+  })
+}

@@ -52,6 +52,7 @@ spec fn holds_runtime(before: Model, after: Model) -> Bool {
 
 pub type Command =
   | sample(name: Name, sample: Sample, now: Moment)
+  | retire(Name)
   | age(today: Date)
   | record_test(Test)
   | configure(Settings)
@@ -87,6 +88,7 @@ pub fn Model.execute(edit self, command: Command) -> Answer {
     :sample(name, sample, now) => {
       if @collectors.add(name, sample, now) is :ignored { return :ignored }
     }
+    :retire(name) => @collectors.retire(name)
     :age(today) => @battery.age(today)
     :record_test(discharge) => @battery.record_test(discharge)
     :configure(settings) => {
@@ -144,6 +146,7 @@ pub fn Model.look_up(self, query: Query) -> Report {
 }
 
 fn Model.runtime(self, now: Moment) -> Runtime? {
+  if @collectors.latest.is_empty() { return none }
   step = try @step
   Runtime {
     seconds: step.runtime,

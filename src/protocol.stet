@@ -23,7 +23,8 @@ pub fn parse(line: [u8], now: Moment) -> Request {
     ["STATUS"] => :query(:status(now))
     ["STAFF", token] => :sign_in(token)
     ["TEST", ..] => parse_test(words[1..], now)
-    ["STATUS", ..] | ["STAFF", ..] => none
+    ["RETIRE", name] => Name.of(name).map(valid => Request.staff_command(:retire(valid)))
+    ["STATUS", ..] | ["STAFF", ..] | ["RETIRE", ..] => none
     else => :unknown
   }
 

@@ -20,6 +20,8 @@ test "a request with a wrong argument is told so" {
     "RUNTIME 1 2",
     "STATUS now",
     "STAFF",
+    "RETIRE",
+    "RETIRE a/b",
     "TEST 0 60",
     "TEST 1000",
     "TEST 1000 10000001",
