@@ -261,3 +261,20 @@ test "staff retire a collector, and its load stops counting" with scenarios {
     expect ask("script", "RUNTIME") == "ERR no_samples"
   })
 }
+
+test "months of history outlast a restart, and hold no ignored sample" with scenarios {
+  with_server(() => {
+    expect sample("a", 1000) == "OK" and sample("b", 500) == "OK"
+    expect sample("a", 9000, age: 1h) == "OK ignored"
+    move_clock(24h * 184)
+    expect sample("a", 2000) == "OK"
+    if each(true, false) { power_loss() }
+    start([])
+
+    expect ask("dashboard", "HISTORY 2027-01-01T00:00:00Z 2028-01-01T00:00:00Z") == """
+      OK rows=2
+      2027-03-01T09:00:00.000Z low=1000 mean=1250 peak=1500 samples=2
+      2027-09-01T09:00:00.000Z low=2500 mean=2500 peak=2500 samples=1
+      """
+  })
+}

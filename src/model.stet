@@ -7,6 +7,7 @@ import server/state_machine
 import ./battery { Battery, Datasheet, Test }
 import ./collectors { Collectors, Name, Sample }
 import ./fit { Step }
+import ./history { History, Page }
 import ./refusal { Refusal }
 import ./units { Joules, Seconds, Watts }
 
@@ -19,6 +20,7 @@ pub type Model {
   battery: Battery,
   collectors: Collectors = Collectors.new(),
   step: Step? = none,  // There's none until the first sample.
+  history: History = History.new(),
 }
 
 pub Model is Bytes
@@ -87,6 +89,7 @@ pub fn Model.execute(edit self, command: Command) -> Answer {
   match command {
     :sample(name, sample, now) => {
       if @collectors.add(name, sample, now) is :ignored { return :ignored }
+      @history.record(now, @collectors.load)
     }
     :retire(name) => @collectors.retire(name)
     :age(today) => @battery.age(today)
@@ -110,12 +113,17 @@ fn Model.refit(edit self) {
 
 // ## Queries
 
-pub type Query = runtime(now: Moment) | runtime_at(Watts) | status(now: Moment)
+pub type Query =
+  | runtime(now: Moment)
+  | runtime_at(Watts)
+  | status(now: Moment)
+  | history(from: Moment, to: Moment)
 
 pub type Report =
   | runtime(Runtime)
   | runtime_at(seconds: Seconds, load: Watts)
   | status(Status)
+  | history(Page)
   | refused(Refusal)
 
 pub data Runtime { seconds: Seconds, load: Watts, fitted_load: Watts, silent: Int }
@@ -142,6 +150,7 @@ pub fn Model.look_up(self, query: Query) -> Report {
     :runtime(now) => :runtime(@runtime(now) else return :refused(:no_samples))
     :runtime_at(load) => :runtime_at(@battery.runtime(load), load)
     :status(now) => :status(@status(now))
+    :history(from, to) => :history(@history.page(from, to))
   }
 }
 

@@ -2,6 +2,7 @@
 import time
 import ./battery { Test, TestSeconds, TestWatts }
 import ./collectors { Name, Sample }
+import ./history { Page }
 import ./model { Answer, Command, Query, Report, Runtime, Status }
 import ./units { CollectorWatts, Watts, joules_per_watt_hour }
 
@@ -21,6 +22,7 @@ pub fn parse(line: [u8], now: Moment) -> Request {
     ["RUNTIME"] => :query(:runtime(now))
     ["RUNTIME", ..] => parse_runtime_at(words[1..])
     ["STATUS"] => :query(:status(now))
+    ["HISTORY", ..] => parse_history(words[1..])
     ["STAFF", token] => :sign_in(token)
     ["TEST", ..] => parse_test(words[1..], now)
     ["RETIRE", name] => Name.of(name).map(valid => Request.staff_command(:retire(valid)))
@@ -44,6 +46,11 @@ fn parse_sample(arguments: [Str], now: Moment) -> Request? {
 fn parse_runtime_at(arguments: [Str]) -> Request? {
   [watts] = arguments else return none
   :query(:runtime_at(try Watts.of(try watts.parse_digits(10))))
+}
+
+fn parse_history(arguments: [Str]) -> Request? {
+  [from, to] = arguments else return none
+  :query(:history(try time.parse(from), try time.parse(to)))
 }
 
 fn parse_test(arguments: [Str], now: Moment) -> Request? {
@@ -72,6 +79,7 @@ pub fn format_report(report: Report) -> Text {
     }
     :runtime_at(seconds, load) => "OK seconds={seconds} load={load}\n"
     :status(status) => format_status(status)
+    :history(page) => format_history(page)
     :refused(refusal) => format_error(refusal.name)
   }
 }
@@ -87,6 +95,17 @@ fn format_status(status: Status) -> Text {
   ]
 
   "OK {fields.join(" ")}\n"
+}
+
+fn format_history(page: Page) -> Text {
+  var reply = "OK rows={page.rows.size}"
+  if page.next is some(start) { reply.add(" next={start}") }
+  reply.add("\n")
+  for row in page.rows {
+    reply.add("{row.start} low={row.low} mean={row.mean} peak={row.peak} samples={row.samples}\n")
+  }
+
+  reply
 }
 
 pub fn format_error(word: Str) -> Text { "ERR {word}\n" }

@@ -19,6 +19,8 @@ test "a request with a wrong argument is told so" {
     "RUNTIME 100000000001",
     "RUNTIME 1 2",
     "STATUS now",
+    "HISTORY 2027-01-15T08:00:00Z",
+    "HISTORY 2027-01-15 2027-01-16",
     "STAFF",
     "RETIRE",
     "RETIRE a/b",
@@ -33,3 +35,4 @@ test "a request with a wrong argument is told so" {
 expect parse("", noon) == :unknown
 expect parse("GET / HTTP/1.1", noon) == :unknown
 expect parse([0xff], noon) == :unknown
+expect format_history(Page { rows: [], next: noon }) == "OK rows=0 next=2027-01-15T08:00:00.000Z\n"
