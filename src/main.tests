@@ -278,3 +278,26 @@ test "months of history outlast a restart, and hold no ignored sample" with scen
       """
   })
 }
+
+test "whatever fails, what was confirmed is kept and a steady runtime doesn't rise" with scenarios {
+  with_server(() => {
+    expect sample("a", 1000) == "OK"
+    expect ask("ann", "STAFF {token}") == "OK"
+    (higher, discharge, during) = simulate(
+      () => tasks.all(
+        () => sample("a", 1050),
+        () => ask("ann", "TEST 1000 28800"),
+        () => ask("script", "RUNTIME"),
+      )
+    )
+
+    expect ask("b", "SAMPLE a {now()} 950") == "OK"
+    power_loss()
+    start([])
+    after = ask("c", "RUNTIME")
+    expect field(after, "load") == 950
+    if higher == "OK" { expect field(after, "fitted_load") == 1050 }
+    if discharge.starts_with("OK") { expect status("capacity_wh") == 8000 }
+    if during.starts_with("OK") { expect field(after, "seconds") <= field(during, "seconds") }
+  })
+}

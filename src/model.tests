@@ -1,0 +1,115 @@
+// Runs generated commands, and checks the rules on what clients would be told.
+import bytes
+import ./battery { Percent, TestSeconds }
+import ./peukert { Curve, Exponent }
+
+// The ranges are small, so that times tie and loads often stay within the tolerance.
+type Unit = east | west
+type Second = Int where 0 <= it <= 5
+type Hundreds = Int where 0 <= it <= 12
+type Day = Int where 0 <= it <= 4000
+type Scale = Int where 1 <= it <= 3
+
+type Action =
+  | sample(Unit, Second, Hundreds)
+  | retire(Unit)
+  | set_date(Day)
+  | discharge(Scale, TestSeconds)
+  | restart(Scale, Exponent, Percent)
+
+const tolerance = 100
+const hypothetical_loads: [Watts; 6] = [0, 1, 500, 501, 2000, 1_000_000]
+
+fn settings_for(scale: Scale, exponent: Exponent, yearly_fade: Percent) -> Settings {
+  datasheet = Datasheet {
+    nameplate: 3_600_000 * scale,
+    curve: Curve { rated_watts: 500 * scale, exponent },
+    installed: Date.from_day_number(0),
+    yearly_fade,
+  }
+
+  Settings { datasheet, tolerance }
+}
+
+fn Model.hypothetical_runtimes(self) -> List<Int> {
+  hypothetical_loads.map(load => {
+    :runtime_at(seconds, _) = @look_up(:runtime_at(load)) else panic("no runtime")
+    Int(seconds)
+  })
+}
+
+// The plain version of the collectors, which keeps every sample in the order that it came.
+data Received { unit: Unit, second: Second, watts: Int }
+
+fn plain_load(received: [Received]) -> Int {
+  Unit.all.sum(unit => {
+    own = received.filter(each => each.unit == unit).sorted_by(each => each.second)
+    own.last()?.watts else 0
+  })
+}
+
+fn is_steady(loads: [Int]) -> Bool { (loads.max() else 0) - (loads.min() else 0) <= 2 * tolerance }
+
+test "the rules hold after any commands" (actions: List<Action>) {
+  var model = Model.new(settings_for(2, 1.2, 4)), today = Date.from_day_number(0)
+  var received = List<Received>(), ignored = 0, steady_loads = List<Int>(), told: Int? = none
+  now = Moment.from_seconds(10)
+  for action in actions {
+    earlier_runtimes = model.hypothetical_runtimes()
+    earlier_capacity = model.status(now).capacity
+    match action {
+      :sample(unit, second, hundreds) => {
+        if received.any(each => each.unit == unit and each.second > second) { ignored += 1 }
+        received.push(Received { unit, second, watts: hundreds * 100 })
+        sample = Sample { taken: Moment.from_seconds(second), watts: hundreds * 100 }
+        _ = model.execute(:sample(unit.name, sample, now))
+      }
+      :retire(unit) => if received.any(each => each.unit == unit) {
+        received.retain(each => each.unit != unit)
+        _ = model.execute(:retire(unit.name))
+      }
+      :set_date(day) => {
+        today = Date.from_day_number(day)
+        _ = model.execute(:age(today))
+      }
+      :discharge(scale, seconds) => {
+        _ = model.execute(:record_test(Test { date: today, watts: 500 * scale, seconds }))
+      }
+      :restart(scale, exponent, fade) => {
+        model = bytes.try_decode<Model>(bytes.encode(model)) else panic("it can't be read back")
+        _ = model.execute(:configure(settings_for(scale, exponent, fade)))
+      }
+    }
+
+    status = model.status(now)
+    load = plain_load(received)
+    expect status.load == load and status.ignored == ignored
+    expect status.capacity <= status.nameplate
+
+    runtimes = model.hypothetical_runtimes()
+    expect runtimes.reversed().is_sorted()
+    if action is not :discharge(_, _) {
+      expect status.capacity <= earlier_capacity
+      for i, seconds in runtimes { expect seconds <= earlier_runtimes[i] }
+    }
+
+    if received.is_empty() and steady_loads.is_empty() { continue }
+    steady_loads.push(load)
+    has_moved = not is_steady(steady_loads)
+    if has_moved {
+      steady_loads = [load]
+      told = none
+    }
+
+    report = model.look_up(:runtime(now))
+    expect (report is :runtime(_)) == not received.is_empty()
+    :runtime(runtime) = report else continue
+    expect runtime.seconds * load <= status.capacity
+    if told is some(seconds) { expect runtime.seconds <= seconds }
+    if has_moved {
+      expect model.look_up(:runtime_at(load)) == :runtime_at(runtime.seconds, load)
+    }
+
+    told = runtime.seconds
+  }
+}
