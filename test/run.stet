@@ -1,0 +1,82 @@
+// Runs the built server at its largest size: every collector at its highest load, in bursts over
+// many real sockets. It then kills the server, and checks that nothing confirmed was lost.
+import exec
+import net
+import settings
+import streams
+
+const connections = 200
+const collectors_per_connection = 50
+const rounds = 10
+
+type Client { socket: net.Conn, lines: streams.LineReader }
+
+fn connect(port: net.Port) -> Client {
+  Client { socket: net.connect("127.0.0.1", port), lines: streams.LineReader.new(256) }
+}
+
+fn Client.reply(edit self) -> Text {
+  if not @socket.next_line(edit @lines) { panic("the server closed the connection") }
+  @lines.line().utf8_lossy()
+}
+
+fn Client.check(edit self, request: Str, expected_start: Str) {
+  @socket.add("{request}\n")
+  reply = @reply()
+  if not reply.starts_with(expected_start) { panic("{request} got {reply}") }
+}
+
+fn start_server(port: net.Port) -> exec.Child {
+  program = Env.get("PROGRAM") else panic("PROGRAM isn't set")
+  battery = "--nameplate-wh 100000000 --rated-watts 100000000000 --installed 2020-01-01"
+  arguments = "--listen 127.0.0.1:{port} {battery} --yearly-fade 0"
+  command = exec.any_program(program, arguments.words().map(word => copy word))
+  :started(server) = exec.start(command, exec.Start { output: :pipe, error: :inherit })
+    else panic("the server didn't start")
+  if Exec.stream(server, :output)?.next() is none { panic("the server didn't start") }
+  server
+}
+
+fn stream_samples(port: net.Port, now: Moment) {
+  var clients = List.filled_by(connections, _ => connect(port))
+  for round in 0..rounds {
+    for i, client in clients {
+      lines = List.filled_by(
+        collectors_per_connection,
+        j => "SAMPLE pdu-{i}-{j} {now + 1ms * round} 10000000\n",
+      )
+      client.socket.add(lines.join(""))
+    }
+
+    for edit client in clients {
+      for _ in 0..collectors_per_connection {
+        if client.reply() != "OK" { panic("a sample wasn't accepted") }
+      }
+    }
+  }
+}
+
+fn check_answers(edit client: Client) {
+  client.check("RUNTIME", "OK seconds=3 load=100000000000 fitted_load=100000000000 ")
+  client.check("RUNTIME 0", "OK seconds=360000000000 load=0")
+  client.check("RUNTIME 100000000000", "OK seconds=3 ")
+  client.check("STATUS", "OK load=100000000000 collectors=10000 ")
+}
+
+fn main() {
+  port = settings.port("PORT") else panic("PORT isn't set")
+  now = Clock.now()
+  first_server = start_server(port)
+  stream_samples(port, now)
+  var client = connect(port)
+  client.check("SAMPLE one-more {now} 1", "ERR too_many_collectors")
+  check_answers(edit client)
+  _ = exec.stop(first_server, :kill, 10s)
+
+  second_server = start_server(port)
+  client = connect(port)
+  check_answers(edit client)
+  client.check("SAMPLE pdu-0-0 {now} 1", "OK ignored")
+  client.check("HISTORY 0000-01-01T00:00:00Z 9999-12-31T23:59:59Z", "OK rows=")
+  if exec.stop(second_server, :term, 10s) is not :exited(0) { panic("it didn't stop cleanly") }
+}
