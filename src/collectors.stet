@@ -58,8 +58,10 @@ pub fn Collectors.add(edit self, name: Name, sample: Sample, now: Moment) -> Out
 
   if sample.taken > now + max_clock_lead { fail Refusal.future }
   if previous is none and @latest.size >= max_collectors { fail Refusal.too_many_collectors }
-  @load = @load - (previous?.watts else 0) + sample.watts
+  load = @load - (previous?.watts else 0) + sample.watts
   @latest[name] = sample
+  prove @latest.values().sum(each => each.watts) <= @latest.size * units.max_collector_watts
+  @load = load
   :accepted
 }
 

@@ -32,7 +32,7 @@ pub fn History.record(edit self, now: Moment, load: Watts) {
   if @periods.size > max_periods { _ = @periods.pop_first() }
 }
 
-pub data Row { start: Moment, low: Watts, mean: Int, peak: Watts, samples: Int }
+pub data Row { start: Moment, low: Watts, mean: Watts, peak: Watts, samples: Int }
 
 // If there are more rows, `next` is where they start.
 pub data Page { rows: List<Row>, next: Moment? }
@@ -42,7 +42,7 @@ pub fn History.page(self, from: Moment, to: Moment) -> Page {
   var rows = List<Row>()
   for (start, period) in @periods.iter().at_least(from).less_than(to).pairs() {
     if rows.size == max_page_size { return Page { rows, next: start } }
-    mean = Int(period.sum / period.samples)
+    mean = Watts.of(period.sum / period.samples) else panic("a mean of loads is a load")
     rows.push(Row { start, low: period.low, mean, peak: period.peak, samples: period.samples })
   }
 

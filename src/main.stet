@@ -1,4 +1,8 @@
 // Starts the model from its saved data, and serves collectors and clients on one port.
+
+// A panic in the model would end the process, so its guards are proved.
+must only panic explicitly
+
 import cli
 import error
 import net
