@@ -18,8 +18,36 @@ pub spec fn Step.is_around(self, level: Int, tolerance: Int) -> Bool {
   level - tolerance <= @low and @peak <= level + tolerance
 }
 
+// The step has had this load and no other, and no earlier runtime holds it down.
+pub spec fn Step.starts_at(self, load: Watts, battery: Battery) -> Bool {
+  @low == load and @peak == load and @runtime == battery.runtime(load)
+}
+
+// The load is near enough to the step's for them all to be within the tolerance of one level.
+pub spec fn Step.has_room_for(self, load: Int, tolerance: Int) -> Bool {
+  max(@peak, load) - min(@low, load) <= 2 * tolerance
+}
+
+// A step widens just enough to take in each load that it has room for. Any other starts a new one.
+pub spec fn follows(
+  previous: Step?,
+  next: Step,
+  load: Watts,
+  tolerance: Int,
+  battery: Battery,
+) -> Bool {
+  if previous is some(step) and step.has_room_for(load, tolerance) {
+    next.low == min(step.low, load)
+      and next.peak == max(step.peak, load)
+      and next.runtime == min(step.runtime, battery.runtime(next.peak))
+  } else {
+    next.starts_at(load, battery)
+  }
+}
+
 // Returns the step that follows a change to the load or to the batteries.
 pub fn next_step(previous: Step?, load: Watts, tolerance: Watts, battery: Battery) -> Step {
+  claim follows(previous, result, load, tolerance, battery)
   claim result.low <= load <= result.peak <= load + 2 * tolerance
   claim result.runtime <= battery.runtime(result.peak)
 

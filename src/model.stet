@@ -1,6 +1,8 @@
 // All that the server knows, and the commands that change it. One task owns the Model, and logs
 // each command before it's answered. Commands are run again after a crash, so each carries its own
 // time.
+part promises
+
 import bytes { Bytes }
 import time { Date }
 import server/state_machine
@@ -26,15 +28,19 @@ pub type Model {
 pub Model is Bytes
 
 pub fn Model.new(settings: Settings) -> Model {
-  claim result.is_fitted()
+  claim result.is_fitted() and result.step is none
+  claim result.tolerance == settings.tolerance and result.battery.datasheet == settings.datasheet
 
   Model { tolerance: settings.tolerance, battery: Battery.new(settings.datasheet) }
 }
 
-// The step covers the present load, and its runtime is no longer than that load's.
+// The step covers the present load, is no wider than the tolerance allows, and has a runtime that's
+// no longer than that load's or its peak's. A new model is fitted, and every command keeps it so.
 spec fn Model.is_fitted(self) -> Bool {
   step = @step else return @collectors.latest.size == 0
-  step.low <= @collectors.load <= step.peak and step.runtime <= @battery.runtime(@collectors.load)
+  step.low <= @collectors.load <= step.peak <= step.low + 2 * @tolerance
+    and step.runtime <= @battery.runtime(@collectors.load)
+    and step.runtime <= @battery.runtime(step.peak)
 }
 
 // If the new load and those of the step so far are all within the tolerance of a level, the step
@@ -48,6 +54,13 @@ spec fn holds_runtime(before: Model, after: Model) -> Bool {
       next.is_around(level, tolerance) and next.runtime <= step.runtime
     }
   }
+}
+
+// The first step starts at the first sample, and from then on the steps follow the load.
+spec fn follows_load(before: Model, after: Model) -> Bool {
+  if before.step is none and after.collectors.latest.size == 0 { return after.step is none }
+  after.step is some(next)
+    and fit.follows(before.step, next, after.collectors.load, after.tolerance, after.battery)
 }
 
 // ## Commands
@@ -72,7 +85,9 @@ pub fn Model.precheck(self, command: Command) {
 
 pub fn Model.execute(edit self, command: Command) -> Answer {
   claim holds_runtime(old self, self)
-  claim if (old self).is_fitted() { @is_fitted() }
+  claim if (old self).is_fitted() { @is_fitted() and follows_load(old self, self) }
+  claim @tolerance
+    == if command is :configure(settings) { settings.tolerance } else { old @tolerance }
   claim command is :record_test(_) or battery.has_not_risen(old @battery, @battery)
   claim if fails { identical(self, old self) }
 
@@ -138,8 +153,15 @@ pub data Status {
 }
 
 pub fn Model.look_up(self, query: Query) -> Report {
-  claim if query is :runtime(_) and @collectors.latest.size > 0 and @step is some(step) {
-    result is :runtime(runtime) and runtime.seconds == step.runtime
+  claim if query is :runtime(_) {
+    if @collectors.latest.size > 0 and @step is some(step) {
+      result is :runtime(runtime)
+        and runtime.seconds == step.runtime
+        and runtime.fitted_load == step.peak
+        and runtime.load == @collectors.load
+    } else {
+      result is :refused(:no_samples)
+    }
   }
 
   claim if query is :runtime_at(load) {

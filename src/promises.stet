@@ -1,0 +1,85 @@
+// The rules as a client sees them: what its queries are told, over any number of commands. They're
+// only proved, and none of this file is run.
+part of model
+
+// Returns the model after a command, whether or not that was refused. To a proof, the result is
+// none if the command ends the process, as by running out of memory.
+fn Model.after(self, command: Command) -> Model? {
+  var next = copy self
+  _ = next.execute(command) catch _ {}
+  next
+}
+
+// ## A steady load
+
+spec fn Model.is_at_start_of_step(self) -> Bool {
+  @step is some(step) and step.starts_at(@collectors.load, @battery)
+}
+
+// A step starts at the first sample, whenever the load jumps, and whenever the runtime rises.
+pub proof fn where_steps_start(before: Model, command: Command, after: Model, now: Moment) {
+  require before.is_fitted(), identical(before.after(command), some(after))
+
+  claim if before.step is none and after.collectors.latest.size > 0 { after.is_at_start_of_step() }
+  claim if (after.collectors.load - before.collectors.load).abs() > 2 * after.tolerance {
+    after.is_at_start_of_step()
+  }
+
+  claim if before.look_up(:runtime(now)) is :runtime(earlier)
+      and after.look_up(:runtime(now)) is :runtime(later)
+      and later.seconds > earlier.seconds {
+    after.is_at_start_of_step()
+  }
+}
+
+// A run is a model, followed by the model after each of some commands.
+spec fn is_run(models: [Model], commands: [Command]) -> Bool {
+  models.size == commands.size + 1
+    and every i, command in commands { identical(models[i].after(command), some(models[i + 1])) }
+}
+
+// A step has just started, and the load then stays within the tolerance of a level.
+spec fn is_steady(models: [Model], level: Int) -> Bool {
+  models.size > 0 and models[0].is_at_start_of_step() and every model in models {
+    model.tolerance == models[0].tolerance
+      and (model.collectors.load - level).abs() <= model.tolerance
+  }
+}
+
+// In a steady run, no query is told a longer runtime than an earlier one was.
+pub proof fn steady_runtime_never_rises(
+  models: [Model],
+  commands: [Command],
+  level: Int,
+  earlier: (Size, Moment),
+  later: (Size, Moment),
+) {
+  require is_run(models, commands), is_steady(models, level), earlier.0 <= later.0 < models.size
+  claim if models[earlier.0].look_up(:runtime(earlier.1)) is :runtime(first)
+      and models[later.0].look_up(:runtime(later.1)) is :runtime(second) {
+    second.seconds <= first.seconds
+  }
+
+  step_goes_on(models, commands, level, earlier.0, later.0)
+}
+
+proof fn step_goes_on(
+  models: [Model],
+  commands: [Command],
+  level: Int,
+  earlier: Size,
+  later: Size,
+) {
+  require is_run(models, commands), is_steady(models, level), earlier <= later < models.size
+  claim models[earlier].step is some(first)
+    and models[later].step is some(second)
+    and second.is_around(level, models[0].tolerance)
+    and second.runtime <= first.runtime
+  decreases later
+
+  if later > 0 {
+    step_goes_on(models, commands, level, min(earlier, later - 1), later - 1)
+    prove identical(models[later - 1].after(commands[later - 1]), some(models[later]))
+    prove holds_runtime(models[later - 1], models[later])
+  }
+}
