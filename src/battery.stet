@@ -44,19 +44,25 @@ pub type Battery {
 
 pub Battery is Bytes
 
-// The capacity is no higher than it was, at the rated load or at any other.
+// The capacity is no higher than it was, and nor is what's delivered at any load.
 pub spec fn has_not_risen(before: Battery, after: Battery) -> Bool {
   after.capacity <= before.capacity
-    and every load: Watts { after.share_at(load) <= before.share_at(load) }
+    and (every load: Watts { after.share_at(load) <= before.share_at(load) })
+    and every load: Watts {
+      after.derated_capacity(load) <= before.derated_capacity(load)
+    }
 }
 
 pub fn Battery.new(datasheet: Datasheet) -> Battery {
+  claim result.datasheet == datasheet and result.capacity == datasheet.nameplate
+
   Battery { datasheet, capacity: datasheet.nameplate }
 }
 
 // Whatever lowers the capacity applies at once. Whatever would raise it waits for the next test.
 pub fn Battery.set_datasheet(edit self, datasheet: Datasheet) {
   claim @datasheet == datasheet
+  claim @capacity == min(old @capacity, datasheet.nameplate)
 
   if datasheet.curve != @datasheet.curve { @former_curves.push_unique(@datasheet.curve) }
   @capacity = min(@capacity, datasheet.nameplate)
@@ -84,6 +90,15 @@ fn least_share(current: Curve, former: [Curve], load: Watts) -> Share {
 pub fn Battery.derated_capacity(self, load: Watts) -> Joules {
   claim result <= @capacity <= @datasheet.nameplate
 
+  // It's the least that any curve gives, of the present one and those since the last test.
+  claim every curve in [@datasheet.curve] + @former_curves {
+    result <= @capacity * curve.share_at(load) / whole
+  }
+
+  claim any curve in [@datasheet.curve] + @former_curves {
+    result == @capacity * curve.share_at(load) / whole
+  }
+
   @capacity * @share_at(load) / whole
 }
 
@@ -94,6 +109,7 @@ pub fn Battery.runtime(self, load: Watts) -> Seconds {
 
   // It's not short by a whole second.
   claim if load > 0 { (result + 1) * load > @derated_capacity(load) }
+  claim if load == 0 { result == @derated_capacity(0) }
 
   @derated_capacity(load) / max(load, 1)
 }

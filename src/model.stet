@@ -164,9 +164,7 @@ pub fn Model.look_up(self, query: Query) -> Report {
     }
   }
 
-  claim if query is :runtime_at(load) {
-    result is :runtime_at(seconds, _) and seconds == @battery.runtime(load)
-  }
+  claim if query is :runtime_at(load) { result == :runtime_at(@battery.runtime(load), load) }
 
   match query {
     :runtime(now) => :runtime(@runtime(now) else return :refused(:no_samples))

@@ -83,3 +83,38 @@ proof fn step_goes_on(
     prove holds_runtime(models[later - 1], models[later])
   }
 }
+
+// ## Capacity
+
+// Unless it's a capacity test, no command lengthens the runtime at any hypothetical load.
+pub proof fn only_a_test_raises_a_runtime(
+  before: Model,
+  command: Command,
+  after: Model,
+  load: Watts,
+) {
+  require identical(before.after(command), some(after)), command is not :record_test(_)
+  claim after.battery.derated_capacity(load) <= before.battery.derated_capacity(load)
+  claim before.look_up(:runtime_at(load)) is :runtime_at(earlier, _)
+    and after.look_up(:runtime_at(load)) is :runtime_at(later, _)
+    and later <= earlier
+}
+
+pub proof fn higher_load_is_told_no_longer(model: Model, lower: Watts, higher: Watts) {
+  require lower <= higher
+  claim model.look_up(:runtime_at(lower)) is :runtime_at(longer, _)
+    and model.look_up(:runtime_at(higher)) is :runtime_at(shorter, _)
+    and shorter <= longer
+
+  battery.higher_load_runs_no_longer(model.battery, lower, higher)
+}
+
+// The runtime at the present load takes no more energy than the batteries would deliver at it.
+pub proof fn runtime_has_the_energy(model: Model, now: Moment) {
+  require model.is_fitted()
+
+  spec load = model.collectors.load
+  claim if model.look_up(:runtime(now)) is :runtime(runtime) {
+    runtime.seconds * load <= model.battery.derated_capacity(load)
+  }
+}
