@@ -31,8 +31,8 @@
   mean is over those samples, and not over time. A quarter of an hour with no samples has no row,
   and the latest 400 days' worth of rows are kept.
 - A test is dated when it's recorded, and refused if that's before `--installed`. One that shows
-  more than the nameplate counts as the nameplate. Batteries under a year old are taken as a year
-  old when the yearly loss is worked out.
+  more than the nameplate counts as the nameplate, and one of 0 seconds leaves no capacity.
+  Batteries under a year old are taken as a year old when the yearly loss is worked out.
 - Aging follows the date in UTC, and is brought up to date at each start and every ten minutes. It's
   never undone, so a clock that was wrongly set ahead costs capacity until the next test.
 - Tests and retirements are logged with the staff member's name. Without `STAFF_TOKENS`, nobody is

@@ -146,14 +146,25 @@ fn Battery.projected_capacity(self, today: Date) -> Joules {
 
 // ## Capacity tests
 
+pub spec fn Battery.agrees_with(self, discharge: Test) -> Bool {
+  runtime = @runtime(discharge.watts)
+
+  // At the test's own load, the batteries aren't promised to last longer than they just did. Nor
+  // is it over a second less, unless they did better than their nameplate.
+  runtime <= discharge.seconds
+    and (runtime >= discharge.seconds - 1 or @capacity == @datasheet.nameplate)
+    // Batteries that carried nothing aren't promised for any load.
+    and (discharge.seconds > 0 or @capacity == 0)
+}
+
 // Sets the capacity to what the test measured, and the yearly loss to the average since the
 // batteries were new.
 pub fn Battery.record_test(edit self, discharge: Test) {
   claim fails == (discharge.date < old @datasheet.installed)
   claim if fails { identical(self, old self) }
 
-  // At the test's own load, the batteries aren't promised to last longer than they just did.
-  claim if succeeds { @runtime(discharge.watts) <= discharge.seconds }
+  claim @datasheet == old @datasheet
+  claim if succeeds { @agrees_with(discharge) }
 
   if discharge.date < @datasheet.installed { fail Refusal.not_installed }
   capacity = @datasheet.measured_capacity(discharge)
@@ -170,6 +181,7 @@ pub fn Battery.record_test(edit self, discharge: Test) {
 // Returns what a test would have delivered at the rated load, up to the nameplate.
 fn Datasheet.measured_capacity(self, discharge: Test) -> Joules {
   delivered = discharge.watts * discharge.seconds
+  if delivered == 0 { return 0 }
   share = @curve.share_at(discharge.watts)
   if delivered > @nameplate or delivered * whole >= @nameplate * share { return @nameplate }
   delivered * whole / share

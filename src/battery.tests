@@ -85,6 +85,15 @@ test "a new battery's shortfall is spread over a year" {
 
 test "batteries that carried nothing have no capacity" { expect tested(10, 1000, 0) == (0, 0) }
 
+test "carrying nothing isn't a pass, even at a load where the law expects nothing" {
+  var battery =
+    Battery.new(Datasheet { ..datasheet(), curve: Curve { rated_watts: 1000, exponent: 2 } })
+
+  battery.age(day(3650))
+  battery.record_test(Test { date: day(3650), watts: 2_000_000_000, seconds: 0 })
+  expect battery.watt_hours() == 0
+}
+
 expect tested(-1, 1000, 36_000) fails :not_installed
 
 test "a better datasheet changes nothing until a test" {

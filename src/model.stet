@@ -91,6 +91,15 @@ pub fn Model.execute(edit self, command: Command) -> Answer {
   claim command is :record_test(_) or battery.has_not_risen(old @battery, @battery)
   claim if fails { identical(self, old self) }
 
+  // A test is always taken, once the batteries are installed.
+  claim if command is :record_test(discharge) {
+    if discharge.date < old @battery.datasheet.installed {
+      fails
+    } else {
+      succeeds and result == :tested(@battery.capacity) and @battery.agrees_with(discharge)
+    }
+  }
+
   // A sample that's older than its collector's last one changes only the count.
   claim if command is :sample(name, sample, _)
       and (old @collectors).latest.get(name) is some(last)
