@@ -128,7 +128,19 @@ pub proof fn higher_load_runs_no_longer(battery: Battery, lower: Watts, higher: 
 
 // ## Aging
 
+// The capacity after a day's aging has lost at least what the datasheet says, counting from the
+// last test or from new. The fade is in hundredths of a percent for each 365 days.
+pub spec fn Battery.has_aged_to(self, today: Date) -> Bool {
+  nameplate = @datasheet.nameplate
+  days = time.days_between(@last_test?.date else @datasheet.installed, today)
+  loss = (@last_test?.capacity else nameplate) - @capacity
+  @capacity == 0 or loss * 10_000 * 365 >= nameplate * @datasheet.yearly_fade.units * days
+}
+
 pub fn Battery.age(edit self, today: Date) {
+  claim @has_aged_to(today)
+  claim identical(self, Battery { ..old self, capacity: @capacity })
+
   @capacity = min(@capacity, @projected_capacity(today))
 }
 
@@ -164,6 +176,10 @@ pub fn Battery.record_test(edit self, discharge: Test) {
   claim if fails { identical(self, old self) }
 
   claim @datasheet == old @datasheet
+  claim if succeeds {
+    @last_test is some(start) and start.date == discharge.date and start.capacity == @capacity
+  }
+
   claim if succeeds { @agrees_with(discharge) }
 
   if discharge.date < @datasheet.installed { fail Refusal.not_installed }

@@ -79,6 +79,11 @@ pub type Answer = done | ignored | tested(capacity: Joules)
 // A command that's refused here isn't written, so a restart on a full disk can still answer
 // queries.
 pub fn Model.precheck(self, command: Command) {
+  claim fails
+    == (command is :configure(settings)
+      and settings.datasheet == @battery.datasheet
+      and settings.tolerance == @tolerance)
+
   current = Settings { datasheet: @battery.datasheet, tolerance: @tolerance }
   if command is :configure(settings) and settings == current { fail Refusal.unchanged }
 }
@@ -90,6 +95,11 @@ pub fn Model.execute(edit self, command: Command) -> Answer {
     == if command is :configure(settings) { settings.tolerance } else { old @tolerance }
   claim command is :record_test(_) or battery.has_not_risen(old @battery, @battery)
   claim if fails { identical(self, old self) }
+
+  claim if command is :age(today) { succeeds and @battery.has_aged_to(today) }
+  claim if command is :sample(_, _, _) | :retire(_) { identical(@battery, old @battery) }
+  claim @battery.datasheet
+    == if command is :configure(settings) { settings.datasheet } else { old @battery.datasheet }
 
   // A test is always taken, once the batteries are installed.
   claim if command is :record_test(discharge) {
