@@ -27,11 +27,15 @@ pub Collectors is Bytes
 
 pub fn Collectors.new() -> Collectors { Collectors {} }
 
+pub spec fn Collectors.has_room_for(self, name: Text) -> Bool {
+  @latest.has(name) or @latest.size < 10_000
+}
+
 pub type Outcome = accepted | ignored
 
 pub fn Collectors.add(edit self, name: Name, sample: Sample, now: Moment) -> Outcome {
   spec is_older = (old @latest).get(name) is some(last) and sample.taken < last.taken
-  spec has_room = (old @latest).has(name) or old @latest.size < max_collectors
+  spec has_room = (old self).has_room_for(name)
 
   // An older sample is counted, and changes nothing else.
   claim if is_older {
@@ -68,7 +72,7 @@ pub fn Collectors.add(edit self, name: Name, sample: Sample, now: Moment) -> Out
 // Forgets a collector, and takes its load off the total.
 pub fn Collectors.retire(edit self, name: Name) {
   claim succeeds == (old @latest).has(name)
-  claim not @latest.has(name)
+  claim not @latest.has(name) and @ignored == old @ignored
   claim every other: Text {
     other == name or @latest.get(other) == (old @latest).get(other)
   }
@@ -82,5 +86,7 @@ pub fn Collectors.retire(edit self, name: Name) {
 
 // A silent collector's last sample stays in the load, since its equipment may still be running.
 pub fn Collectors.count_silent(self, now: Moment) -> Int {
+  claim result == @latest.values().count(sample => now - sample.taken > 2m)
+
   @latest.count((_, sample) => now - sample.taken > max_sample_age)
 }

@@ -72,6 +72,23 @@ test "a shutdown doesn't wait for an idle client" with scenarios {
   })
 }
 
+test "STATUS gives every figure, even for worn-out batteries after a power failure" with scenarios {
+  with_server(() => {
+    expect ask("dashboard", "STATUS")
+      == "OK load=0 collectors=0 silent=0 ignored=0 capacity_wh=9600 nameplate_wh=10000"
+
+    expect sample("a", 500, age: 3m) == "OK" and sample("b", 70) == "OK"
+    for _ in 0..3 { expect sample("b", 9000, age: 1h) == "OK ignored" }
+
+    expect sample("b", 9000, age: -1h) == "ERR future"
+    expect as_staff("TEST 1000 3601") == "OK capacity_wh=1000"
+    power_loss()
+    start([])
+    expect ask("script", "STATUS")
+      == "OK load=570 collectors=2 silent=1 ignored=3 capacity_wh=1000 nameplate_wh=10000"
+  })
+}
+
 test "a silent collector is reported, and its load still counts" with scenarios {
   with_server(() => {
     expect sample("a", 500) == "OK"

@@ -28,7 +28,7 @@ pub type Model {
 pub Model is Bytes
 
 pub fn Model.new(settings: Settings) -> Model {
-  claim result.is_fitted() and result.step is none
+  claim result.is_fitted() and result.step is none and result.collectors.ignored == 0
   claim result.tolerance == settings.tolerance and result.battery.datasheet == settings.datasheet
 
   Model { tolerance: settings.tolerance, battery: Battery.new(settings.datasheet) }
@@ -76,6 +76,17 @@ pub Command is Bytes
 
 pub type Answer = done | ignored | tested(capacity: Joules)
 
+// A sample replaces its own collector's and a retirement removes it. The others' stay as they were.
+spec fn changes_latest(command: Command, before: Collectors, after: Collectors) -> Bool {
+  every name: Text {
+    match command {
+      :sample(sender, sample, _) if sender == name => after.latest.get(name) == sample
+      :retire(retired) if retired == name => not after.latest.has(name)
+      else => after.latest.get(name) == before.latest.get(name)
+    }
+  }
+}
+
 // A command that's refused here isn't written, so a restart on a full disk can still answer
 // queries.
 pub fn Model.precheck(self, command: Command) {
@@ -110,15 +121,24 @@ pub fn Model.execute(edit self, command: Command) -> Answer {
     }
   }
 
-  // A sample that's older than its collector's last one changes only the count.
-  claim if command is :sample(name, sample, _)
-      and (old @collectors).latest.get(name) is some(last)
-      and sample.taken < last.taken {
-    succeeds
-      and @collectors.ignored == old @collectors.ignored + 1
-      and identical(@collectors.latest, old @collectors.latest)
+  // A sample that's older than its collector's last one changes only the count, and nothing else
+  // is counted or answered as ignored.
+  spec is_older = command is :sample(name, sample, _)
+    and (old @collectors).latest.get(name) is some(last)
+    and sample.taken < last.taken
+  claim is_older == (succeeds and result == :ignored)
+  claim @collectors.ignored == old @collectors.ignored + if is_older { 1 } else { 0 }
+  claim if is_older {
+    identical(@collectors.latest, old @collectors.latest)
       and identical(self, Model { ..old self, collectors: @collectors })
   }
+
+  // Any other is taken, if its clock is near enough and there's room for its collector.
+  claim if command is :sample(name, sample, now) and not is_older {
+    fails == (sample.taken > now + 5m or not (old @collectors).has_room_for(name))
+  }
+
+  claim if succeeds and not is_older { changes_latest(command, old @collectors, @collectors) }
 
   match command {
     :sample(name, sample, now) => {
@@ -172,18 +192,29 @@ pub data Status {
 }
 
 pub fn Model.look_up(self, query: Query) -> Report {
-  claim if query is :runtime(_) {
+  claim if query is :runtime(now) {
     if @collectors.latest.size > 0 and @step is some(step) {
       result is :runtime(runtime)
         and runtime.seconds == step.runtime
         and runtime.fitted_load == step.peak
         and runtime.load == @collectors.load
+        and runtime.silent == @collectors.count_silent(now)
     } else {
       result is :refused(:no_samples)
     }
   }
 
   claim if query is :runtime_at(load) { result == :runtime_at(@battery.runtime(load), load) }
+
+  claim if query is :status(now) {
+    result is :status(status)
+      and status.load == @collectors.latest.values().sum(sample => sample.watts)
+      and status.collectors == @collectors.latest.size
+      and status.silent == @collectors.count_silent(now)
+      and status.ignored == @collectors.ignored
+      and status.capacity == @battery.capacity
+      and status.nameplate == @battery.datasheet.nameplate
+  }
 
   match query {
     :runtime(now) => :runtime(@runtime(now) else return :refused(:no_samples))

@@ -118,3 +118,19 @@ pub proof fn runtime_has_the_energy(model: Model, now: Moment) {
     runtime.seconds * load <= model.battery.derated_capacity(load)
   }
 }
+
+// STATUS never shows more than the nameplate, or less than is delivered at any load. Only a
+// capacity test raises what it shows.
+pub proof fn status_shows_the_capacity(
+  before: Model,
+  command: Command,
+  after: Model,
+  now: Moment,
+  load: Watts,
+) {
+  require identical(before.after(command), some(after))
+  claim before.look_up(:status(now)) is :status(earlier)
+    and after.look_up(:status(now)) is :status(later)
+    and after.battery.derated_capacity(load) <= later.capacity <= later.nameplate
+    and (command is :record_test(_) or later.capacity <= earlier.capacity)
+}
