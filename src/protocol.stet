@@ -15,6 +15,10 @@ pub type Request =
   | unknown       // The client may be speaking some other protocol.
 
 pub fn parse(line: [u8], now: Moment) -> Request {
+  // A sample is the only command that doesn't need staff, and it's judged by the server's clock.
+  claim if result is :command(command) { command is :sample(_, _, received) and received == now }
+  claim if result is :staff_command(:record_test(discharge)) { discharge.date == time.date(now) }
+
   text = line.utf8() else return :unknown
   words = text.words().list()
   request: Request? = match words {
@@ -65,6 +69,9 @@ fn parse_test(arguments: [Str], now: Moment) -> Request? {
 }
 
 pub fn format_answer(answer: Answer) -> Text {
+  claim (result == "OK ignored\n") == (answer is :ignored)
+  claim if answer is :tested(joules) { result == "OK capacity_wh={joules / 3600}\n" }
+
   match answer {
     :done => "OK\n"
     :ignored => "OK ignored\n"
@@ -73,6 +80,21 @@ pub fn format_answer(answer: Answer) -> Text {
 }
 
 pub fn format_report(report: Report) -> Text {
+  // Each of the model's figures is sent under its own name, as README.md shows.
+  claim if report is :runtime(runtime) {
+    result
+      == "OK seconds={runtime.seconds} load={runtime.load}"
+        + " fitted_load={runtime.fitted_load} silent={runtime.silent}\n"
+  }
+
+  claim if report is :runtime_at(seconds, load) { result == "OK seconds={seconds} load={load}\n" }
+  claim if report is :status(status) {
+    result
+      == "OK load={status.load} collectors={status.collectors} silent={status.silent}"
+        + " ignored={status.ignored} capacity_wh={status.capacity / 3600}"
+        + " nameplate_wh={status.nameplate / 3600}\n"
+  }
+
   match report {
     :runtime(Runtime { seconds, load, fitted_load, silent }) => {
       "OK seconds={seconds} load={load} fitted_load={fitted_load} silent={silent}\n"
