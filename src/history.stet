@@ -16,9 +16,47 @@ data Period is Bytes { low: Watts, peak: Watts, sum: i128, samples: Int } where 
 pub type History { periods: SortedMap<Moment, Period> = SortedMap.new() }
 pub History is Bytes
 
-pub fn History.new() -> History { History {} }
+// A new history is sound, and recording keeps it so. This can't be a claim on the type, since the
+// reader of saved data would have to test it, and it can't test `is_valid`.
+pub spec fn History.is_sound(self) -> Bool {
+  @periods.is_valid() and @periods.size <= 400 * 96 and every entry in @periods.entries() {
+    period = entry.value
+    period.low * period.samples <= period.sum <= period.peak * period.samples
+  }
+}
+
+pub fn History.new() -> History {
+  claim result.is_sound() and result.periods.size == 0
+
+  History {}
+}
+
+// The period sums up one more load than it did, or just that load if it's new.
+spec fn Period.adds(self, load: Int, earlier: Period?) -> Bool {
+  @low == min(earlier?.low else load, load)
+    and @peak == max(earlier?.peak else load, load)
+    and @sum == (earlier?.sum else 0) + load
+    and @samples == (earlier?.samples else 0) + 1
+}
+
+// The load is added to the quarter of an hour that `now` is in, and the others are as they were.
+// Only the oldest can be lost, and only when there would be more than 400 days' worth.
+pub spec fn records(before: History, after: History, now: Moment, load: Int) -> Bool {
+  quarter = now.round_down(15m)
+  size = before.periods.size + if before.periods.has(quarter) { 0 } else { 1 }
+  after.periods.size == min(size, 400 * 96) and every start: Moment {
+    earlier = before.periods.get(start)
+    match after.periods.get(start) {
+      some(period) => if start == quarter { period.adds(load, earlier) } else { earlier == period }
+      none => (earlier is none and start != quarter)
+        or (size > 400 * 96 and every kept in after.periods.entries() { start < kept.key })
+    }
+  }
+}
 
 pub fn History.record(edit self, now: Moment, load: Watts) {
+  claim if (old self).is_sound() { @is_sound() and records(old self, self, now, load) }
+
   start = now.round_down(period_length)
   if edit @periods.get(start) is some(period) {
     period.low = min(period.low, load)

@@ -29,6 +29,7 @@ pub Model is Bytes
 
 pub fn Model.new(settings: Settings) -> Model {
   claim result.is_fitted() and result.step is none and result.collectors.ignored == 0
+  claim result.history.is_sound()
   claim result.tolerance == settings.tolerance and result.battery.datasheet == settings.datasheet
 
   Model { tolerance: settings.tolerance, battery: Battery.new(settings.datasheet) }
@@ -139,6 +140,16 @@ pub fn Model.execute(edit self, command: Command) -> Answer {
   }
 
   claim if succeeds and not is_older { changes_latest(command, old @collectors, @collectors) }
+
+  // The history gets the new total load for each sample that's taken, and nothing else changes it.
+  claim if (old @history).is_sound() {
+    @history.is_sound()
+      and if succeeds and not is_older and command is :sample(_, _, now) {
+        history.records(old @history, @history, now, @collectors.load)
+      } else {
+        identical(@history, old @history)
+      }
+  }
 
   match command {
     :sample(name, sample, now) => {
