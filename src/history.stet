@@ -1,6 +1,6 @@
 // The total load over time, summed up for each quarter of an hour.
 import bytes { Bytes }
-import sorted { SortedMap }
+import sorted { Entry, SortedMap }
 import ./units { Watts }
 
 const period_length = 15m
@@ -75,14 +75,94 @@ pub data Row { start: Moment, low: Watts, mean: Watts, peak: Watts, samples: Int
 // If there are more rows, `next` is where they start.
 pub data Page { rows: List<Row>, next: Moment? }
 
+spec fn Row.shows(self, period: Period) -> Bool {
+  @low == period.low
+    and @peak == period.peak
+    and @samples == period.samples
+    and @mean == period.sum / period.samples
+    and @low <= @mean <= @peak
+}
+
+// The page has a true row for each period in the range, in order, and no others. If it stops short,
+// it has 1,000 rows, and `next` is the first period that it left out.
+pub spec fn History.is_page(self, page: Page, from: Moment, to: Moment) -> Bool {
+  rows = page.rows
+  end = page.next else to
+  rows.size <= 1000
+    and (if page.next is some(start) { rows.size == 1000 and @periods.has(start) and start < to })
+    and (every i in 1..rows.size { rows[i - 1].start < rows[i].start })
+    and (every row in rows {
+      from <= row.start < end and @periods.get(row.start) is some(period) and row.shows(period)
+    })
+    and every entry in @periods.entries() {
+      if from <= entry.key < end {
+        any row in rows { row.start == entry.key }
+      }
+    }
+}
+
 // Returns the periods that start at or after `from`, and before `to`, oldest first.
 pub fn History.page(self, from: Moment, to: Moment) -> Page {
-  var rows = List<Row>()
-  for (start, period) in @periods.iter().at_least(from).less_than(to).pairs() {
-    if rows.size == max_page_size { return Page { rows, next: start } }
+  claim if @is_sound() { @is_page(result, from, to) }
+
+  range = @periods.iter().at_least(from).less_than(to)
+  spec wanted = range.entries()
+  prove if @is_sound() { @is_range(wanted, from, to) } by { range.is_ascending_when_valid() }
+
+  var rows = List<Row>(), next: Moment? = none
+  for (start, period) in range.pairs() {
+    invariant rows.size <= 1000
+    invariant if @is_sound() {
+      _rest.is_valid()
+        and rows.size <= wanted.size
+        and identical(_rest.remaining(), wanted[rows.size..].map(entry => (entry.key, entry.value)))
+    }
+
+    invariant if @is_sound() {
+      every i, row in rows { row.start == wanted[i].key and row.shows(wanted[i].value) }
+    }
+
+    if rows.size == max_page_size {
+      next = start
+      break
+    }
+
     mean = Watts.of(period.sum / period.samples) else panic("a mean of loads is a load")
     rows.push(Row { start, low: period.low, mean, peak: period.peak, samples: period.samples })
   }
 
-  Page { rows, next: none }
+  page = Page { rows, next }
+  prove if @is_sound() { @is_page(page, from, to) } by {
+    first_rows_make_a_page(self, wanted, page, from, to)
+  }
+
+  page
+}
+
+// These are the periods from `from` until `to`, in order.
+spec fn History.is_range(self, wanted: [Entry<Moment, Period>], from: Moment, to: Moment) -> Bool {
+  (every j in 0..wanted.size {
+    every i in 0..j { wanted[i].key < wanted[j].key }
+  })
+    and (every entry in wanted {
+      from <= entry.key < to and @periods.get(entry.key) == entry.value
+    })
+    and every entry in @periods.entries() {
+      if from <= entry.key < to {
+        any i in 0..wanted.size { wanted[i].key == entry.key }
+      }
+    }
+}
+
+proof fn first_rows_make_a_page(
+  history: History,
+  wanted: [Entry<Moment, Period>],
+  page: Page,
+  from: Moment,
+  to: Moment,
+) {
+  require history.is_range(wanted, from, to), page.rows.size == min(wanted.size, 1000)
+  require page.next == wanted.get(1000)?.key
+  require every i, row in page.rows { row.start == wanted[i].key and row.shows(wanted[i].value) }
+  claim history.is_page(page, from, to)
 }

@@ -40,3 +40,12 @@ test "a clock that jumps ahead erases nothing" {
   history.record(hour + 15m, 3)
   expect history.page(hour, hour + year).rows.map(row => row.peak) == [1, 3]
 }
+
+test "a page of exactly 1,000 rows has no next" {
+  var history = History.new()
+  for i in 0..1001 { history.record(hour + 15m * i, i) }
+
+  last = hour + 15m * 1000
+  expect history.page(hour, last).rows.size == 1000 and history.page(hour, last).next is none
+  expect history.page(hour, last + 1us).next == last
+}

@@ -227,6 +227,10 @@ pub fn Model.look_up(self, query: Query) -> Report {
       and status.nameplate == @battery.datasheet.nameplate
   }
 
+  claim if query is :history(from, to) and @history.is_sound() {
+    result is :history(page) and @history.is_page(page, from, to)
+  }
+
   match query {
     :runtime(now) => :runtime(@runtime(now) else return :refused(:no_samples))
     :runtime_at(load) => :runtime_at(@battery.runtime(load), load)
