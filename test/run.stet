@@ -3,39 +3,11 @@
 import exec
 import net
 import settings
-import streams
+import ./built_server { Client, connect }
 
 const connections = 200
 const collectors_per_connection = 50
 const rounds = 10
-
-type Client { socket: net.Conn, lines: streams.LineReader }
-
-fn connect(port: net.Port) -> Client {
-  Client { socket: net.connect("127.0.0.1", port), lines: streams.LineReader.new(256) }
-}
-
-fn Client.reply(edit self) -> Text {
-  if not @socket.next_line(edit @lines) { panic("the server closed the connection") }
-  @lines.line().utf8_lossy()
-}
-
-fn Client.check(edit self, request: Str, expected_start: Str) {
-  @socket.add("{request}\n")
-  reply = @reply()
-  if not reply.starts_with(expected_start) { panic("{request} got {reply}") }
-}
-
-fn start_server(port: net.Port) -> exec.Child {
-  program = Env.get("PROGRAM") else panic("PROGRAM isn't set")
-  battery = "--nameplate-wh 100000000 --rated-watts 100000000000 --installed 2020-01-01"
-  arguments = "--listen 127.0.0.1:{port} {battery} --yearly-fade 0"
-  command = exec.any_program(program, arguments.words().map(word => copy word))
-  :started(server) = exec.start(command, exec.Start { output: :pipe, error: :inherit })
-    else panic("the server didn't start")
-  if Exec.stream(server, :output)?.next() is none { panic("the server didn't start") }
-  server
-}
 
 fn stream_samples(port: net.Port, now: Moment) {
   var clients = List.filled_by(connections, _ => connect(port))
@@ -66,14 +38,14 @@ fn check_answers(edit client: Client) {
 fn main() {
   port = settings.port("PORT") else panic("PORT isn't set")
   now = Clock.now()
-  first_server = start_server(port)
+  first_server = built_server.start(port)
   stream_samples(port, now)
   var client = connect(port)
   client.check("SAMPLE one-more {now} 1", "ERR too_many_collectors")
   check_answers(edit client)
   _ = exec.stop(first_server, :kill, 10s)
 
-  second_server = start_server(port)
+  second_server = built_server.start(port)
   client = connect(port)
   check_answers(edit client)
   client.check("SAMPLE pdu-0-0 {now} 1", "OK ignored")
