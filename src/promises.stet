@@ -80,6 +80,8 @@ proof fn step_goes_on(
   if later > 0 {
     step_goes_on(models, commands, level, min(earlier, later - 1), later - 1)
     prove identical(models[later - 1].after(commands[later - 1]), some(models[later]))
+
+    // This is `execute`'s claim, for the last of the commands.
     prove holds_runtime(models[later - 1], models[later])
   }
 }
