@@ -62,6 +62,15 @@ test "a bad argument keeps the connection, and any other bad line closes it" wit
   })
 }
 
+test "a line that's too long is refused, even in a burst of samples" with scenarios {
+  with_server(() => {
+    padded = "SAMPLE a {now()}{" ".repeat(300)}900"
+    burst = write_bytes("a", "SAMPLE a {now()} 5\n{padded}\n", 1s)
+    expect burst.bytes() == "OK\nERR too_long\n" and burst.is_closed()
+    expect status("load") == 5
+  })
+}
+
 test "a shutdown doesn't wait for an idle client" with scenarios {
   with_server(() => {
     expect sample("a", 500) == "OK"
