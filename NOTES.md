@@ -11,6 +11,7 @@
    each query only with the one before would keep a polled runtime too short forever.
 3. **Can derated capacity rise when the load falls?** By Peukert's law it has to, so the rule is read
    as holding at each load. `STATUS` reports the capacity at the rated load, which never rises.
+   After a restart with a higher `--rated-watts`, that's the earlier rated load until the next test.
 
 ## Rules that must always hold
 1. While my load stays within the tolerance, the runtime that I'm told never rises.
@@ -19,6 +20,7 @@
 4. I'm never told that a higher load would run for longer than a lower one.
 5. I'm never promised more time than the batteries have energy for at the present load.
 6. What the server has confirmed is still there after a restart or a power failure.
+7. `STATUS` and `HISTORY` show what the server was sent, and only the oldest history is dropped.
 
 ## Other rules
 - A sample with the same time as its collector's last isn't older, so it replaces it.

@@ -51,14 +51,46 @@ After replacing the batteries, restart with their figures, and then record a tes
 figures can only lower the capacity.
 
 ## What's proved
-These hold for the model's commands and queries, in src/model.stet and what it imports.
-- While the load stays within the tolerance of one level, counting from the start of its step, the
-  runtime doesn't rise. A test or a change of battery figures is no exception.
-- The runtime at the present load never takes more energy than the model's capacity.
-- Derated capacity is never over the nameplate. At any one load, only a capacity test raises it.
-- Just after a test, the runtime at the test's load is no longer than the test lasted.
-- A sample that's older than its collector's last is counted, and changes nothing else.
+These hold for the model's commands and queries, in src/model.stet and what it imports, from a new
+model and through any number of commands. src/promises.stet states the main ones for a client.
+
+**Runtime**
+- A step starts at the first sample, and at each load that's too far from the step's to be within
+  the tolerance of one level with them. It starts with just that load, and that load's runtime.
+- From the start of a step, while the load stays within the tolerance of one level, no query is told
+  a longer runtime than an earlier one. A test or a change of battery figures is no exception.
+- The runtime at the present load never takes more energy than the derated capacity at that load.
 - With the batteries in the same state, a higher hypothetical load never gets a longer runtime.
 
-The rest is only tested: that the figures follow Peukert's law and the aging line, the history, the
-protocol and who may use it, and that what was confirmed outlasts a crash or a power failure.
+**Capacity**
+- Derated capacity is never over the nameplate. At any one load, only a capacity test raises it, or
+  lengthens that load's hypothetical runtime. A change of battery figures doesn't.
+- Just after a test, the hypothetical runtime at its load is no longer than it lasted, and at most a
+  second shorter unless the capacity is the whole nameplate. A test of 0 seconds leaves no capacity.
+- Aging takes off at least the yearly fade, counting from the last test or from new.
+
+**Samples, `STATUS` and history**
+- A sample that's older than its collector's last is counted, and changes nothing else. Any other is
+  taken, unless it's over five minutes ahead or from a 10,001st collector, and isn't counted.
+- `STATUS` gives the sum of the latest samples, the numbers of collectors, silent ones and ignored
+  samples, the model's capacity and the nameplate. Only a test raises the capacity that it gives.
+- The reply lines of `RUNTIME`, `STATUS` and `TEST` have the model's figures under the right names.
+- Each sample that's taken adds the total load to its quarter of an hour, and nothing else changes
+  the history. Only the oldest row is ever dropped, when there would be more than 38,400.
+- A page of history has a true row for each recorded quarter of an hour in its range, in order, and
+  no others. If it stops short, it has 1,000 rows, and `next` is the first that it left out.
+- `SAMPLE` is the only command that isn't marked as needing staff.
+
+The proofs are about calls that return, and so leave out running out of memory. These are only
+tested:
+- That the share of the capacity at each load follows Peukert's law. The proofs take the curve as
+  it's computed, and show only that it never rises with the load.
+- That the batteries age no faster than the line, and how a poor test steepens it.
+- Reading a request's words and numbers, the text of `HISTORY` and of errors, checking staff's
+  tokens, and passing requests to the model and its replies back.
+- That `main` passes on the flags, and ages the batteries every ten minutes.
+- That the model is read back as it was saved, and that what was confirmed outlasts a crash or a
+  power failure. So the rules above rely on tests to hold across a restart.
+
+The scripts in test/ run the built server with 10,000 collectors and with 400 days of history,
+through a kill. Those days are made by running the model, since the server uses its own clock.
