@@ -58,7 +58,8 @@ model and through any number of commands. src/promises.stet states the main ones
 - A step starts at the first sample, and at each load that's too far from the step's to be within
   the tolerance of one level with them. It starts with just that load, and that load's runtime.
 - From the start of a step, while the load stays within the tolerance of one level, no query is told
-  a longer runtime than an earlier one. A test or a change of battery figures is no exception.
+  a longer runtime than an earlier one. A test or a change of battery figures is no exception, but a
+  new `--tolerance` may start a step.
 - The runtime at the present load never takes more energy than the derated capacity at that load.
 - With the batteries in the same state, a higher hypothetical load never gets a longer runtime.
 

@@ -55,13 +55,14 @@ pub spec fn has_not_risen(before: Battery, after: Battery) -> Bool {
 
 pub fn Battery.new(datasheet: Datasheet) -> Battery {
   claim result.datasheet == datasheet and result.capacity == datasheet.nameplate
+  claim result.last_test is none
 
   Battery { datasheet, capacity: datasheet.nameplate }
 }
 
 // Whatever lowers the capacity applies at once. Whatever would raise it waits for the next test.
 pub fn Battery.set_datasheet(edit self, datasheet: Datasheet) {
-  claim @datasheet == datasheet
+  claim @datasheet == datasheet and @last_test == old @last_test
   claim @capacity == min(old @capacity, datasheet.nameplate)
 
   if datasheet.curve != @datasheet.curve { @former_curves.push_unique(@datasheet.curve) }
