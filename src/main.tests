@@ -107,6 +107,31 @@ test "a silent collector is reported, and its load still counts" with scenarios 
   })
 }
 
+test "a collector whose clock was fast is silent two minutes after its last sample came"
+    with scenarios {
+  with_server(() => {
+    expect sample("a", 1000, age: -5m) == "OK" and status("silent") == 0
+    if each(true, false) {
+      power_loss()
+      start([])
+    }
+
+    wait(2m)
+    expect ask("b", "SAMPLE a {now()} 5000") == "OK ignored"
+    expect ask("script", "RUNTIME") == "OK seconds=34560 load=1000 fitted_load=1000 silent=1"
+  })
+}
+
+test "a load that can't be updated since the clock was set back counts as silent" with scenarios {
+  with_server(() => {
+    expect sample("a", 1000) == "OK"
+    move_clock(-1h)
+    wait(5m)
+    expect sample("a", 5000) == "OK ignored"
+    expect ask("script", "RUNTIME") == "OK seconds=34560 load=1000 fitted_load=1000 silent=1"
+  })
+}
+
 test "requests that are sent together are answered in order" with scenarios {
   with_server(() => {
     lines: List<Text> = [
