@@ -113,3 +113,40 @@ test "the rules hold after any commands" (actions: List<Action>) {
     told = runtime.seconds
   }
 }
+
+// ## Silence
+
+type Minutes = Int where -7 <= it <= 7
+
+type ClockEvent =
+  | sample(Unit, lead: Minutes)  // The collector's clock is this far ahead of the server's.
+  | move_clock(Minutes)
+  | restart
+
+// For each collector, this keeps the times at which it's fair to trust its load.
+test "a load is trusted only while it's recent, whatever the clocks say" (
+  events: List<ClockEvent>,
+) {
+  var model = Model.new(settings_for(2, 1.2, 4)), now = Moment.from_seconds(1_800_000_000)
+  var trusted = Map<Unit, (Moment, Moment)>()
+  for event in events {
+    match event {
+      :sample(unit, lead) => {
+        taken = now + 1m * lead
+        answer = model.execute(:sample(unit.name, Sample { taken, watts: 500 }, now)) catch _ {
+          continue
+        }
+
+        if answer is :done { trusted[unit] = (now - 2m, min(taken, now) + 2m) }
+      }
+      :move_clock(minutes) => now += 1m * minutes
+      :restart => {
+        model = bytes.try_decode<Model>(bytes.encode(model)) else panic("it can't be read back")
+      }
+    }
+
+    silent = trusted.count((_, times) => not (times.0 <= now <= times.1))
+    expect model.status(now).silent == silent
+    if model.look_up(:runtime(now)) is :runtime(runtime) { expect runtime.silent == silent }
+  }
+}
