@@ -26,6 +26,8 @@
 - A sample with the same time as its collector's last isn't older, so it replaces it.
 - A sample over five minutes ahead of the server's clock is refused, since it would make the
   collector's later samples look old.
+- After the server's clock is set back, a collector is also silent while its latest sample seems to
+  have arrived over two minutes from now. If its samples are being ignored, `RETIRE` it.
 - A name is 1 to 64 letters, digits, `-`, `_` or `.`, and case matters. There can be 10,000
   collectors of up to 10 MW each. A retired one that sends again starts afresh.
 - The runtime at no load is that at one watt.

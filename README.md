@@ -30,8 +30,8 @@ are whole, and times are RFC 3339.
 | `TEST watts seconds` | `OK capacity_wh=9000`. It records that the full batteries carried that load for that long |
 | `RETIRE name` | `OK`. It forgets a collector and its load |
 
-`silent` counts the collectors with no sample from the last two minutes. Their last load still
-counts, so a script should distrust a runtime whose `silent` isn't 0.
+`silent` counts the collectors whose latest sample was taken, or arrived, over two minutes ago. Their
+last load still counts, so a script should distrust a runtime whose `silent` isn't 0.
 
 A failure is `ERR word`, with `bad_argument`, `denied` or a word from src/refusal.stet. After
 `unavailable` (the disk is full or slow) a write may have been saved, and is safe to send again.

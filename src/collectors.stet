@@ -6,7 +6,7 @@ import ./units { CollectorWatts, Watts, max_collector_watts, max_collectors }
 // One sample from far in the future would make all of its collector's later ones look old.
 const max_clock_lead = 5m
 
-// A collector is silent once its latest sample is older than this.
+// A collector is silent once its latest sample was taken, or arrived, longer ago than this.
 const max_sample_age = 2m
 
 const name_bytes = ascii_set_where(c => c.is_letter() or c.is_digit() or c is '-' | '_' | '.')
@@ -15,8 +15,25 @@ pub type Name = Text where 1 <= it.size <= 64 and it.bytes.all(c => name_bytes.h
 
 pub data Sample is Bytes { taken: Moment, watts: CollectorWatts }
 
+// A collector's latest sample. It was `taken` by the collector's clock, and `arrived` by the
+// server's.
+pub data Latest { taken: Moment, watts: CollectorWatts, arrived: Moment }
+
+pub Latest is Bytes {
+  version = 2
+
+  // The first layout had only the collector's time.
+  fn upgrade(take old: Sample) -> Latest { Latest.new(old, arrived: old.taken) }
+}
+
+pub fn Latest.new(sample: Sample, arrived: Moment) -> Latest {
+  claim result.taken == sample.taken and result.watts == sample.watts and result.arrived == arrived
+
+  Latest { taken: sample.taken, watts: sample.watts, arrived }
+}
+
 pub type Collectors {
-  pub readonly latest: Map<Text, Sample> = Map(),
+  pub readonly latest: Map<Text, Latest> = Map(),
   pub readonly load: Watts = 0,
   pub readonly ignored: Int = 0,  // how many samples have come out of order
 }
@@ -49,7 +66,10 @@ pub fn Collectors.add(edit self, name: Name, sample: Sample, now: Moment) -> Out
   // Any other replaces its own collector's, unless it's refused.
   claim fails == (not is_older and (sample.taken > now + 5m or not has_room))
   claim if fails { identical(self, old self) }
-  claim if succeeds and not is_older { result == :accepted and @latest.get(name) == sample }
+  claim if succeeds and not is_older {
+    result == :accepted and @latest.get(name) == Latest.new(sample, now)
+  }
+
   claim every other: Text {
     other == name or @latest.get(other) == (old @latest).get(other)
   }
@@ -63,7 +83,7 @@ pub fn Collectors.add(edit self, name: Name, sample: Sample, now: Moment) -> Out
   if sample.taken > now + max_clock_lead { fail Refusal.future }
   if previous is none and @latest.size >= max_collectors { fail Refusal.too_many_collectors }
   load = @load - (previous?.watts else 0) + sample.watts
-  @latest[name] = sample
+  @latest[name] = Latest.new(sample, now)
   prove @latest.values().sum(each => each.watts) <= @latest.size * units.max_collector_watts
   @load = load
   :accepted
@@ -86,7 +106,14 @@ pub fn Collectors.retire(edit self, name: Name) {
 
 // A silent collector's last sample stays in the load, since its equipment may still be running.
 pub fn Collectors.count_silent(self, now: Moment) -> Int {
-  claim result == @latest.values().count(sample => now - sample.taken > 2m)
+  claim result == @latest.values().count(sample => {
+    now - sample.taken > 2m or not (now - 2m <= sample.arrived <= now + 2m)
+  })
 
-  @latest.count((_, sample) => now - sample.taken > max_sample_age)
+  @latest.count((_, sample) => sample.is_stale(now))
+}
+
+// If it arrived well after `now`, the server's clock has been set back, and its age isn't known.
+fn Latest.is_stale(self, now: Moment) -> Bool {
+  now - min(@taken, @arrived) > max_sample_age or @arrived - now > max_sample_age
 }

@@ -111,11 +111,9 @@ test "a collector whose clock was fast is silent two minutes after its last samp
     with scenarios {
   with_server(() => {
     expect sample("a", 1000, age: -5m) == "OK" and status("silent") == 0
-    if each(true, false) {
-      power_loss()
-      start([])
-    }
-
+    interruption = each("none", "restart", "power failure")
+    if interruption == "power failure" { power_loss() }
+    if interruption != "none" { start([]) }
     wait(2m)
     expect ask("b", "SAMPLE a {now()} 5000") == "OK ignored"
     expect ask("script", "RUNTIME") == "OK seconds=34560 load=1000 fitted_load=1000 silent=1"

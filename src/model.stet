@@ -7,7 +7,7 @@ import bytes { Bytes }
 import time { Date }
 import server/state_machine
 import ./battery { Battery, Datasheet, Test }
-import ./collectors { Collectors, Name, Sample }
+import ./collectors { Collectors, Latest, Name, Sample }
 import ./fit { Step }
 import ./history { History, Page }
 import ./refusal { Refusal }
@@ -25,7 +25,8 @@ pub type Model {
   history: History = History.new(),
 }
 
-pub Model is Bytes
+// `is_saved` writes the versions of the records inside it, so that older ones can be upgraded.
+pub Model is Bytes { is_saved = true }
 
 pub fn Model.new(settings: Settings) -> Model {
   claim result.is_fitted() and result.step is none and result.collectors.ignored == 0
@@ -81,7 +82,9 @@ pub type Answer = done | ignored | tested(capacity: Joules)
 spec fn changes_latest(command: Command, before: Collectors, after: Collectors) -> Bool {
   every name: Text {
     match command {
-      :sample(sender, sample, _) if sender == name => after.latest.get(name) == sample
+      :sample(sender, sample, now) if sender == name => {
+        after.latest.get(name) == Latest.new(sample, now)
+      }
       :retire(retired) if retired == name => not after.latest.has(name)
       else => after.latest.get(name) == before.latest.get(name)
     }

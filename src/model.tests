@@ -1,5 +1,6 @@
 // Runs generated commands, and checks the rules on what clients would be told.
 import bytes
+import codec
 import ./battery { Percent, TestSeconds }
 import ./peukert { Curve, Exponent }
 
@@ -149,4 +150,23 @@ test "a load is trusted only while it's recent, whatever the clocks say" (
     expect model.status(now).silent == silent
     if model.look_up(:runtime(now)) is :runtime(runtime) { expect runtime.silent == silent }
   }
+}
+
+// ## Saved data
+
+// A model with two collectors, as it was saved before their arrival times were kept.
+const first_layout = "hWEROl6uy0vd5PGDNgPuvzbhZERlYXN0ggRPw4UeAPkEJRdlBhn0AUR3ZXN0ggRPw4UeAICY"
+  + "KBdlBhmQARmEAwAYZIGODmIeAICYKBdlBoTQJQ0smq/m5xn0ARmEAwIZeAWD0CUNLOt9GYQD"
+  + "GYQDGUAfhJQlo4SRpYWo4IR5ELtIyYcsnxmQAQAaAN1tglzit+YZ6AMZsAQaAN1tYA=="
+
+test "a model in the first layout is read, and its samples arrived when they were taken" {
+  saved = codec.from_base64(first_layout) else panic("it isn't base64")
+  now = Moment.from_seconds(1_800_000_000)
+  model = bytes.try_decode<Model>(saved) else panic("it can't be read")
+  expect model.collectors.latest == Map.of_pairs([
+    ("east", Latest { taken: now - 1m, watts: 500, arrived: now - 1m }),
+    ("west", Latest { taken: now, watts: 400, arrived: now }),
+  ])
+  expect model.look_up(:runtime(now + 90s))
+    == :runtime(Runtime { seconds: 8000, load: 900, fitted_load: 900, silent: 1 })
 }
