@@ -183,6 +183,20 @@ test "a slow disk delays a sample's OK, and doesn't leave a script waiting" with
   })
 }
 
+test "a reply doesn't wait for the requests that were sent after it" with scenarios {
+  with_server(() => {
+    expect sample("a", 1000) == "OK"
+    set_disk_fault(:slow(20s))
+    expect ask("a", "RUNTIME\nSAMPLE a {now()} 5000")
+      == "OK seconds=34560 load=1000 fitted_load=1000 silent=0"
+
+    queries = write_bytes("script", "RUNTIME\nRUNTIME 4000\nSTATUS\n", 6s)
+    expect queries.bytes() == "ERR unavailable\n"
+    set_disk_fault(:ok)
+    expect write_bytes("a", "", 1m).bytes() == "OK\n"
+  })
+}
+
 test "a hypothetical load's runtime is derated for age and for rate" with scenarios {
   with_server(() => {
     expect status("capacity_wh") == 9600 and status("nameplate_wh") == 10_000
