@@ -46,6 +46,9 @@ pub fn handle_connection(edit connection: listener.Connection, staff_tokens: con
       :bad_argument => connection.send(format_error("bad_argument"))
       :unknown => return connection.send(format_error("unknown_request"))
     }
+
+    // `send` holds a reply back if another request has arrived, and that one may wait for the disk.
+    connection.flush()
   }
 }
 
