@@ -21,6 +21,10 @@ pub const options: listener.Options = listener.Options {
   shutdown_timeout: 8s,
   files_per_connection: 0,
   limits: tasks.Limits { cpu: :per_slice(10s), memory: 2 << 20 },
+
+  // The line for new callers moves slowly when every collector reconnects at once, and a shutdown
+  // script would be at the back of it. The model already takes the work one call at a time.
+  queues_new_callers: false,
 }
 
 type Call = state_machine.Call<Command, Query>
