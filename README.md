@@ -25,7 +25,7 @@ are whole, and times are RFC 3339.
 | `RUNTIME` | `OK seconds=15043 load=1950 fitted_load=2000 silent=0` |
 | `RUNTIME watts` | `OK seconds=6547 load=4000`, for a hypothetical total load |
 | `STATUS` | `OK load=1950 collectors=1 silent=0 ignored=0 capacity_wh=9600 nameplate_wh=10000` |
-| `HISTORY from to` | `OK rows=1`, and then a line for each quarter of an hour, such as `2027-03-01T09:00:00.000Z low=1950 mean=1975 peak=2000 samples=2`. After 1,000 rows, the first line also has `next=time`, to ask from |
+| `HISTORY from to` | `OK rows=1`, and then a line for each quarter of an hour that starts at or after `from` and before `to`, such as `2027-03-01T09:00:00.000Z low=1950 mean=1975 peak=2000 samples=2`. After 1,000 rows, the first line also has `next=time`, to ask from |
 | `STAFF token` | `OK`, which allows the next two on this connection |
 | `TEST watts seconds` | `OK capacity_wh=9000`. It records that the full batteries carried that load for that long |
 | `RETIRE name` | `OK`. It forgets a collector and its load |
@@ -48,7 +48,8 @@ Nothing is encrypted, and samples and queries need no token, so listen only on a
   the present load, it's the shortest that there has been in the step.
 
 After replacing the batteries, restart with their figures, and then record a test. Until then, new
-figures can only lower the capacity.
+figures can only lower the capacity. The runtime at the present load rises only when the next step
+starts, even after a test.
 
 ## What's proved
 These hold for the model's commands and queries, in src/model.stet and what it imports, from a new
@@ -57,29 +58,34 @@ model and through any number of commands. src/promises.stet states the main ones
 **Runtime**
 - A step starts at the first sample, and at each load that's too far from the step's to be within
   the tolerance of one level with them. It starts with just that load, and that load's runtime.
-- From the start of a step, while the load stays within the tolerance of one level, no query is told
-  a longer runtime than an earlier one. A test or a change of battery figures is no exception, but a
-  new `--tolerance` may start a step.
+- The runtime at the present load rises only when a step starts. From then on it never rises while
+  the load stays within the tolerance of one level, even after a test or a change of battery figures.
+  But a load that settles partway through a step can still start a new one, by as little as a watt,
+  and so can a new `--tolerance`. Its runtime may rise that once.
 - The runtime at the present load never takes more energy than the derated capacity at that load.
-- With the batteries in the same state, a higher hypothetical load never gets a longer runtime.
+- With the batteries in the same state, a higher hypothetical load never gets a longer runtime than
+  a lower one. It can get a longer one than the present load, whose runtime is held down.
 
 **Capacity**
 - Derated capacity is never over the nameplate. At any one load, only a capacity test raises it, or
   lengthens that load's hypothetical runtime. A change of battery figures doesn't.
 - Just after a test, the hypothetical runtime at its load is no longer than it lasted, and at most a
   second shorter unless the capacity is the whole nameplate. A test of 0 seconds leaves no capacity.
-- Aging takes off at least the yearly fade, counting from the last test or from new.
+- Aging takes off at least the yearly fade, counting from the last test's date or from new. That's
+  nothing while the date is still to come, as after a test that was recorded under a wrong clock.
 
 **Samples, `STATUS` and history**
 - A sample that's older than its collector's last is counted, and changes nothing else. Any other is
   taken, unless it's over five minutes ahead or from a 10,001st collector, and isn't counted.
 - `STATUS` gives the sum of the latest samples, the numbers of collectors, silent ones and ignored
   samples, the model's capacity and the nameplate. Only a test raises the capacity that it gives.
+- A collector is silent unless its latest sample arrived within two minutes of the server's time, and
+  was taken at most two minutes ago. `RUNTIME` gives the same count as `STATUS`.
 - The reply lines of `RUNTIME`, `STATUS` and `TEST` have the model's figures under the right names.
 - Each sample that's taken adds the total load to its quarter of an hour, and nothing else changes
   the history. Only the oldest row is ever dropped, when there would be more than 38,400.
-- A page of history has a true row for each recorded quarter of an hour in its range, in order, and
-  no others. If it stops short, it has 1,000 rows, and `next` is the first that it left out.
+- A page of history has a true row for each recorded quarter of an hour that starts in its range, in
+  order, and no others. If it stops short, it has 1,000 rows, and `next` is the first that it left out.
 - `SAMPLE` is the only command that isn't marked as needing staff.
 
 The proofs are about calls that return, and so leave out running out of memory. These are only
@@ -94,4 +100,5 @@ tested:
   power failure. So the rules above rely on tests to hold across a restart.
 
 The scripts in test/ run the built server with 10,000 collectors and with 400 days of history,
-through a kill. Those days are made by running the model, since the server uses its own clock.
+through a kill. Those days are made by running the model, since the server uses its own clock. One
+script connects all 10,000 at once, so it needs a limit of about 14,000 open files.
