@@ -130,6 +130,17 @@ test "a load that can't be updated since the clock was set back counts as silent
   })
 }
 
+test "a collector whose samples are all from the future counts as silent" with scenarios {
+  with_server(() => {
+    expect sample("a", 1000) == "OK"
+    expect sample("b", 4000, age: -1h) == "ERR future"
+    interruption = each("none", "restart", "power failure")
+    if interruption == "power failure" { power_loss() }
+    if interruption != "none" { start([]) }
+    expect ask("script", "RUNTIME") == "OK seconds=34560 load=1000 fitted_load=1000 silent=1"
+  })
+}
+
 test "requests that are sent together are answered in order" with scenarios {
   with_server(() => {
     lines: List<Text> = [
