@@ -122,33 +122,44 @@ type Minutes = Int where -7 <= it <= 7
 type ClockEvent =
   | sample(Unit, lead: Minutes)  // The collector's clock is this far ahead of the server's.
   | move_clock(Minutes)
+  | retire(Unit)
   | restart
 
-// For each collector, this keeps the times at which it's fair to trust its load.
-test "a load is trusted only while it's recent, whatever the clocks say" (
+// This keeps every unit that has sent anything, whatever it was answered, and the times at which
+// it's fair to trust its load. At any other time, the unit has to be counted as silent.
+test "a unit is silent unless its load is in the total and recent, whatever the clocks say" (
   events: List<ClockEvent>,
 ) {
   var model = Model.new(settings_for(2, 1.2, 4)), now = Moment.from_seconds(1_800_000_000)
-  var trusted = Map<Unit, (Moment, Moment)>()
+  var senders = Set<Unit>(), trusted = Map<Unit, (Moment, Moment)>()
   for event in events {
     match event {
       :sample(unit, lead) => {
+        senders.add(unit)
         taken = now + 1m * lead
-        answer = model.execute(:sample(unit.name, Sample { taken, watts: 500 }, now)) catch _ {
-          continue
-        }
-
-        if answer is :done { trusted[unit] = (now - 2m, min(taken, now) + 2m) }
+        command = Command.sample(unit.name, Sample { taken, watts: 500 }, now)
+        is_taken = (model.execute(command) is :done) catch _ { false }
+        if is_taken { trusted[unit] = (now - 2m, min(taken, now) + 2m) }
       }
       :move_clock(minutes) => now += 1m * minutes
+      :retire(unit) => if senders.swap_remove(unit) {
+        trusted.swap_remove(unit)
+        _ = model.execute(:retire(unit.name))
+      }
       :restart => {
         model = bytes.try_decode<Model>(bytes.encode(model)) else panic("it can't be read back")
       }
     }
 
-    silent = trusted.count((_, times) => not (times.0 <= now <= times.1))
-    expect model.status(now).silent == silent
-    if model.look_up(:runtime(now)) is :runtime(runtime) { expect runtime.silent == silent }
+    silent =
+      senders.count(unit => not (trusted.get(unit) is some((from, to)) and from <= now <= to))
+    status = model.status(now)
+    expect status.silent == silent and status.collectors == senders.size
+    expect status.load == 500 * trusted.size
+
+    report = model.look_up(:runtime(now))
+    expect (report is :refused(:no_samples)) == trusted.is_empty()
+    if report is :runtime(runtime) { expect runtime.silent == silent }
   }
 }
 
