@@ -25,9 +25,8 @@
    aging until the date really comes, so record it again once the clock is right. Moving the test
    back automatically would cost capacity whenever the machine started with too early a date.
 6. **Should the server be told which collectors there are?** Now anyone who can connect may send
-   any name. A collector that has never had a sample taken, as when its clock is an hour fast, is
-   missing from the load and isn't silent. A misspelled name counts twice until it's retired, and no
-   request lists the names or says which are silent.
+   any name. A misspelled name counts twice until it's retired, and no request lists the names or
+   says which are silent.
 7. **Should a backlog go into the history at its own times?** It's filed under the time that it
    arrives, since the total at an earlier time isn't kept. So a network failure leaves a gap, and
    that gap's peak shows up in a later row.
@@ -41,11 +40,15 @@
 6. What the server has confirmed is still there after a restart or a power failure.
 7. `STATUS` and `HISTORY` show what the server was sent, and only the oldest history is dropped.
 8. If `silent` is 0, every load in the total arrived within two minutes of the server's time.
+9. A collector whose samples have all been refused as `future` is counted as silent, if there was
+   room for it, until it's retired.
 
 ## Other rules
 - A sample with the same time as its collector's last isn't older, so it replaces it.
 - A sample over five minutes ahead of the server's clock is refused, since it would make the
-  collector's later samples look old.
+  collector's later samples look old. If its name is new and there's room, it becomes a collector
+  with no sample. That counts in `collectors` and towards the limit, and adds nothing to the load or
+  the history. `RUNTIME` is `ERR no_samples` while no collector has a sample.
 - After the server's clock is set back, a collector is also silent while its latest sample seems to
   have arrived over two minutes from now. If its samples are being ignored, `RETIRE` it.
 - A name is 1 to 64 letters, digits, `-`, `_` or `.`, and case matters. There can be 10,000

@@ -31,7 +31,13 @@ are whole, and times are RFC 3339.
 | `RETIRE name` | `OK`. It forgets a collector and its load |
 
 `silent` counts the collectors whose latest sample was taken, or arrived, over two minutes ago. Their
-last load still counts, so a script should distrust a runtime whose `silent` isn't 0.
+last load still counts. It also counts those that have no sample yet, because all of theirs were
+over five minutes ahead and got `ERR future`. Their load is missing. So a script should distrust a
+runtime whose `silent` isn't 0.
+
+The server isn't told its collectors in advance, so a unit that has never sent a sample is unknown
+to it, and isn't silent. Nor is one that has only ever got other errors than `future`, or that there
+was no room for.
 
 A failure is `ERR word`, with `bad_argument`, `denied` or a word from src/refusal.stet. After
 `unavailable` (the disk is full or slow) a write may have been saved, and is safe to send again.
@@ -77,10 +83,13 @@ model and through any number of commands. src/promises.stet states the main ones
 **Samples, `STATUS` and history**
 - A sample that's older than its collector's last is counted, and changes nothing else. Any other is
   taken, unless it's over five minutes ahead or from a 10,001st collector, and isn't counted.
+- A name that has sent a sample, even one that was refused as `future`, is a collector until it's
+  retired, if there was room for it. A refusal changes nothing else.
 - `STATUS` gives the sum of the latest samples, the numbers of collectors, silent ones and ignored
   samples, the model's capacity and the nameplate. Only a test raises the capacity that it gives.
 - A collector is silent unless its latest sample arrived within two minutes of the server's time, and
-  was taken at most two minutes ago. `RUNTIME` gives the same count as `STATUS`.
+  was taken at most two minutes ago, so one with no sample is always silent. `RUNTIME` gives the
+  same count as `STATUS`.
 - The reply lines of `RUNTIME`, `STATUS` and `TEST` have the model's figures under the right names.
 - Each sample that's taken adds the total load to its quarter of an hour, and nothing else changes
   the history. Only the oldest row is ever dropped, when there would be more than 38,400.

@@ -36,16 +36,24 @@ pub type Collectors {
   pub readonly latest: Map<Text, Latest> = Map(),
   pub readonly load: Watts = 0,
   pub readonly ignored: Int = 0,  // how many samples have come out of order
+
+  // The collectors that have no sample yet, since all of theirs were too far in the future.
+  pub readonly unsampled: Set<Text> = Set(),
 }
-  claim @latest.size <= max_collectors
+  claim @latest.size + @unsampled.size <= max_collectors
+  claim every name in @unsampled { not @latest.has(name) }
   claim @load == @latest.values().sum(sample => sample.watts)
 
 pub Collectors is Bytes
 
 pub fn Collectors.new() -> Collectors { Collectors {} }
 
+pub fn Collectors.count(self) -> Size { @latest.size + @unsampled.size }
+
+pub spec fn Collectors.knows(self, name: Text) -> Bool { @latest.has(name) or @unsampled.has(name) }
+
 pub spec fn Collectors.has_room_for(self, name: Text) -> Bool {
-  @latest.has(name) or @latest.size < 10_000
+  @knows(name) or @latest.size + @unsampled.size < 10_000
 }
 
 pub type Outcome = accepted | ignored
@@ -65,13 +73,22 @@ pub fn Collectors.add(edit self, name: Name, sample: Sample, now: Moment) -> Out
 
   // Any other replaces its own collector's, unless it's refused.
   claim fails == (not is_older and (sample.taken > now + 5m or not has_room))
-  claim if fails { identical(self, old self) }
   claim if succeeds and not is_older {
     result == :accepted and @latest.get(name) == Latest.new(sample, now)
   }
 
+  // Even a refused sample makes its sender a collector, if there's room. It changes nothing else.
+  claim @knows(name) == has_room
+  claim if fails {
+    identical(self, Collectors { ..old self, unsampled: @unsampled })
+  }
+
+  claim if fails and ((old self).knows(name) or not has_room) { identical(self, old self) }
+
   claim every other: Text {
-    other == name or @latest.get(other) == (old @latest).get(other)
+    other == name
+      or (@latest.get(other) == (old @latest).get(other)
+        and @knows(other) == (old self).knows(other))
   }
 
   previous = @latest.get(name)
@@ -80,8 +97,16 @@ pub fn Collectors.add(edit self, name: Name, sample: Sample, now: Moment) -> Out
     return :ignored
   }
 
-  if sample.taken > now + max_clock_lead { fail Refusal.future }
-  if previous is none and @latest.size >= max_collectors { fail Refusal.too_many_collectors }
+  is_new = previous is none and not @unsampled.has(name)
+  is_full = @count() >= max_collectors
+  if sample.taken > now + max_clock_lead {
+    // The engine logs a refused command too, so this outlasts a restart.
+    if is_new and not is_full { @unsampled.add(name) }
+    fail Refusal.future
+  }
+
+  if is_new and is_full { fail Refusal.too_many_collectors }
+  if previous is none { @unsampled.swap_remove(name) }
   load = @load - (previous?.watts else 0) + sample.watts
   @latest[name] = Latest.new(sample, now)
   prove @latest.values().sum(each => each.watts) <= @latest.size * units.max_collector_watts
@@ -91,13 +116,20 @@ pub fn Collectors.add(edit self, name: Name, sample: Sample, now: Moment) -> Out
 
 // Forgets a collector, and takes its load off the total.
 pub fn Collectors.retire(edit self, name: Name) {
-  claim succeeds == (old @latest).has(name)
-  claim not @latest.has(name) and @ignored == old @ignored
+  claim succeeds == (old self).knows(name)
+  claim not @knows(name) and @ignored == old @ignored
   claim every other: Text {
-    other == name or @latest.get(other) == (old @latest).get(other)
+    other == name
+      or (@latest.get(other) == (old @latest).get(other)
+        and @knows(other) == (old self).knows(other))
   }
 
   claim if fails { identical(self, old self) }
+
+  if @unsampled.has(name) {
+    @unsampled.swap_remove(name)
+    return
+  }
 
   watts = @latest.get(name)?.watts else fail Refusal.unknown_collector
   @latest.swap_remove(name)
@@ -105,12 +137,14 @@ pub fn Collectors.retire(edit self, name: Name) {
 }
 
 // A silent collector's last sample stays in the load, since its equipment may still be running.
+// One with no sample is always silent, since its load is missing.
 pub fn Collectors.count_silent(self, now: Moment) -> Int {
-  claim result == @latest.values().count(sample => {
-    now - sample.taken > 2m or not (now - 2m <= sample.arrived <= now + 2m)
-  })
+  claim result
+    == @unsampled.size + @latest.values().count(sample => {
+      now - sample.taken > 2m or not (now - 2m <= sample.arrived <= now + 2m)
+    })
 
-  @latest.count((_, sample) => sample.is_stale(now))
+  @unsampled.size + @latest.count((_, sample) => sample.is_stale(now))
 }
 
 // If it arrived well after `now`, the server's clock has been set back, and its age isn't known.

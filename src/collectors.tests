@@ -37,6 +37,22 @@ test "a full table refuses only new names" {
   expect collectors.add("pdu-0", at(1s, 1), noon) == :accepted
 }
 
+test "a collector with no sample takes a place, and keeps it for its first sample" {
+  var collectors = Collectors {}
+  for i in 1..max_collectors { _ = collectors.add("pdu-{i}", at(0s, 1), noon) }
+
+  for name in ["y", "y", "z", "pdu-1"] {
+    expect collectors.add(name, at(1h, 5), noon) fails :future
+  }
+
+  expect collectors.count() == 10_000 and collectors.count_silent(noon) == 1
+  expect collectors.add("z", at(0s, 5), noon) fails :too_many_collectors
+  expect collectors.retire("z") fails :unknown_collector
+
+  expect collectors.add("y", at(-24h, 5), noon) == :accepted
+  expect collectors.count() == 10_000 and collectors.load == 10_004
+}
+
 test "a collector is silent after two minutes" {
   var collectors = Collectors {}
   _ = collectors.add("a", at(0s, 100), noon)

@@ -141,6 +141,18 @@ test "a collector whose samples are all from the future counts as silent" with s
   })
 }
 
+test "a collector with no sample gives no runtime or history, and can be retired" with scenarios {
+  with_server(() => {
+    expect sample("c", 500, age: -1h) == "ERR future"
+    expect ask("script", "RUNTIME") == "ERR no_samples"
+    expect status("load") == 0 and status("collectors") == 1 and status("silent") == 1
+    expect ask("script", "HISTORY {now() - 24h} {now() + 24h}") == "OK rows=0"
+
+    expect as_staff("RETIRE c") == "OK"
+    expect status("collectors") == 0 and status("silent") == 0
+  })
+}
+
 test "requests that are sent together are answered in order" with scenarios {
   with_server(() => {
     lines: List<Text> = [

@@ -91,6 +91,18 @@ spec fn changes_latest(command: Command, before: Collectors, after: Collectors) 
   }
 }
 
+// A sample makes its sender a collector if there's room, whatever it's answered. Only a retirement
+// ends that.
+spec fn changes_names(command: Command, before: Collectors, after: Collectors) -> Bool {
+  every name: Text {
+    match command {
+      :sample(sender, _, _) if sender == name => after.knows(name) == before.has_room_for(name)
+      :retire(retired) if retired == name => not after.knows(name)
+      else => after.knows(name) == before.knows(name)
+    }
+  }
+}
+
 // A command that's refused here isn't written, so a restart on a full disk can still answer
 // queries.
 pub fn Model.precheck(self, command: Command) {
@@ -109,7 +121,16 @@ pub fn Model.execute(edit self, command: Command) -> Answer {
   claim @tolerance
     == if command is :configure(settings) { settings.tolerance } else { old @tolerance }
   claim command is :record_test(_) or battery.has_not_risen(old @battery, @battery)
-  claim if fails { identical(self, old self) }
+
+  // A refusal changes nothing, except that it may add a collector that has no sample.
+  spec is_newcomer = command is :sample(name, _, _)
+    and not (old @collectors).knows(name)
+    and (old @collectors).has_room_for(name)
+  claim if fails and not is_newcomer { identical(self, old self) }
+  claim if fails {
+    identical(@collectors.latest, old @collectors.latest)
+      and identical(self, Model { ..old self, collectors: @collectors })
+  }
 
   claim if command is :age(today) { succeeds and @battery.has_aged_to(today) }
   claim if command is :sample(_, _, _) | :retire(_) { identical(@battery, old @battery) }
@@ -143,6 +164,7 @@ pub fn Model.execute(edit self, command: Command) -> Answer {
   }
 
   claim if succeeds and not is_older { changes_latest(command, old @collectors, @collectors) }
+  claim changes_names(command, old @collectors, @collectors)
 
   // The history gets the new total load for each sample that's taken, and nothing else changes it.
   claim if (old @history).is_sound() {
@@ -223,7 +245,7 @@ pub fn Model.look_up(self, query: Query) -> Report {
   claim if query is :status(now) {
     result is :status(status)
       and status.load == @collectors.latest.values().sum(sample => sample.watts)
-      and status.collectors == @collectors.latest.size
+      and status.collectors == @collectors.latest.size + @collectors.unsampled.size
       and status.silent == @collectors.count_silent(now)
       and status.ignored == @collectors.ignored
       and status.capacity == @battery.capacity
@@ -256,7 +278,7 @@ fn Model.runtime(self, now: Moment) -> Runtime? {
 fn Model.status(self, now: Moment) -> Status {
   Status {
     load: @collectors.load,
-    collectors: @collectors.latest.size,
+    collectors: @collectors.count(),
     silent: @collectors.count_silent(now),
     ignored: @collectors.ignored,
     capacity: @battery.capacity,

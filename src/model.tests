@@ -181,3 +181,20 @@ test "a model in the first layout is read, and its samples arrived when they wer
   expect model.look_up(:runtime(now + 90s))
     == :runtime(Runtime { seconds: 8000, load: 900, fitted_load: 900, silent: 1 })
 }
+
+// A model with one collector, as it was saved before there could be any with no sample. A poor test
+// was followed by a good one.
+const second_layout = "hWEROl6uy0vd5PGDNgPuvzbhYkRlYXN0hAAABE/DhSD9Ah4ABywsF2UGGfQBHgCAmCgXZQYZ"
+  + "9AEAGGSBjg5iHgCAmCgXZQaE0CUNLJqv5ucZ9AEZ9AEBGfQBg9AlDSzrfRn0ARn0ARhkhJQlo4SRpYWogysIii2R"
+  + "pQAa4DIpGiCqRIR5ELtIyYcsnxmQAQAaAN1tglzit+YZ6AMZsAQaIKpEYA=="
+
+test "a model in the second layout is read, and all of its collectors have a sample" {
+  saved = codec.from_base64(second_layout) else panic("it isn't base64")
+  now = Moment.from_seconds(1_800_000_000)
+  model = bytes.try_decode<Model>(saved) else panic("it can't be read")
+  expect model.collectors.latest
+    == Map.of_pairs([("east", Latest { taken: now + 1m, watts: 500, arrived: now })])
+  expect model.collectors.unsampled.is_empty()
+  expect model.look_up(:runtime(now))
+    == :runtime(Runtime { seconds: 100, load: 500, fitted_load: 500, silent: 0 })
+}

@@ -136,3 +136,37 @@ pub proof fn status_shows_the_capacity(
     and after.battery.derated_capacity(load) <= later.capacity <= later.nameplate
     and (command is :record_test(_) or later.capacity <= earlier.capacity)
 }
+
+// ## Collectors
+
+// Once a unit has sent a sample that there was room for, and until it's retired, it has a load in
+// the total or else is counted as silent. That's so whatever its samples were answered.
+pub proof fn no_sender_is_left_out(models: [Model], commands: [Command], name: Text, now: Moment) {
+  require is_run(models, commands), is_kept(name, models, commands)
+
+  spec last = models[commands.size]
+  claim last.look_up(:status(now)) is :status(status)
+    and (last.collectors.latest.has(name)
+      or (last.collectors.unsampled.has(name) and status.silent > 0))
+
+  sender_stays_known(models, commands, name, commands.size)
+}
+
+// The run starts with a sample from this name that there's room for, and doesn't retire it.
+spec fn is_kept(name: Text, models: [Model], commands: [Command]) -> Bool {
+  commands.first() is some(:sample(sender, _, _))
+    and sender == name
+    and models.first() is some(first)
+    and first.collectors.has_room_for(name)
+    and every command in commands { not (command is :retire(retired) and retired == name) }
+}
+
+proof fn sender_stays_known(models: [Model], commands: [Command], name: Text, at: Int) {
+  require is_run(models, commands), is_kept(name, models, commands), 1 <= at < models.size
+  claim models[at].collectors.knows(name)
+  decreases at
+
+  if at > 1 { sender_stays_known(models, commands, name, at - 1) }
+  prove identical(models[at - 1].after(commands[at - 1]), some(models[at]))
+  prove changes_names(commands[at - 1], models[at - 1].collectors, models[at].collectors)
+}
