@@ -25,6 +25,7 @@ are whole, and times are RFC 3339.
 | `RUNTIME` | `OK seconds=15043 load=1950 fitted_load=2000 silent=0` |
 | `RUNTIME watts` | `OK seconds=6547 load=4000`, for a hypothetical total load |
 | `STATUS` | `OK load=1950 collectors=1 silent=0 ignored=0 capacity_wh=9600 nameplate_wh=10000` |
+| `COLLECTORS` | `OK rows=2`, and then a line for every collector in byte order of name, with its latest sample, such as `a watts=800 taken=2027-03-01T09:00:00.000Z silent=0`, or `b watts=0 taken=never silent=1` if it has none |
 | `HISTORY from to` | `OK rows=1`, and then a line for each quarter of an hour that starts at or after `from` and before `to`, such as `2027-03-01T09:00:00.000Z low=1950 mean=1975 peak=2000 samples=2`. After 1,000 rows, the first line also has `next=time`, to ask from |
 | `STAFF token` | `OK`, which allows the next two on this connection |
 | `TEST watts seconds` | `OK capacity_wh=9000`. It records that the full batteries carried that load for that long |
@@ -33,11 +34,11 @@ are whole, and times are RFC 3339.
 `silent` counts the collectors whose latest sample was taken, or arrived, over two minutes ago. Their
 last load still counts. It also counts those that have no sample yet, because all of theirs were
 over five minutes ahead and got `ERR future`. Their load is missing. So a script should distrust a
-runtime whose `silent` isn't 0.
+runtime whose `silent` isn't 0. `COLLECTORS` says which ones to mend or retire.
 
 The server isn't told its collectors in advance, so a unit that has never sent a sample is unknown
 to it, and isn't silent. Nor is one that has only ever got other errors than `future`, or that there
-was no room for.
+was no room for. So check the list against the room.
 
 A failure is `ERR word`, with `bad_argument`, `denied` or a word from src/refusal.stet. After
 `unavailable` (the disk is full or slow) a write may have been saved, and is safe to send again.

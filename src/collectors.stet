@@ -151,3 +151,19 @@ pub fn Collectors.count_silent(self, now: Moment) -> Int {
 fn Latest.is_stale(self, now: Moment) -> Bool {
   now - min(@taken, @arrived) > max_sample_age or @arrived - now > max_sample_age
 }
+
+// ## The list of collectors
+
+// A collector that has no sample has no time, and 0 watts.
+pub data Row { name: Text, watts: CollectorWatts, taken: Moment?, is_silent: Bool }
+
+// Returns a row for each collector, in byte order of name.
+pub fn Collectors.rows(self, now: Moment) -> List<Row> {
+  var rows = @latest.map((name, sample) => {
+    Row { name, watts: sample.watts, taken: sample.taken, is_silent: sample.is_stale(now) }
+  })
+
+  rows.append(@unsampled.map(name => Row { name, watts: 0, taken: none, is_silent: true }))
+  rows.sort_by(row => row.name[..])
+  rows
+}

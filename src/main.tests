@@ -143,13 +143,40 @@ test "a collector whose samples are all from the future counts as silent" with s
 
 test "a collector with no sample gives no runtime or history, and can be retired" with scenarios {
   with_server(() => {
+    expect ask("script", "COLLECTORS") == "OK rows=0"
     expect sample("c", 500, age: -1h) == "ERR future"
+    expect ask("script", "COLLECTORS") == "OK rows=1\nc watts=0 taken=never silent=1"
     expect ask("script", "RUNTIME") == "ERR no_samples"
     expect status("load") == 0 and status("collectors") == 1 and status("silent") == 1
     expect ask("script", "HISTORY {now() - 24h} {now() + 24h}") == "OK rows=0"
 
     expect as_staff("RETIRE c") == "OK"
     expect status("collectors") == 0 and status("silent") == 0
+    expect ask("script", "COLLECTORS") == "OK rows=0"
+  })
+}
+
+test "anyone can list the collectors, in byte order and with their times in UTC" with scenarios {
+  with_server(() => {
+    for name in ["a.1", "_", "a", "Z", "9", "10", "a-1"] {
+      expect ask("a", "SAMPLE {name} 2027-03-01T10:00:00.25+01:00 {name.size}") == "OK"
+    }
+
+    expect ask("a", "SAMPLE a 2027-03-01T08:00:00Z 900") == "OK ignored"
+    expect ask("a", "SAMPLE b 2027-03-01T08:00:00Z 900") == "OK"
+    expect sample("a0", 900, age: -1h) == "ERR future"
+    expect ask("dashboard", "COLLECTORS") == """
+      OK rows=9
+      10 watts=2 taken=2027-03-01T09:00:00.250Z silent=0
+      9 watts=1 taken=2027-03-01T09:00:00.250Z silent=0
+      Z watts=1 taken=2027-03-01T09:00:00.250Z silent=0
+      _ watts=1 taken=2027-03-01T09:00:00.250Z silent=0
+      a watts=1 taken=2027-03-01T09:00:00.250Z silent=0
+      a-1 watts=3 taken=2027-03-01T09:00:00.250Z silent=0
+      a.1 watts=3 taken=2027-03-01T09:00:00.250Z silent=0
+      a0 watts=0 taken=never silent=1
+      b watts=900 taken=2027-03-01T08:00:00.000Z silent=1
+      """
   })
 }
 

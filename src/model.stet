@@ -7,7 +7,7 @@ import bytes { Bytes }
 import time { Date }
 import server/state_machine
 import ./battery { Battery, Datasheet, Test }
-import ./collectors { Collectors, Latest, Name, Sample }
+import ./collectors { Collectors, Latest, Name, Row, Sample }
 import ./fit { Step }
 import ./history { History, Page }
 import ./refusal { Refusal }
@@ -207,12 +207,14 @@ pub type Query =
   | runtime(now: Moment)
   | runtime_at(Watts)
   | status(now: Moment)
+  | collectors(now: Moment)
   | history(from: Moment, to: Moment)
 
 pub type Report =
   | runtime(Runtime)
   | runtime_at(seconds: Seconds, load: Watts)
   | status(Status)
+  | collectors(List<Row>)
   | history(Page)
   | refused(Refusal)
 
@@ -260,6 +262,7 @@ pub fn Model.look_up(self, query: Query) -> Report {
     :runtime(now) => :runtime(@runtime(now) else return :refused(:no_samples))
     :runtime_at(load) => :runtime_at(@battery.runtime(load), load)
     :status(now) => :status(@status(now))
+    :collectors(now) => :collectors(@collectors.rows(now))
     :history(from, to) => :history(@history.page(from, to))
   }
 }

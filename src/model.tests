@@ -157,6 +157,10 @@ test "a unit is silent unless its load is in the total and recent, whatever the 
     expect status.silent == silent and status.collectors == senders.size
     expect status.load == 500 * trusted.size
 
+    :collectors(rows) = model.look_up(:collectors(now)) else panic("no list")
+    expect rows.map(row => row.name) == senders.map(unit => copy unit.name).sorted()
+    expect rows.sum(row => row.watts) == status.load and rows.count(row => row.is_silent) == silent
+
     report = model.look_up(:runtime(now))
     expect (report is :refused(:no_samples)) == trusted.is_empty()
     if report is :runtime(runtime) { expect runtime.silent == silent }

@@ -1,7 +1,7 @@
 // Reads request lines and writes replies. README.md describes the protocol.
 import time
 import ./battery { Test, TestSeconds, TestWatts }
-import ./collectors { Name, Sample }
+import ./collectors { Name, Row, Sample }
 import ./history { Page }
 import ./model { Answer, Command, Query, Report, Runtime, Status }
 import ./units { CollectorWatts, Watts, joules_per_watt_hour }
@@ -26,11 +26,12 @@ pub fn parse(line: [u8], now: Moment) -> Request {
     ["RUNTIME"] => :query(:runtime(now))
     ["RUNTIME", ..] => parse_runtime_at(words[1..])
     ["STATUS"] => :query(:status(now))
+    ["COLLECTORS"] => :query(:collectors(now))
     ["HISTORY", ..] => parse_history(words[1..])
     ["STAFF", token] => :sign_in(token)
     ["TEST", ..] => parse_test(words[1..], now)
     ["RETIRE", name] => Name.of(name).map(valid => Request.staff_command(:retire(valid)))
-    ["STATUS", ..] | ["STAFF", ..] | ["RETIRE", ..] => none
+    ["STATUS", ..] | ["COLLECTORS", ..] | ["STAFF", ..] | ["RETIRE", ..] => none
     else => :unknown
   }
 
@@ -101,6 +102,7 @@ pub fn format_report(report: Report) -> Text {
     }
     :runtime_at(seconds, load) => "OK seconds={seconds} load={load}\n"
     :status(status) => format_status(status)
+    :collectors(rows) => format_collectors(rows)
     :history(page) => format_history(page)
     :refused(refusal) => format_error(refusal.name)
   }
@@ -117,6 +119,16 @@ fn format_status(status: Status) -> Text {
   ]
 
   "OK {fields.join(" ")}\n"
+}
+
+fn format_collectors(rows: [Row]) -> Text {
+  var reply = "OK rows={rows.size}\n"
+  for row in rows {
+    taken = row.taken.map(moment => time.format_ms(moment)) else "never"
+    reply.add("{row.name} watts={row.watts} taken={taken} silent={Int(row.is_silent)}\n")
+  }
+
+  reply
 }
 
 fn format_history(page: Page) -> Text {

@@ -19,6 +19,7 @@ test "a request with a wrong argument is told so" {
     "RUNTIME 100000000001",
     "RUNTIME 1 2",
     "STATUS now",
+    "COLLECTORS b",
     "HISTORY 2027-01-15T08:00:00Z",
     "HISTORY 2027-01-15 2027-01-16",
     "STAFF",
@@ -36,3 +37,9 @@ expect parse("", noon) == :unknown
 expect parse("GET / HTTP/1.1", noon) == :unknown
 expect parse([0xff], noon) == :unknown
 expect format_history(Page { rows: [], next: noon }) == "OK rows=0 next=2027-01-15T08:00:00.000Z\n"
+
+test "a collector's time has three decimals, as a time in the history does" {
+  row = Row { name: "a", watts: 5, taken: noon + each(123_000us, 123_999us), is_silent: false }
+  expect format_collectors([row])
+    == "OK rows=1\na watts=5 taken=2027-01-15T08:00:00.123Z silent=0\n"
+}

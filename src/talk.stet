@@ -15,12 +15,16 @@ const max_batch_size = 256
 // the model has already received does wait, so that its sender learns whether it was saved.
 const max_model_wait = 5s
 
+// The longest list of collectors is 1.2 MB of text. This also has room for its rows, and for the
+// copies that are made as it's built and sent.
+const max_list_memory = 6 << 20
+
 pub const options: listener.Options = listener.Options {
   idle_timeout: 10m,
   read_timeout: 30s,
   shutdown_timeout: 8s,
   files_per_connection: 0,
-  limits: tasks.Limits { cpu: :per_slice(10s), memory: 2 << 20 },
+  limits: tasks.Limits { cpu: :per_slice(10s), memory: (2 << 20) + max_list_memory },
 
   // The line for new callers moves slowly when every collector reconnects at once, and a shutdown
   // script would be at the back of it. The model already takes the work one call at a time.
@@ -46,7 +50,10 @@ pub fn handle_connection(edit connection: listener.Connection, staff_tokens: con
         staff_member = name
         connection.send("OK\n")
       }
-      :query(query) => connection.send(call_model([:look_up(query)]))
+      :query(query) => {
+        if query is :collectors(_) { connection.reserve_memory(max_list_memory) }
+        connection.send(call_model([:look_up(query)]))
+      }
       :bad_argument => connection.send(format_error("bad_argument"))
       :unknown => return connection.send(format_error("unknown_request"))
     }

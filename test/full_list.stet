@@ -1,0 +1,71 @@
+// Lists the collectors of the built server when there are as many as there can be, with the longest
+// rows, for several dashboards at once and through a kill and a clean restart. One has no sample.
+import exec
+import net
+import settings
+import ./built_server { Client, connect }
+
+const dashboards = 20
+
+// Returns a name of 64 letters. A higher number's name sorts later.
+fn name(number: Int) -> Text {
+  var letters = "x".repeat(60)
+  for digit in number.zero_pad(4).bytes { letters.push(digit - '0' + 'a') }
+
+  letters
+}
+
+fn send_samples(edit client: Client, names: [Text], now: Moment) {
+  for batch in names.chunks(200) {
+    client.socket.add(batch.map(each => "SAMPLE {each} {now} 10000000\n").join(""))
+    for _ in batch { client.check_reply("OK") }
+  }
+}
+
+// The dashboards all ask, and only then begin to read.
+fn check_list(port: net.Port, rows: [Text]) {
+  var clients = List.filled_by(dashboards, _ => connect(port))
+  for client in clients { client.socket.add("COLLECTORS\nCOLLECTORS\n") }
+
+  // That holds up no shutdown script.
+  var script = connect(port)
+  script.check("RUNTIME", "OK seconds=3 ")
+
+  for edit client in clients {
+    for _ in 0..2 {
+      client.check_reply("OK rows=10000")
+      for row in rows { client.check_reply(row) }
+    }
+  }
+}
+
+fn main() {
+  port = settings.port("PORT") else panic("PORT isn't set")
+  var server = built_server.start(port)
+  var client = connect(port)
+  now = Clock.now().round_down(1s)
+
+  // They're sent out of order.
+  send_samples(edit client, List.filled_by(9999, i => name(i * 5003 % 9999)), now)
+  client.check("SAMPLE y {now + 1h} 5", "ERR future")
+  client.check("SAMPLE z {now + 1h} 5", "ERR future")
+  client.check("SAMPLE z {now} 5", "ERR too_many_collectors")
+  var rows = List.filled_by(9999, i => "{name(i)} watts=10000000 taken={now} silent=0")
+  rows.push("y watts=0 taken=never silent=1")
+  check_list(port, rows)
+
+  _ = exec.stop(server, :kill, 10s)
+  server = built_server.start(port)
+  check_list(port, rows)
+
+  if exec.stop(server, :term, 30s) is not :exited(0) { panic("it didn't stop cleanly") }
+  server = built_server.start(port)
+  check_list(port, rows)
+
+  client = connect(port)
+  client.check("STATUS", "OK load=99990000000 collectors=10000 silent=1 ")
+  client.socket.add("SAMPLE y {now} 5\n")
+  client.check_reply("OK")
+  client.check("STATUS", "OK load=99990000005 collectors=10000 silent=0 ")
+  if exec.stop(server, :term, 30s) is not :exited(0) { panic("it didn't stop cleanly") }
+}
