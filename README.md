@@ -22,7 +22,7 @@ are whole, and times are RFC 3339.
 | Request | Reply |
 |-|-|
 | `SAMPLE name time watts` | `OK`, or `OK ignored` if it's older than that collector's last |
-| `RUNTIME` | `OK seconds=15043 load=1950 fitted_load=2000 silent=0` |
+| `RUNTIME` | `OK seconds=15043 load=1950 fitted_load=2000 silent=0`, which may end in ` unheld=30325` |
 | `RUNTIME watts` | `OK seconds=6547 load=4000`, for a hypothetical total load |
 | `STATUS` | `OK load=1950 collectors=1 silent=0 ignored=0 capacity_wh=9600 nameplate_wh=10000` |
 | `COLLECTORS` | `OK rows=2`, and then a line for every collector in byte order of name, with its latest sample, such as `a watts=800 taken=2027-03-01T09:00:00.000Z silent=0`, or `b watts=0 taken=never silent=1` if it has none |
@@ -40,6 +40,13 @@ The server isn't told its collectors in advance, so a unit that has never sent a
 to it, and isn't silent. Nor is one that has only ever got other errors than `future`, or that there
 was no room for. So check the list against the room.
 
+`seconds` never rises while the load is steady, even after a good capacity test, as when batteries
+have been replaced or a mistyped test put right. `RUNTIME` then ends in `unheld`, which is the longer
+time that the batteries would now carry the `fitted_load`. **A shutdown script should use `unheld`
+when it's there,** and otherwise `seconds`. It goes away when the load moves enough to start a new
+step, since `seconds` then catches up. It also goes once it's no longer more than `seconds`, through
+aging, a poorer test, lower battery figures or a higher `fitted_load`.
+
 A failure is `ERR word`, with `bad_argument`, `denied` or a word from src/refusal.stet. After
 `unavailable` (the disk is full or slow) a write may have been saved, and is safe to send again.
 `unknown_request`, `too_long`, `busy` and a wrong token close the connection.
@@ -55,8 +62,8 @@ Nothing is encrypted, and samples and queries need no token, so listen only on a
   the present load, it's the shortest that there has been in the step.
 
 After replacing the batteries, restart with their figures, and then record a test. Until then, new
-figures can only lower the capacity. The runtime at the present load rises only when the next step
-starts, even after a test.
+figures can only lower the capacity. `seconds` rises only when the next step starts, and until then
+the new runtime is in `unheld`.
 
 ## What's proved
 These hold for the model's commands and queries, in src/model.stet and what it imports, from a new

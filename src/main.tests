@@ -326,6 +326,24 @@ test "a poor test shortens the runtime at once, and a good one waits for the loa
   })
 }
 
+test "a good test shows as unheld, until the batteries no longer do better than what's held"
+    with scenarios {
+  with_server(() => {
+    expect sample("a", 1000) == "OK"
+    expect as_staff("TEST 1000 0") == "OK capacity_wh=0"
+    expect as_staff("TEST 1000 36000") == "OK capacity_wh=10000"
+    if each(true, false) { power_loss() }
+    start([])
+    expect ask("script", "RUNTIME")
+      == "OK seconds=0 load=1000 fitted_load=1000 silent=0 unheld=36000"
+
+    expect ask("bob", "STAFF {token}") == "OK" and ask("bob", "TEST 1000 1") == "OK capacity_wh=0"
+    expect ask("script", "RUNTIME") == "OK seconds=0 load=1000 fitted_load=1000 silent=0 unheld=1"
+    expect ask("bob", "TEST 1000 0") == "OK capacity_wh=0"
+    expect ask("script", "RUNTIME") == "OK seconds=0 load=1000 fitted_load=1000 silent=0"
+  })
+}
+
 fn restart_with(changed_flags: Str) { start(changed_flags.words().map(word => copy word)) }
 
 test "new batteries count once they've been tested" with scenarios {

@@ -218,7 +218,13 @@ pub type Report =
   | history(Page)
   | refused(Refusal)
 
-pub data Runtime { seconds: Seconds, load: Watts, fitted_load: Watts, silent: Int }
+pub data Runtime {
+  seconds: Seconds,
+  load: Watts,
+  fitted_load: Watts,
+  silent: Int,
+  unheld: Seconds?,  // the runtime at the fitted load, if a good test has made that the longer
+}
 
 pub data Status {
   load: Watts,
@@ -270,11 +276,13 @@ pub fn Model.look_up(self, query: Query) -> Report {
 fn Model.runtime(self, now: Moment) -> Runtime? {
   if @collectors.latest.is_empty() { return none }
   step = try @step
+  at_peak = @battery.runtime(step.peak)
   Runtime {
     seconds: step.runtime,
     load: @collectors.load,
     fitted_load: step.peak,
     silent: @collectors.count_silent(now),
+    unheld: if at_peak > step.runtime { at_peak } else { none },
   }
 }
 

@@ -111,6 +111,13 @@ test "the rules hold after any commands" (actions: List<Action>) {
       expect model.look_up(:runtime_at(load)) == :runtime_at(runtime.seconds, load)
     }
 
+    :runtime_at(at_peak, _) =
+      model.look_up(:runtime_at(steady_loads.max() else 0)) else panic("no runtime")
+    expect (runtime.unheld is not none) == (at_peak > runtime.seconds)
+    if runtime.unheld is some(longer) {
+      expect longer == at_peak and longer * load <= status.capacity
+    }
+
     told = runtime.seconds
   }
 }
@@ -183,7 +190,7 @@ test "a model in the first layout is read, and its samples arrived when they wer
     ("west", Latest { taken: now, watts: 400, arrived: now }),
   ])
   expect model.look_up(:runtime(now + 90s))
-    == :runtime(Runtime { seconds: 8000, load: 900, fitted_load: 900, silent: 1 })
+    == :runtime(Runtime { seconds: 8000, load: 900, fitted_load: 900, silent: 1, unheld: none })
 }
 
 // A model with one collector, as it was saved before there could be any with no sample. A poor test
@@ -200,5 +207,5 @@ test "a model in the second layout is read, and all of its collectors have a sam
     == Map.of_pairs([("east", Latest { taken: now + 1m, watts: 500, arrived: now })])
   expect model.collectors.unsampled.is_empty()
   expect model.look_up(:runtime(now))
-    == :runtime(Runtime { seconds: 100, load: 500, fitted_load: 500, silent: 0 })
+    == :runtime(Runtime { seconds: 100, load: 500, fitted_load: 500, silent: 0, unheld: 9000 })
 }

@@ -85,7 +85,8 @@ pub fn format_report(report: Report) -> Text {
   claim if report is :runtime(runtime) {
     result
       == "OK seconds={runtime.seconds} load={runtime.load}"
-        + " fitted_load={runtime.fitted_load} silent={runtime.silent}\n"
+        + " fitted_load={runtime.fitted_load} silent={runtime.silent}"
+        + if runtime.unheld is some(longer) { " unheld={longer}\n" } else { "\n" }
   }
 
   claim if report is :runtime_at(seconds, load) { result == "OK seconds={seconds} load={load}\n" }
@@ -97,8 +98,9 @@ pub fn format_report(report: Report) -> Text {
   }
 
   match report {
-    :runtime(Runtime { seconds, load, fitted_load, silent }) => {
-      "OK seconds={seconds} load={load} fitted_load={fitted_load} silent={silent}\n"
+    :runtime(Runtime { seconds, load, fitted_load, silent, unheld }) => {
+      ending = if unheld is some(longer) { " unheld={longer}\n" } else { "\n" }
+      "OK seconds={seconds} load={load} fitted_load={fitted_load} silent={silent}{ending}"
     }
     :runtime_at(seconds, load) => "OK seconds={seconds} load={load}\n"
     :status(status) => format_status(status)
