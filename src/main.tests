@@ -1,7 +1,7 @@
 // These tests run the real main on a simulated network, disk and clock.
 import tasks
 import server/scenarios {
-  move_clock, set_disk_fault, wait, checkpoint, power_loss, send_sigterm, start, write_bytes,
+  kill, move_clock, set_disk_fault, wait, checkpoint, power_loss, send_sigterm, start, write_bytes,
 }
 
 // 10 kWh at 1 kW, which is a year old when a scene begins, and so has 9.6 kWh left.
@@ -417,6 +417,77 @@ test "months of history outlast a restart, and hold no ignored sample" with scen
       2027-03-01T09:00:00.000Z low=1000 mean=1250 peak=1500 samples=2
       2027-09-01T09:00:00.000Z low=2500 mean=2500 peak=2500 samples=1
       """
+  })
+}
+
+test "staff put a test right, and find and mend a collector whose clock is fast" with scenarios {
+  new_batteries = flags.replace("2026-03-01", "2027-03-01")
+  scenarios.run(main, settings: new_batteries.words().list() + [staff_setting], () => {
+    t = now().round_down(1s)
+    expect ask("ann", "SAMPLE a {t} 1000") == "OK"
+    expect as_staff("TEST 1000 3400") == "OK capacity_wh=944"
+    expect ask("ann", "RUNTIME") == "OK seconds=3400 load=1000 fitted_load=1000 silent=0"
+    expect ask("ann", "TEST 1000 34000") == "OK capacity_wh=9444"
+    expect ask("ann", "RUNTIME")
+      == "OK seconds=3400 load=1000 fitted_load=1000 silent=0 unheld=34000"
+
+    // `unheld` follows the step's peak, and goes when the next step starts.
+    expect ask("ann", "SAMPLE a {t} 1100") == "OK" and ask("ann", "SAMPLE a {t} 950") == "OK"
+    expect ask("ann", "RUNTIME")
+      == "OK seconds=3400 load=950 fitted_load=1100 silent=0 unheld=30325"
+    expect ask("ann", "RUNTIME 1100") == "OK seconds=30325 load=1100"
+    expect ask("ann", "SAMPLE a {t} 800") == "OK"
+    expect ask("ann", "RUNTIME") == "OK seconds=42500 load=800 fitted_load=800 silent=0"
+
+    expect ask("ann", "SAMPLE b {t + 1h} 4000") == "ERR future"
+    row_a = "a watts=800 taken={t} silent=0"
+    for connection in ["ann", "after the kill"] {
+      expect ask(connection, "RUNTIME") == "OK seconds=42500 load=800 fitted_load=800 silent=1"
+      expect ask(connection, "STATUS")
+        == "OK load=800 collectors=2 silent=1 ignored=0 capacity_wh=9444 nameplate_wh=10000"
+      expect ask(connection, "COLLECTORS") == "OK rows=2\n{row_a}\nb watts=0 taken=never silent=1"
+      expect ask(connection, "HISTORY {t - 1h} {t + 2h}")
+        == "OK rows=1\n2027-03-01T09:00:00.000Z low=800 mean=962 peak=1100 samples=4"
+      kill()
+      start([])
+    }
+
+    // Once b has a sample, a refusal leaves it as it is.
+    expect ask("bob", "SAMPLE b {t} 4000") == "OK"
+    expect ask("bob", "RUNTIME") == "OK seconds=5175 load=4800 fitted_load=4800 silent=0"
+    expect ask("bob", "SAMPLE b {t + 1h} 9000") == "ERR future"
+    rows = "{row_a}\nb watts=4000 taken={t} silent=0"
+    expect ask("bob", "COLLECTORS") == "OK rows=2\n{rows}"
+
+    // A first sample is taken, however old it is.
+    expect ask("bob", "SAMPLE B {t + 1h} 7") == "ERR future"
+    expect ask("bob", "SAMPLE B {t - 10m} 0") == "OK"
+    expect ask("bob", "COLLECTORS") == "OK rows=3\nB watts=0 taken={t - 10m} silent=1\n{rows}"
+
+    expect ask("bob", "STAFF {token}") == "OK" and ask("bob", "RETIRE B") == "OK"
+    expect status("collectors") == 2 and status("silent") == 0
+    expect ask("bob", "COLLECTORS b") == "ERR bad_argument"
+  })
+}
+
+test "whatever fails, a collector that was told its clock is fast is listed" with scenarios {
+  with_server(() => {
+    t = now()
+    (fast, corrected, other) = simulate(
+      () => tasks.all(
+        () => ask("one", "SAMPLE a {t + 1h} 900"),
+        () => ask("two", "SAMPLE a {t} 500"),
+        () => ask("three", "SAMPLE b {t + 1h} 70"),
+      )
+    )
+
+    power_loss()
+    start([])
+    list = ask("script", "COLLECTORS")
+    if fast == "ERR future" { expect list.count("\na watts=") == 1 }
+    if corrected == "OK" { expect list.contains("\na watts=500 taken={t} ") }
+    if other == "ERR future" { expect list.ends_with("\nb watts=0 taken=never silent=1") }
+    expect field(list, "rows") == status("collectors")
   })
 }
 
