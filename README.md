@@ -72,11 +72,13 @@ model and through any number of commands. src/promises.stet states the main ones
 **Runtime**
 - A step starts at the first sample, and at each load that's too far from the step's to be within
   the tolerance of one level with them. It starts with just that load, and that load's runtime.
-- The runtime at the present load rises only when a step starts. From then on it never rises while
+- The runtime at the present load (`seconds`) rises only when a step starts. It then never rises while
   the load stays within the tolerance of one level, even after a test or a change of battery figures.
   But a load that settles partway through a step can still start a new one, by as little as a watt,
   and so can a new `--tolerance`. Its runtime may rise that once.
 - The runtime at the present load never takes more energy than the derated capacity at that load.
+- `unheld` is there just when the hypothetical runtime at the fitted load is longer than `seconds`,
+  and is that runtime. It never takes more energy than the derated capacity at the present load.
 - With the batteries in the same state, a higher hypothetical load never gets a longer runtime than
   a lower one. It can get a longer one than the present load, whose runtime is held down.
 
@@ -88,7 +90,7 @@ model and through any number of commands. src/promises.stet states the main ones
 - Aging takes off at least the yearly fade, counting from the last test's date or from new. That's
   nothing while the date is still to come, as after a test that was recorded under a wrong clock.
 
-**Samples, `STATUS` and history**
+**Samples, collectors, `STATUS` and history**
 - A sample that's older than its collector's last is counted, and changes nothing else. Any other is
   taken, unless it's over five minutes ahead or from a 10,001st collector, and isn't counted.
 - A name that has sent a sample, even one that was refused as `future`, is a collector until it's
@@ -98,6 +100,8 @@ model and through any number of commands. src/promises.stet states the main ones
 - A collector is silent unless its latest sample arrived within two minutes of the server's time, and
   was taken at most two minutes ago, so one with no sample is always silent. `RUNTIME` gives the
   same count as `STATUS`.
+- `COLLECTORS` has one true row for each collector, in byte order of name. The rows add up to the
+  `load`, `collectors` and `silent` of `STATUS` at that moment.
 - The reply lines of `RUNTIME`, `STATUS` and `TEST` have the model's figures under the right names.
 - Each sample that's taken adds the total load to its quarter of an hour, and nothing else changes
   the history. Only the oldest row is ever dropped, when there would be more than 38,400.
@@ -110,8 +114,8 @@ tested:
 - That the share of the capacity at each load follows Peukert's law. The proofs take the curve as
   it's computed, and show only that it never rises with the load.
 - That the batteries age no faster than the line, and how a poor test steepens it.
-- Reading a request's words and numbers, the text of `HISTORY` and of errors, checking staff's
-  tokens, and passing requests to the model and its replies back.
+- Reading a request's words and numbers, the text of `COLLECTORS`, `HISTORY` and errors, checking
+  staff's tokens, and passing requests to the model and its replies back.
 - That `main` passes on the flags, and ages the batteries every ten minutes.
 - That the model is read back as it was saved, and that what was confirmed outlasts a crash or a
   power failure. So the rules above rely on tests to hold across a restart.

@@ -157,13 +157,35 @@ fn Latest.is_stale(self, now: Moment) -> Bool {
 // A collector that has no sample has no time, and 0 watts.
 pub data Row { name: Text, watts: CollectorWatts, taken: Moment?, is_silent: Bool }
 
-// Returns a row for each collector, in byte order of name.
+spec fn Collectors.agrees_with(self, row: Row, now: Moment) -> Bool {
+  if @latest.get(row.name) is some(sample) {
+    row.watts == sample.watts
+      and row.taken == sample.taken
+      and row.is_silent == sample.is_stale(now)
+  } else {
+    @unsampled.has(row.name) and row.watts == 0 and row.taken is none and row.is_silent
+  }
+}
+
+// There's one true row for each collector, in byte order of name, and they add up to the totals.
+pub spec fn Collectors.is_listed_by(self, rows: [Row], now: Moment) -> Bool {
+  rows.size == @count()
+    and (every row in rows { @agrees_with(row, now) })
+    and (every i in 1..rows.size { rows[i - 1].name < rows[i].name })
+    and rows.sum(row => row.watts) == @load
+    and rows.count(row => row.is_silent) == @count_silent(now)
+}
+
 pub fn Collectors.rows(self, now: Moment) -> List<Row> {
+  claim @is_listed_by(result, now)
+
   var rows = @latest.map((name, sample) => {
     Row { name, watts: sample.watts, taken: sample.taken, is_silent: sample.is_stale(now) }
   })
 
+  prove rows.count(row => row.is_silent) == @latest.values().count(sample => sample.is_stale(now))
   rows.append(@unsampled.map(name => Row { name, watts: 0, taken: none, is_silent: true }))
+  prove rows.count(row => row.is_silent) == @count_silent(now)
   rows.sort_by(row => row.name[..])
   rows
 }

@@ -260,6 +260,10 @@ pub fn Model.look_up(self, query: Query) -> Report {
       and status.nameplate == @battery.datasheet.nameplate
   }
 
+  claim if query is :collectors(now) {
+    result is :collectors(rows) and @collectors.is_listed_by(rows, now)
+  }
+
   claim if query is :history(from, to) and @history.is_sound() {
     result is :history(page) and @history.is_page(page, from, to)
   }

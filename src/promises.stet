@@ -121,6 +121,27 @@ pub proof fn runtime_has_the_energy(model: Model, now: Moment) {
   }
 }
 
+// `unheld` is the hypothetical runtime at the fitted load, and is there just when that's the
+// longer. It takes no more energy than the batteries would deliver at the present load.
+pub proof fn unheld_is_longer_and_has_the_energy(model: Model, now: Moment) {
+  require model.is_fitted()
+
+  spec load = model.collectors.load
+  claim if model.look_up(:runtime(now)) is :runtime(runtime) {
+    model.look_up(:runtime_at(runtime.fitted_load)) is :runtime_at(at_peak, _)
+      and match runtime.unheld {
+        some(longer) => longer == at_peak
+          and longer > runtime.seconds
+          and longer * load <= model.battery.derated_capacity(load)
+        none => at_peak == runtime.seconds
+      }
+  }
+
+  if model.step is some(step) {
+    battery.higher_load_runs_no_longer(model.battery, load, step.peak)
+  }
+}
+
 // STATUS never shows more than the nameplate, or less than is delivered at any load. Only a
 // capacity test raises what it shows.
 pub proof fn status_shows_the_capacity(
@@ -169,4 +190,12 @@ proof fn sender_stays_known(models: [Model], commands: [Command], name: Text, at
   if at > 1 { sender_stays_known(models, commands, name, at - 1) }
   prove identical(models[at - 1].after(commands[at - 1]), some(models[at]))
   prove changes_names(commands[at - 1], models[at - 1].collectors, models[at].collectors)
+}
+
+pub proof fn rows_add_up_to_the_status(model: Model, now: Moment) {
+  claim model.look_up(:collectors(now)) is :collectors(rows)
+    and model.look_up(:status(now)) is :status(status)
+    and rows.sum(row => row.watts) == status.load
+    and rows.size == status.collectors
+    and rows.count(row => row.is_silent) == status.silent
 }
