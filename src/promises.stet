@@ -79,7 +79,6 @@ proof fn step_goes_on(
 
   if later > 0 {
     step_goes_on(models, commands, level, min(earlier, later - 1), later - 1)
-    prove identical(models[later - 1].after(commands[later - 1]), some(models[later]))
 
     // This is `execute`'s claim, for the last of the commands.
     prove holds_runtime(models[later - 1], models[later])
@@ -188,7 +187,8 @@ proof fn sender_stays_known(models: [Model], commands: [Command], name: Text, at
   decreases at
 
   if at > 1 { sender_stays_known(models, commands, name, at - 1) }
-  prove identical(models[at - 1].after(commands[at - 1]), some(models[at]))
+
+  // This is `execute`'s claim, for the last of the commands.
   prove changes_names(commands[at - 1], models[at - 1].collectors, models[at].collectors)
 }
 
