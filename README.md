@@ -15,6 +15,9 @@ assumes that the batteries are full, so it doesn't count down during an outage.
     printf 'SAMPLE pdu-1 %s 2000\nRUNTIME\nRUNTIME 4000\n' "$(date -u +%FT%TZ)" >&3
     head -n 3 <&3
 
+To upgrade, stop the old build with SIGTERM. If it was killed, the new one won't open its data until
+the old one has been started and stopped again, or `DATA_NEW_RULES=1` is set for one start.
+
 ## The protocol
 A request is one line, and each gets a reply, in order. Collectors have to read theirs too. Numbers
 are whole, and times are RFC 3339.
@@ -72,10 +75,10 @@ model and through any number of commands. src/promises.stet states the main ones
 **Runtime**
 - A step starts at the first sample, and at each load that's too far from the step's to be within
   the tolerance of one level with them. It starts with just that load, and that load's runtime.
-- The runtime at the present load (`seconds`) rises only when a step starts. It then never rises while
-  the load stays within the tolerance of one level, even after a test or a change of battery figures.
-  But a load that settles partway through a step can still start a new one, by as little as a watt,
-  and so can a new `--tolerance`. Its runtime may rise that once.
+- The runtime at the present load (`seconds`) rises only when a step starts. It then never rises
+  while the load stays within the tolerance of one level, even after a test or a change of battery
+  figures. But a load that settles partway through a step can still start a new one, by as little as
+  a watt, and so can a new `--tolerance`. Its runtime may rise that once.
 - The runtime at the present load never takes more energy than the derated capacity at that load.
 - `unheld` is there just when the hypothetical runtime at the fitted load is longer than `seconds`,
   and is that runtime. It never takes more energy than the derated capacity at the present load.
