@@ -43,8 +43,8 @@
   that's the earlier rated load until the next test.
 - History has the total load after each accepted sample, filed under the time that it arrived. Its
   mean is over those samples, and not over time. A quarter of an hour with no samples has no row,
-  and the latest 400 days' worth of rows are kept. A sample that's sent twice counts twice. So a
-  network failure leaves a gap, and the backlog's peak shows up in a later row.
+  and the latest 400 days' worth of rows are kept. A sample that's sent twice counts twice.
+- A network failure leaves a gap in the history, and the backlog's peak shows up in a later row.
 - A test is dated when it's recorded, and refused if that's before `--installed`. One that shows
   more than the nameplate counts as the nameplate, and one of 0 seconds leaves no capacity.
   Batteries under a year old are taken as a year old when the yearly loss is worked out.

@@ -40,8 +40,8 @@ over five minutes ahead and got `ERR future`. Their load is missing. So a script
 runtime whose `silent` isn't 0. `COLLECTORS` says which ones to mend or retire.
 
 The server isn't told its collectors in advance, so a unit that has never sent a sample is unknown
-to it, and isn't silent. Nor is one that has only ever got other errors than `future`, or that there
-was no room for. So check the list against the room.
+to it, and isn't counted as silent. The same goes for one that there was no room for, or that has
+only ever got errors other than `future`. So check the list against the room.
 
 `seconds` never rises while the load is steady, even after a good capacity test, as when batteries
 have been replaced or a mistyped test put right. `RUNTIME` then ends in `unheld`, which is the longer
