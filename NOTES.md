@@ -2,12 +2,14 @@
 
 ## Rules that must always hold
 1. While my load stays within the tolerance, the `seconds` of `RUNTIME` never rises, even after a
-   test. That's plus or minus the tolerance around any one level, since the step began.
+   test, and through any outages and recharging. That's plus or minus the tolerance around any one
+   level, since the step began.
 2. The derated capacity is never over the nameplate, and at any one load, only a recorded capacity
    test raises it.
 3. A sample that's older than its collector's last one is counted, and changes nothing else.
-4. I'm never told that a higher hypothetical load would run for longer than a lower one.
-5. I'm never promised more time than the batteries have energy for at the present load.
+4. At any one moment, I'm never told that a higher hypothetical load would run for longer than a
+   lower one.
+5. I'm never promised more time than the charge that's left would carry the load.
 6. What the server has confirmed is still there after a restart or a power failure.
 7. `STATUS` and `HISTORY` show what the server was sent, and only the oldest history is dropped.
 8. If `silent` is 0, every load in the total arrived within two minutes of the server's time.
@@ -16,7 +18,8 @@
 10. The rows of `COLLECTORS` add up to the `load`, `collectors` and `silent` of `STATUS` at that
     moment.
 11. `unheld` is there just when it's longer than `seconds`, and never promises more time than the
-    batteries have energy for at the present load.
+    charge that's left would carry the present load.
+12. During an outage the charge never rises, whatever is sent, even through a restart.
 
 ## Other rules
 - A sample with the same time as its collector's last isn't older, so it replaces it.
@@ -31,7 +34,17 @@
 - Anyone who can connect may send any name, so a misspelled one counts twice until it's retired.
 - `COLLECTORS` needs no token, and lists every collector in byte order of name, with no paging. Its
   times always have three decimals, as those of `HISTORY` do, so anything finer is dropped.
-- The runtime at no load is that at one watt.
+- The runtime at no load is that at one watt. So an outage draws one watt while there's no load, or
+  no sample.
+- An outage draws the charge at the `load`, and not at the `fitted_load`. If the batteries have no
+  capacity at that load, they're empty at once, and stay so if the load falls or a test is put right.
+- Tests, aging and new battery figures leave the charge's share of full as it is.
+- `MAINS lost N` goes back through each `--recharge-seconds` that has applied since the last outage.
+  Before the first outage, it can reach back to before the server was first started.
+- A `MAINS` message that changes nothing gets `OK` even on a full disk. Any other is then refused as
+  `unavailable`, and counts only when it's sent again.
+- Setting the server's clock, either way, changes neither the charge nor an outage's length while
+  the server is running. The clock only dates each outage, and measures how long the server was down.
 - `RUNTIME` ends in `unheld` whenever `RUNTIME watts` at the `fitted_load` would give more than
   `seconds`, and it's that longer figure.
 - A slow fall raises the runtime at the sample that takes the load over twice the tolerance below
@@ -52,8 +65,8 @@
 - The server's date is trusted, and aging is never undone, so a date that was too late costs
   capacity until the next test. A test that's recorded under that date stops the aging until the
   date really comes, so record it again once the clock is right.
-- Tests and retirements are logged with the staff member's name. Without `STAFF_TOKENS`, nobody is
-  staff.
+- Tests, retirements and `MAINS` messages are logged with the staff member's name. Without
+  `STAFF_TOKENS`, nobody is staff.
 - On a full disk, samples are refused, aging waits, and queries are answered from what was saved. A
   query waits five seconds for a slow disk. No reply waits for a later request, though samples that
   arrive together are answered together.
