@@ -3,7 +3,7 @@ import bytes { Bytes }
 import time { Date }
 import ./peukert { Curve, Share, whole }
 import ./refusal { Refusal }
-import ./units { Joules, Seconds, Watts, max_watts }
+import ./units { Charge, Joules, Seconds, Watts, full, max_watts }
 
 const days_per_year = 365
 
@@ -104,20 +104,24 @@ pub fn Battery.derated_capacity(self, load: Watts) -> Joules {
 }
 
 // No load at all is taken as one watt, so that scripts always get a number.
-pub fn Battery.runtime(self, load: Watts) -> Seconds {
+pub fn Battery.runtime(self, load: Watts, charge: Charge = full) -> Seconds {
   // It never takes more energy than there is.
-  claim result * load <= @derated_capacity(load)
+  claim result * max(load, 1) * full <= @derated_capacity(load) * charge
 
   // It's not short by a whole second.
-  claim if load > 0 { (result + 1) * load > @derated_capacity(load) }
-  claim if load == 0 { result == @derated_capacity(0) }
+  claim (result + 1) * max(load, 1) * full > @derated_capacity(load) * charge
 
-  @derated_capacity(load) / max(load, 1)
+  Int(charge * @derated_capacity(load) / full) / max(load, 1)
 }
 
-pub proof fn higher_load_runs_no_longer(battery: Battery, lower: Watts, higher: Watts) {
+pub proof fn higher_load_runs_no_longer(
+  battery: Battery,
+  lower: Watts,
+  higher: Watts,
+  charge: Charge,
+) {
   require lower <= higher
-  claim battery.runtime(higher) <= battery.runtime(lower)
+  claim battery.runtime(higher, charge) <= battery.runtime(lower, charge)
 
   peukert.higher_load_gets_no_more(battery.datasheet.curve, lower, higher)
   prove every curve in battery.former_curves {

@@ -26,6 +26,16 @@ test runtime_when_new {
   20_000 => 988
 }
 
+test "a charge scales the unrounded runtime, and only the result is rounded" {
+  battery = Battery.new(datasheet())
+  expect battery.runtime(1000, full * 755 / 1000) == 27_180
+  expect battery.runtime(1000, full - 1) == 35_999
+  expect battery.runtime(0, 0) == 0
+
+  // Full batteries last 6,820.7 s, and this share of 6,820 s would be 5,148.8 s.
+  expect battery.runtime(4000, full * 75_495 / 100_000) == 5149
+}
+
 fn watt_hours_at_age(days: Int) -> Int {
   var battery = Battery.new(datasheet())
   battery.age(day(days))

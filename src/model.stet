@@ -11,7 +11,7 @@ import ./collectors { Collectors, Latest, Name, Row, Sample }
 import ./fit { Step }
 import ./history { History, Page }
 import ./refusal { Refusal }
-import ./units { Joules, Seconds, Watts }
+import ./units { Joules, Seconds, Watts, full }
 
 pub shared port Oracle = state_machine.Machine<Model, Command, Query, Answer, Refusal, Report>
 
@@ -197,7 +197,7 @@ pub fn Model.execute(edit self, command: Command) -> Answer {
 fn Model.refit(edit self) {
   if @collectors.latest.is_empty() and @step is none { return }
   step = fit.next_step(@step, @collectors.load, @tolerance, @battery)
-  proof battery.higher_load_runs_no_longer(@battery, @collectors.load, step.peak)
+  proof battery.higher_load_runs_no_longer(@battery, @collectors.load, step.peak, full)
   @step = step
 }
 

@@ -107,7 +107,7 @@ pub proof fn higher_load_is_told_no_longer(model: Model, lower: Watts, higher: W
     and model.look_up(:runtime_at(higher)) is :runtime_at(shorter, _)
     and shorter <= longer
 
-  battery.higher_load_runs_no_longer(model.battery, lower, higher)
+  battery.higher_load_runs_no_longer(model.battery, lower, higher, full)
 }
 
 // The runtime at the present load takes no more energy than the batteries would deliver at it.
@@ -137,7 +137,7 @@ pub proof fn unheld_is_longer_and_has_the_energy(model: Model, now: Moment) {
   }
 
   if model.step is some(step) {
-    battery.higher_load_runs_no_longer(model.battery, load, step.peak)
+    battery.higher_load_runs_no_longer(model.battery, load, step.peak, full)
   }
 }
 

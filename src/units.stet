@@ -20,3 +20,8 @@ pub type Joules = Int where 0 <= it <= max_joules
 
 // A runtime. The longest is that of the largest battery at one watt.
 pub type Seconds = Int where 0 <= it <= max_joules
+
+// The charge is a share of full. Each draw on it is rounded up, so its unit is small enough that
+// a million million draws cost even the longest runtime less than a second.
+pub const full: i128 = 1_000_000_000_000_000_000_000_000
+pub type Charge = i128 where 0 <= it <= full
