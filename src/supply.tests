@@ -1,0 +1,117 @@
+import time { Date }
+import ./battery { Datasheet }
+import ./peukert { Curve }
+import ./units { max_joules, max_watts }
+
+// It delivers its whole capacity at any load, so that draws are easy to check.
+fn ideal(capacity: Joules) -> Battery {
+  Battery.new(Datasheet {
+    nameplate: capacity,
+    curve: Curve { rated_watts: 1000, exponent: 1 },
+    installed: Date.from_day_number(0),
+    yearly_fade: 0,
+  })
+}
+
+// At 1,000 W, each second draws one percent.
+const small = ideal(100_000)
+
+fn at(seconds: Int) -> Stamp {
+  moment = Moment.from_seconds(1_800_000_000) + 1s * seconds
+  Stamp { steady: moment, wall: moment }
+}
+
+fn percent(share: Int) -> i128 { full / 100 * share }
+
+fn Supply.at_1000_watts(self, seconds: Int) -> Charge {
+  @charge_at(at(seconds).steady, 1000, small)
+}
+
+// Mains was lost at 0, and this many seconds before that.
+fn lost(ago: SecondsAgo) -> Supply {
+  var supply = Supply.new()
+  supply.advance(at(0), 1000, small)
+  supply.lose(ago, 1000, small)
+  supply
+}
+
+// Mains came back at 0 to a charge of 20%, which rises by one percent a second.
+fn recharging() -> Supply {
+  var supply = lost(80)
+  supply.set_recharge_seconds(100)
+  supply.restore()
+  supply
+}
+
+test "an outage draws at the load of each moment, until there's nothing left" {
+  var supply = lost(5)
+  expect supply.at_1000_watts(10) == percent(85)
+  supply.advance(at(10), 1000, small)
+  expect supply.charge_at(at(20).steady, 500, small) == percent(80)
+  expect supply.charge_at(at(1010).steady, 0, small) == percent(84)
+  expect supply.at_1000_watts(95) == 0
+  expect supply.charge_at(at(1 << 36).steady, max_watts, small) == 0
+}
+
+test "a command that's stamped earlier than the last undoes nothing" {
+  var supply = lost(0)
+  supply.advance(at(10), 1000, small)
+  supply.advance(at(4), 1000, small)
+  expect supply.at_1000_watts(4) == percent(90) and supply.at_1000_watts(11) == percent(89)
+}
+
+test "batteries with no capacity empty at once, and stay empty" {
+  var supply = lost(0)
+  expect supply.charge_at(at(0).steady, 1000, ideal(0)) == 0
+  supply.advance(at(0), 1000, ideal(0))
+  expect supply.at_1000_watts(0) == 0
+}
+
+test "draws round against the runtime, and frequent ones cost even the longest nothing" {
+  largest = ideal(max_joules)
+  var supply = lost(0)
+  for i in 1..=10_000 {
+    supply.advance(Stamp { ..at(0), steady: at(0).steady + 1us * i }, 1, largest)
+  }
+
+  at_once = lost(0).charge_at(supply.updated.steady, 1, largest)
+  bit_by_bit = supply.charge_at(supply.updated.steady, 1, largest)
+  expect (full - at_once) * max_joules >= full / 100
+  expect bit_by_bit <= at_once and (at_once - bit_by_bit) * max_joules < full / 100_000_000
+}
+
+test "the charge rises evenly on mains, and a new rate counts from when it's set" {
+  var supply = recharging()
+  expect supply.at_1000_watts(10) == percent(30) and supply.at_1000_watts(80) == full
+  supply.advance(at(10), 1000, small)
+  supply.set_recharge_seconds(50)
+  expect supply.at_1000_watts(10) == percent(30) and supply.at_1000_watts(20) == percent(50)
+  expect supply.at_1000_watts(1 << 36) == full
+}
+
+fn percent_after_late_news(ago: SecondsAgo) -> Int {
+  var supply = recharging()
+  supply.advance(at(10), 1000, small)
+  supply.set_recharge_seconds(25)
+  supply.advance(at(40), 1000, small)
+  supply.lose(ago, 100, small)
+  Int(supply.at_1000_watts(40) / percent(1))
+}
+
+// The charge was 20% at 0, 30% at 10, 70% at 20 and full from 27.5. Ten seconds draw one percent.
+test percent_after_late_news {
+  0          => 100
+  10         => 99
+  20         => 68
+  30         => 27
+  35         => 21
+  40         => 16
+  10_000_000 => 16
+}
+
+test "a repeated message changes nothing" {
+  var outage = lost(5), mains = recharging()
+  outage.lose(50, 1000, small)
+  mains.restore()
+  expect outage == lost(5) and mains == recharging()
+}
