@@ -4,3 +4,10 @@ import bytes { Bytes }
 
 // One instant, in steady time and by the server's clock. The two agree until the clock is set.
 pub data Stamp is Bytes { steady: Moment, wall: Moment }
+
+// It was `origin` when the monotonic clock read `started`.
+pub data SteadyClock { origin: Moment, started: MonotonicTime }
+
+pub fn SteadyClock.now(self) -> Stamp {
+  Stamp { steady: @origin + (Clock.monotonic() - @started), wall: Clock.now() }
+}

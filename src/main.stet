@@ -14,7 +14,8 @@ import server/config
 import server/listener
 import server/state_machine
 import ./battery { Datasheet, Percent }
-import ./model { Model, Oracle, Settings }
+import ./clock { SteadyClock }
+import ./model { Event, Model, Oracle, Settings }
 import ./peukert { Curve, Exponent, RatedWatts }
 import ./refusal { Refusal }
 import ./talk
@@ -47,21 +48,31 @@ fn Options.model_settings(self) -> Settings {
   Settings { datasheet, tolerance: @tolerance }
 }
 
+// Steady time goes on from where the saved model left off.
+fn resume_clock() -> SteadyClock {
+  started = Clock.monotonic()
+  :steady_time(origin) = state_machine.look_up(Oracle, :steady_time(Clock.now()))
+    else panic("each query has its own kind of report")
+  SteadyClock { origin, started }
+}
+
 // The saved model has the settings of the previous start.
-fn configure(model_settings: Settings) {
-  _ = state_machine.execute(Oracle, :configure(model_settings)) catch Refusal(_) { return }
+fn configure(model_settings: Settings, steady_clock: SteadyClock) {
+  event = Event { command: :configure(model_settings), at: steady_clock.now() }
+  _ = state_machine.execute(Oracle, event) catch Refusal(_) { return }
   Log.line("the settings have changed, but only a capacity test can raise the capacity")
 }
 
 // If this fails, the next call makes up for it.
-fn age_batteries() {
-  _ = state_machine.execute(Oracle, :age(time.date(Clock.now()))) catch e {
+fn age_batteries(steady_clock: SteadyClock) {
+  now = steady_clock.now()
+  _ = state_machine.execute(Oracle, Event { command: :age(time.date(now.wall)), at: now }) catch e {
     Log.line("couldn't age the batteries: {e}")
   }
 }
 
-fn keep_aging_batteries() {
-  while tasks.sleep(aging_interval) is :woke { age_batteries() }
+fn keep_aging_batteries(steady_clock: SteadyClock) {
+  while tasks.sleep(aging_interval) is :woke { age_batteries(steady_clock) }
 }
 
 // Without any tokens, nobody is staff.
@@ -73,15 +84,15 @@ fn read_staff_tokens() -> config.Tokens {
   }
 }
 
-fn serve(address: net.Address, staff_tokens: config.Tokens) {
+fn serve(address: net.Address, staff_tokens: config.Tokens, steady_clock: SteadyClock) {
   has_listened = listener.serve(
     address.host,
     address.port,
     talk.options,
     port => Console.line("listening on {address.line_with_port(port)}"),
-    connection => talk.handle_connection(edit connection, staff_tokens),
+    connection => talk.handle_connection(edit connection, staff_tokens, steady_clock),
     talk.send_goodbye,
-    background: keep_aging_batteries,
+    background: () => keep_aging_batteries(steady_clock),
   )
   if not has_listened { fail error.other("couldn't listen") }
 }
@@ -96,13 +107,14 @@ fn main() {
       Oracle,
       folder,
       () => Model.new(options.model_settings()),
-      execute: Model.execute,
+      execute: Model.handle,
       look_up: Model.look_up,
       precheck: Model.precheck,
       serve: () => {
-        configure(options.model_settings())
-        age_batteries()
-        serve(options.listen, staff_tokens)
+        steady_clock = resume_clock()
+        configure(options.model_settings(), steady_clock)
+        age_batteries(steady_clock)
+        serve(options.listen, staff_tokens, steady_clock)
       },
     )
   }

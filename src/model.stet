@@ -7,13 +7,15 @@ import bytes { Bytes }
 import time { Date }
 import server/state_machine
 import ./battery { Battery, Datasheet, Test }
+import ./clock { Stamp }
 import ./collectors { Collectors, Latest, Name, Row, Sample }
 import ./fit { Step }
 import ./history { History, Page }
 import ./refusal { Refusal }
+import ./supply { Supply }
 import ./units { Joules, Seconds, Watts, full }
 
-pub shared port Oracle = state_machine.Machine<Model, Command, Query, Answer, Refusal, Report>
+pub shared port Oracle = state_machine.Machine<Model, Event, Query, Answer, Refusal, Report>
 
 pub data Settings is Bytes { datasheet: Datasheet, tolerance: Watts }
 
@@ -23,6 +25,7 @@ pub type Model {
   collectors: Collectors = Collectors.new(),
   step: Step? = none,  // There's none until the first sample.
   history: History = History.new(),
+  supply: Supply = Supply.new(),
 }
 
 // `is_saved` writes the versions of the records inside it, so that older ones can be upgraded.
@@ -76,6 +79,19 @@ pub type Command =
 
 pub Command is Bytes
 
+// A command and its time, which is what the log holds.
+pub data Event { command: Command, at: Stamp }
+
+pub Event is Bytes {
+  version = 2
+  is_saved = true
+
+  // The log used to hold bare commands. The batteries were always full then, so any time will do.
+  fn upgrade(take old: Command) -> Event {
+    Event { command: old, at: Stamp { steady: Moment.epoch(), wall: Moment.epoch() } }
+  }
+}
+
 pub type Answer = done | ignored | tested(capacity: Joules)
 
 // A sample replaces its own collector's and a retirement removes it. The others' stay as they were.
@@ -105,15 +121,23 @@ spec fn changes_names(command: Command, before: Collectors, after: Collectors) -
 
 // A command that's refused here isn't written, so a restart on a full disk can still answer
 // queries.
-pub fn Model.precheck(self, command: Command) {
+pub fn Model.precheck(self, event: Event) {
   claim fails
-    == (command is :configure(settings)
+    == (event.command is :configure(settings)
       and settings.datasheet == @battery.datasheet
       and settings.tolerance == @tolerance)
 
   current = Settings { datasheet: @battery.datasheet, tolerance: @tolerance }
-  if command is :configure(settings) and settings == current { fail Refusal.unchanged }
+  if event.command is :configure(settings) and settings == current { fail Refusal.unchanged }
 }
+
+// Lets the time pass until a command, and then runs it.
+pub fn Model.handle(edit self, event: Event) -> Answer {
+  @advance(event.at)
+  @execute(event.command)
+}
+
+fn Model.advance(edit self, now: Stamp) { @supply.advance(now, @collectors.load, @battery) }
 
 pub fn Model.execute(edit self, command: Command) -> Answer {
   claim holds_runtime(old self, self)
@@ -209,6 +233,7 @@ pub type Query =
   | status(now: Moment)
   | collectors(now: Moment)
   | history(from: Moment, to: Moment)
+  | steady_time(wall: Moment)  // It's asked once, at a start.
 
 pub type Report =
   | runtime(Runtime)
@@ -216,6 +241,7 @@ pub type Report =
   | status(Status)
   | collectors(List<Row>)
   | history(Page)
+  | steady_time(Moment)
   | refused(Refusal)
 
 pub data Runtime {
@@ -274,6 +300,7 @@ pub fn Model.look_up(self, query: Query) -> Report {
     :status(now) => :status(@status(now))
     :collectors(now) => :collectors(@collectors.rows(now))
     :history(from, to) => :history(@history.page(from, to))
+    :steady_time(wall) => :steady_time(@supply.resumes_at(wall))
   }
 }
 

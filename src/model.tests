@@ -209,3 +209,8 @@ test "a model in the second layout is read, and all of its collectors have a sam
   expect model.look_up(:runtime(now))
     == :runtime(Runtime { seconds: 100, load: 500, fitted_load: 500, silent: 0, unheld: 9000 })
 }
+
+test "a command that was logged without a time is read" {
+  command = each(Command.retire("east"), Command.age(Date.from_day_number(9)))
+  expect bytes.try_decode<Event>(bytes.encode(command))?.command == command
+}

@@ -106,6 +106,7 @@ pub fn format_report(report: Report) -> Text {
     :status(status) => format_status(status)
     :collectors(rows) => format_collectors(rows)
     :history(page) => format_history(page)
+    :steady_time(_) => panic("no request asks for it")
     :refused(refusal) => format_error(refusal.name)
   }
 }

@@ -60,6 +60,11 @@ pub fn Supply.charge_at(self, now: Moment, load: Watts, battery: Battery) -> Cha
   drained(discharge.charge, time - @updated.steady, load, battery.derated_capacity(load))
 }
 
+// Returns the steady time at a start. Only the server's clock can say how long it was down.
+pub fn Supply.resumes_at(self, wall: Moment) -> Moment {
+  @updated.steady + max(wall - @updated.wall, 0s)
+}
+
 // ## Changes
 // `advance` comes first, and the others then take effect at its time.
 

@@ -115,3 +115,10 @@ test "a repeated message changes nothing" {
   mains.restore()
   expect outage == lost(5) and mains == recharging()
 }
+
+test "steady time goes on by as long as the clock says that the server was down" {
+  var supply = recharging()
+  supply.advance(Stamp { steady: at(10).steady, wall: at(-500).wall }, 1000, small)
+  expect supply.resumes_at(at(-470).wall) == at(40).steady
+  expect supply.resumes_at(at(-900).wall) == at(10).steady
+}

@@ -5,7 +5,8 @@ import server/auth_throttle
 import server/config
 import server/listener
 import server/state_machine
-import ./model { Command, Oracle, Query }
+import ./clock { Stamp, SteadyClock }
+import ./model { Event, Oracle, Query }
 import ./protocol { format_error }
 
 const max_line_size = 256
@@ -31,19 +32,29 @@ pub const options: listener.Options = listener.Options {
   queues_new_callers: false,
 }
 
-type Call = state_machine.Call<Command, Query>
+type Call = state_machine.Call<Event, Query>
 
-pub fn handle_connection(edit connection: listener.Connection, staff_tokens: config.Tokens) {
+pub fn handle_connection(
+  edit connection: listener.Connection,
+  staff_tokens: config.Tokens,
+  steady_clock: SteadyClock,
+) {
   var staff_member: Text? = none
   loop {
     connection.mark_idle()
     line = connection.read_line(max_line_size)
-    match protocol.parse(line, Clock.now()) {
+
+    // Nothing waits between this and the call, so the model gets its calls in order of time.
+    now = steady_clock.now()
+    match protocol.parse(line, now.wall) {
       :command(command) => {
-        calls = [Call.execute(command)] + take_waiting_commands(edit connection)
+        calls =
+          [Call.execute(Event { command, at: now })] + take_waiting_commands(edit connection, now)
         connection.send(call_model(calls))
       }
-      :staff_command(command) => connection.send(execute_for(staff_member, command, line))
+      :staff_command(command) => {
+        connection.send(execute_for(staff_member, Event { command, at: now }, line))
+      }
       :sign_in(token) => {
         :valid(name) = auth_throttle.verify_token_text(connection.socket, token, staff_tokens)
           else return connection.send(format_error("denied"))
@@ -64,22 +75,22 @@ pub fn handle_connection(edit connection: listener.Connection, staff_tokens: con
 }
 
 // Staff's commands can lengthen the runtime, so each is logged with who sent it.
-fn execute_for(staff_member: Text?, command: Command, line: [u8]) -> Text {
+fn execute_for(staff_member: Text?, event: Event, line: [u8]) -> Text {
   name = staff_member else return format_error("denied")
-  reply = call_model([:execute(command)])
+  reply = call_model([:execute(event)])
   Log.line("{name} sent {line.utf8_lossy()} and got {reply.trim_end()}")
   reply
 }
 
 // Consumes the commands that have already arrived, up to the first line that's anything else. They
 // then share one wait for the disk, so that a collector with a backlog soon catches up.
-fn take_waiting_commands(edit connection: listener.Connection) -> List<Call> {
+fn take_waiting_commands(edit connection: listener.Connection, now: Stamp) -> List<Call> {
   var calls = List<Call>()
   while calls.size < max_batch_size {
     size = connection.buffered().find('\n') else break
     if size > max_line_size { break }
-    :command(command) = protocol.parse(connection.buffered()[..size], Clock.now()) else break
-    calls.push(:execute(command))
+    :command(command) = protocol.parse(connection.buffered()[..size], now.wall) else break
+    calls.push(:execute(Event { command, at: now }))
     connection.skip(size + 1)
   }
 

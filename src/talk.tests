@@ -20,12 +20,13 @@ fn run_server() {
     yearly_fade: 0,
   }
 
+  steady_clock = SteadyClock { origin: Clock.now(), started: Clock.monotonic() }
   with Oracle = state_machine.new() {
     state_machine.run(
       Oracle,
       "data",
       () => Model.new(Settings { datasheet, tolerance: 100 }),
-      execute: Model.execute,
+      execute: Model.handle,
       look_up: Model.look_up,
       serve: () => {
         expect listener.serve(
@@ -33,7 +34,7 @@ fn run_server() {
           server_port,
           options,
           _ => {},
-          connection => handle_connection(edit connection, config.empty_tokens()),
+          connection => handle_connection(edit connection, config.empty_tokens(), steady_clock),
           send_goodbye,
         )
       },

@@ -61,7 +61,7 @@ fn save_400_days(first: Moment) {
       Oracle,
       "data",
       () => model_after_400_days(first),
-      execute: Model.execute,
+      execute: Model.handle,
       look_up: Model.look_up,
       serve: () => {},
     )
