@@ -3,7 +3,7 @@
 // present step is kept.
 import bytes { Bytes }
 import ./battery { Battery }
-import ./units { Seconds, Watts }
+import ./units { Charge, Seconds, Watts }
 
 pub type Step {
   pub readonly low: Watts,
@@ -19,8 +19,8 @@ pub spec fn Step.is_around(self, level: Int, tolerance: Int) -> Bool {
 }
 
 // The step has had this load and no other, and no earlier runtime holds it down.
-pub spec fn Step.starts_at(self, load: Watts, battery: Battery) -> Bool {
-  @low == load and @peak == load and @runtime == battery.runtime(load)
+pub spec fn Step.starts_at(self, load: Watts, battery: Battery, charge: Charge) -> Bool {
+  @low == load and @peak == load and @runtime == battery.runtime(load, charge)
 }
 
 // The load is near enough to the step's for them all to be within the tolerance of one level.
@@ -35,33 +35,40 @@ pub spec fn follows(
   load: Watts,
   tolerance: Int,
   battery: Battery,
+  charge: Charge,
 ) -> Bool {
   if previous is some(step) and step.has_room_for(load, tolerance) {
     next.low == min(step.low, load)
       and next.peak == max(step.peak, load)
-      and next.runtime == min(step.runtime, battery.runtime(next.peak))
+      and next.runtime == min(step.runtime, battery.runtime(next.peak, charge))
   } else {
-    next.starts_at(load, battery)
+    next.starts_at(load, battery, charge)
   }
 }
 
-// Returns the step that follows a change to the load or to the batteries.
-pub fn next_step(previous: Step?, load: Watts, tolerance: Watts, battery: Battery) -> Step {
-  claim follows(previous, result, load, tolerance, battery)
+// Returns the step that follows a change to the load, the batteries or their charge.
+pub fn next_step(
+  previous: Step?,
+  load: Watts,
+  tolerance: Watts,
+  battery: Battery,
+  charge: Charge,
+) -> Step {
+  claim follows(previous, result, load, tolerance, battery, charge)
   claim result.low <= load <= result.peak <= load + 2 * tolerance
-  claim result.runtime <= battery.runtime(result.peak)
+  claim result.runtime <= battery.runtime(result.peak, charge)
 
   // The runtime is only ever shorter than the peak's in order to keep it from rising.
-  claim result.runtime == battery.runtime(result.peak)
+  claim result.runtime == battery.runtime(result.peak, charge)
     or (previous is some(step) and result.runtime == step.runtime and result.peak >= step.peak)
 
   if previous is some(step) {
     low = min(step.low, load)
     peak = max(step.peak, load)
     if peak - low <= 2 * tolerance {
-      return Step { low, peak, runtime: min(step.runtime, battery.runtime(peak)) }
+      return Step { low, peak, runtime: min(step.runtime, battery.runtime(peak, charge)) }
     }
   }
 
-  Step { low: load, peak: load, runtime: battery.runtime(load) }
+  Step { low: load, peak: load, runtime: battery.runtime(load, charge) }
 }

@@ -1,6 +1,7 @@
 import time { Date }
 import ./battery { Datasheet }
 import ./peukert { Curve }
+import ./units { full }
 
 // It holds a million joules at any load, so that runtimes are easy to check.
 fn ideal_battery() -> Battery {
@@ -16,7 +17,7 @@ fn ideal_battery() -> Battery {
 fn runtimes(loads: [Watts], tolerance: Watts) -> List<Int> {
   var step: Step? = none, found = List<Int>()
   for load in loads {
-    next = next_step(step, load, tolerance, ideal_battery())
+    next = next_step(step, load, tolerance, ideal_battery(), full)
     found.push(next.runtime)
     step = next
   }

@@ -18,6 +18,7 @@ import ./clock { SteadyClock }
 import ./model { Event, Model, Oracle, Settings }
 import ./peukert { Curve, Exponent, RatedWatts }
 import ./refusal { Refusal }
+import ./supply { RechargeSeconds, default_recharge_seconds }
 import ./talk
 import ./units { Watts, joules_per_watt_hour, max_watt_hours }
 
@@ -35,6 +36,9 @@ data Options is cli.Cli {
   peukert: Exponent = 1.2,   // their Peukert exponent
   yearly_fade: Percent = 4,  // the percentage of the nameplate that they lose each year
   tolerance: Watts = 100,    // how many watts a steady load may vary by, either way
+
+  // how long the batteries take to charge from empty to full
+  recharge_seconds: RechargeSeconds = default_recharge_seconds,
 }
 
 fn Options.model_settings(self) -> Settings {
@@ -45,7 +49,7 @@ fn Options.model_settings(self) -> Settings {
     yearly_fade: @yearly_fade,
   }
 
-  Settings { datasheet, tolerance: @tolerance }
+  Settings { datasheet, tolerance: @tolerance, recharge_seconds: @recharge_seconds }
 }
 
 // Steady time goes on from where the saved model left off.

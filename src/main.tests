@@ -513,3 +513,51 @@ test "whatever fails, what was confirmed is kept and a steady runtime doesn't ri
     if during.starts_with("OK") { expect field(after, "seconds") <= field(during, "seconds") }
   })
 }
+
+// ## Outages
+// A reply takes a tenth of a second in a scene, and each figure has fallen by that much too.
+
+fn with_new_batteries(more_flags: Str, scene: fn()) {
+  new_flags = "{flags.replace("2026-03-01", "2027-03-01")} {more_flags}"
+  scenarios.run(main, settings: new_flags.words().list() + [staff_setting], scene)
+}
+
+test "only staff tell of the mains, and full batteries on mains add nothing to a reply"
+    with scenarios {
+  with_new_batteries("", () => {
+    expect sample("a", 1000) == "OK"
+    expect ask("a", "MAINS lost") == "ERR denied" and ask("a", "MAINS back") == "ERR denied"
+    expect as_staff("MAINS back") == "OK"
+    expect ask("ann", "RUNTIME") == "OK seconds=36000 load=1000 fitted_load=1000 silent=0"
+  })
+}
+
+test "a load that was too much for the batteries leaves nothing, until they recharge"
+    with scenarios {
+  with_new_batteries("", () => {
+    expect sample("a", 4000) == "OK" and as_staff("MAINS lost 7000") == "OK"
+    expect ask("script", "RUNTIME")
+      == "OK seconds=0 load=4000 fitted_load=4000 silent=0 mains=lost charge=0"
+    expect ask("script", "RUNTIME 0") == "OK seconds=0 load=0"
+
+    expect ask("ann", "MAINS back") == "OK"
+    wait(1.9s)
+    expect ask("script", "RUNTIME 100") == "OK seconds=25 load=100"
+    expect ask("script", "STATUS").ends_with(" nameplate_wh=10000 mains=back charge=0")
+  })
+}
+
+test "a new recharge time counts from the start that brings it" with scenarios {
+  with_new_batteries("--recharge-seconds 1000", () => {
+    expect sample("a", 1000) == "OK" and as_staff("MAINS lost 36000") == "OK"
+    expect ask("ann", "MAINS back") == "OK"
+    kill()
+    wait(100s)
+    restart_with("{flags} --recharge-seconds 100")
+    wait(10s)
+    expect status("charge") == 20
+
+    // 55 seconds before, it was at 5.5%, and 0.2% would have been drawn since.
+    expect ask("bob", "STAFF {token}\nMAINS lost 55") == "OK\nOK" and status("charge") == 5
+  })
+}

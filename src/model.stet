@@ -12,12 +12,16 @@ import ./collectors { Collectors, Latest, Name, Row, Sample }
 import ./fit { Step }
 import ./history { History, Page }
 import ./refusal { Refusal }
-import ./supply { Supply }
-import ./units { Joules, Seconds, Watts, full }
+import ./supply { Gauge, RechargeSeconds, SecondsAgo, Supply, default_recharge_seconds }
+import ./units { Charge, Joules, Seconds, Watts }
 
 pub shared port Oracle = state_machine.Machine<Model, Event, Query, Answer, Refusal, Report>
 
-pub data Settings is Bytes { datasheet: Datasheet, tolerance: Watts }
+pub data Settings is Bytes {
+  datasheet: Datasheet,
+  tolerance: Watts,
+  recharge_seconds: RechargeSeconds = default_recharge_seconds,
+}
 
 pub type Model {
   tolerance: Watts,
@@ -25,7 +29,7 @@ pub type Model {
   collectors: Collectors = Collectors.new(),
   step: Step? = none,  // There's none until the first sample.
   history: History = History.new(),
-  supply: Supply = Supply.new(),
+  supply: Supply = Supply.new(default_recharge_seconds),
 }
 
 // `is_saved` writes the versions of the records inside it, so that older ones can be upgraded.
@@ -36,16 +40,27 @@ pub fn Model.new(settings: Settings) -> Model {
   claim result.history.is_sound()
   claim result.tolerance == settings.tolerance and result.battery.datasheet == settings.datasheet
 
-  Model { tolerance: settings.tolerance, battery: Battery.new(settings.datasheet) }
+  Model {
+    tolerance: settings.tolerance,
+    battery: Battery.new(settings.datasheet),
+    supply: Supply.new(settings.recharge_seconds),
+  }
 }
+
+fn Model.charge_at(self, now: Stamp) -> Charge {
+  @supply.charge_at(now.steady, @collectors.load, @battery)
+}
+
+// Returns the charge as of the latest command.
+fn Model.charge(self) -> Charge { @charge_at(@supply.updated) }
 
 // The step covers the present load, is no wider than the tolerance allows, and has a runtime that's
 // no longer than that load's or its peak's. A new model is fitted, and every command keeps it so.
 spec fn Model.is_fitted(self) -> Bool {
   step = @step else return @collectors.latest.size == 0
   step.low <= @collectors.load <= step.peak <= step.low + 2 * @tolerance
-    and step.runtime <= @battery.runtime(@collectors.load)
-    and step.runtime <= @battery.runtime(step.peak)
+    and step.runtime <= @battery.runtime(@collectors.load, @charge())
+    and step.runtime <= @battery.runtime(step.peak, @charge())
 }
 
 // If the new load and those of the step so far are all within the tolerance of a level, the step
@@ -65,7 +80,14 @@ spec fn holds_runtime(before: Model, after: Model) -> Bool {
 spec fn follows_load(before: Model, after: Model) -> Bool {
   if before.step is none and after.collectors.latest.size == 0 { return after.step is none }
   after.step is some(next)
-    and fit.follows(before.step, next, after.collectors.load, after.tolerance, after.battery)
+    and fit.follows(
+      before.step,
+      next,
+      after.collectors.load,
+      after.tolerance,
+      after.battery,
+      after.charge(),
+    )
 }
 
 // ## Commands
@@ -76,6 +98,8 @@ pub type Command =
   | age(today: Date)
   | record_test(Test)
   | configure(Settings)
+  | lose_mains(SecondsAgo)
+  | restore_mains
 
 pub Command is Bytes
 
@@ -120,15 +144,33 @@ spec fn changes_names(command: Command, before: Collectors, after: Collectors) -
 }
 
 // A command that's refused here isn't written, so a restart on a full disk can still answer
-// queries.
+// queries, and the monitor can repeat itself at no cost.
 pub fn Model.precheck(self, event: Event) {
-  claim fails
-    == (event.command is :configure(settings)
-      and settings.datasheet == @battery.datasheet
-      and settings.tolerance == @tolerance)
+  claim fails == match event.command {
+    :configure(settings) => settings.datasheet == @battery.datasheet
+      and settings.tolerance == @tolerance
+      and settings.recharge_seconds == @supply.recharge_seconds
+    :lose_mains(_) => @supply.is_lost()
+    :restore_mains => not @supply.is_lost()
+    else => false
+  }
 
-  current = Settings { datasheet: @battery.datasheet, tolerance: @tolerance }
-  if event.command is :configure(settings) and settings == current { fail Refusal.unchanged }
+  is_unchanged = match event.command {
+    :configure(settings) => settings == @settings()
+    :lose_mains(_) => @supply.is_lost()
+    :restore_mains => not @supply.is_lost()
+    :sample(_, _, _) | :retire(_) | :age(_) | :record_test(_) => false
+  }
+
+  if is_unchanged { fail Refusal.unchanged }
+}
+
+fn Model.settings(self) -> Settings {
+  Settings {
+    datasheet: @battery.datasheet,
+    tolerance: @tolerance,
+    recharge_seconds: @supply.recharge_seconds,
+  }
 }
 
 // Lets the time pass until a command, and then runs it.
@@ -137,7 +179,12 @@ pub fn Model.handle(edit self, event: Event) -> Answer {
   @execute(event.command)
 }
 
-fn Model.advance(edit self, now: Stamp) { @supply.advance(now, @collectors.load, @battery) }
+fn Model.advance(edit self, now: Stamp) {
+  @supply.advance(now, @collectors.load, @battery)
+
+  // The step keeps what the countdown has reached, since the command may lengthen the runtime.
+  if @supply.is_lost() { @refit() }
+}
 
 pub fn Model.execute(edit self, command: Command) -> Answer {
   claim holds_runtime(old self, self)
@@ -211,7 +258,10 @@ pub fn Model.execute(edit self, command: Command) -> Answer {
     :configure(settings) => {
       @battery.set_datasheet(settings.datasheet)
       @tolerance = settings.tolerance
+      @supply.set_recharge_seconds(settings.recharge_seconds)
     }
+    :lose_mains(ago) => @supply.lose(ago, @collectors.load, @battery)
+    :restore_mains => @supply.restore()
   }
 
   @refit()
@@ -220,17 +270,18 @@ pub fn Model.execute(edit self, command: Command) -> Answer {
 
 fn Model.refit(edit self) {
   if @collectors.latest.is_empty() and @step is none { return }
-  step = fit.next_step(@step, @collectors.load, @tolerance, @battery)
-  proof battery.higher_load_runs_no_longer(@battery, @collectors.load, step.peak, full)
+  charge = @charge()
+  step = fit.next_step(@step, @collectors.load, @tolerance, @battery, charge)
+  proof battery.higher_load_runs_no_longer(@battery, @collectors.load, step.peak, charge)
   @step = step
 }
 
 // ## Queries
 
 pub type Query =
-  | runtime(now: Moment)
-  | runtime_at(Watts)
-  | status(now: Moment)
+  | runtime(now: Stamp)
+  | runtime_at(load: Watts, now: Stamp)
+  | status(now: Stamp)
   | collectors(now: Moment)
   | history(from: Moment, to: Moment)
   | steady_time(wall: Moment)  // It's asked once, at a start.
@@ -249,7 +300,8 @@ pub data Runtime {
   load: Watts,
   fitted_load: Watts,
   silent: Int,
-  unheld: Seconds?,  // the runtime at the fitted load, if a good test has made that the longer
+  unheld: Seconds?,  // the runtime at the fitted load, if a test or a recharge made it the longer
+  gauge: Gauge?,
 }
 
 pub data Status {
@@ -259,28 +311,31 @@ pub data Status {
   ignored: Int,
   capacity: Joules,
   nameplate: Joules,
+  gauge: Gauge?,
 }
 
 pub fn Model.look_up(self, query: Query) -> Report {
   claim if query is :runtime(now) {
     if @collectors.latest.size > 0 and @step is some(step) {
       result is :runtime(runtime)
-        and runtime.seconds == step.runtime
+        and runtime.seconds == min(step.runtime, @battery.runtime(step.peak, @charge_at(now)))
         and runtime.fitted_load == step.peak
         and runtime.load == @collectors.load
-        and runtime.silent == @collectors.count_silent(now)
+        and runtime.silent == @collectors.count_silent(now.wall)
     } else {
       result is :refused(:no_samples)
     }
   }
 
-  claim if query is :runtime_at(load) { result == :runtime_at(@battery.runtime(load), load) }
+  claim if query is :runtime_at(load, now) {
+    result == :runtime_at(@battery.runtime(load, @charge_at(now)), load)
+  }
 
   claim if query is :status(now) {
     result is :status(status)
       and status.load == @collectors.latest.values().sum(sample => sample.watts)
       and status.collectors == @collectors.latest.size + @collectors.unsampled.size
-      and status.silent == @collectors.count_silent(now)
+      and status.silent == @collectors.count_silent(now.wall)
       and status.ignored == @collectors.ignored
       and status.capacity == @battery.capacity
       and status.nameplate == @battery.datasheet.nameplate
@@ -296,7 +351,7 @@ pub fn Model.look_up(self, query: Query) -> Report {
 
   match query {
     :runtime(now) => :runtime(@runtime(now) else return :refused(:no_samples))
-    :runtime_at(load) => :runtime_at(@battery.runtime(load), load)
+    :runtime_at(load, now) => :runtime_at(@battery.runtime(load, @charge_at(now)), load)
     :status(now) => :status(@status(now))
     :collectors(now) => :collectors(@collectors.rows(now))
     :history(from, to) => :history(@history.page(from, to))
@@ -304,26 +359,29 @@ pub fn Model.look_up(self, query: Query) -> Report {
   }
 }
 
-fn Model.runtime(self, now: Moment) -> Runtime? {
+fn Model.runtime(self, now: Stamp) -> Runtime? {
   if @collectors.latest.is_empty() { return none }
   step = try @step
-  at_peak = @battery.runtime(step.peak)
+  charge = @charge_at(now)
+  at_peak = @battery.runtime(step.peak, charge)
   Runtime {
-    seconds: step.runtime,
+    seconds: min(step.runtime, at_peak),
     load: @collectors.load,
     fitted_load: step.peak,
-    silent: @collectors.count_silent(now),
+    silent: @collectors.count_silent(now.wall),
     unheld: if at_peak > step.runtime { at_peak } else { none },
+    gauge: @supply.gauge(charge),
   }
 }
 
-fn Model.status(self, now: Moment) -> Status {
+fn Model.status(self, now: Stamp) -> Status {
   Status {
     load: @collectors.load,
     collectors: @collectors.count(),
-    silent: @collectors.count_silent(now),
+    silent: @collectors.count_silent(now.wall),
     ignored: @collectors.ignored,
     capacity: @battery.capacity,
     nameplate: @battery.datasheet.nameplate,
+    gauge: @supply.gauge(@charge_at(now)),
   }
 }

@@ -32,9 +32,11 @@ fn settings_for(scale: Scale, exponent: Exponent, yearly_fade: Percent) -> Setti
   Settings { datasheet, tolerance }
 }
 
+fn stamp(now: Moment) -> Stamp { Stamp { steady: now, wall: now } }
+
 fn Model.hypothetical_runtimes(self) -> List<Int> {
   hypothetical_loads.map(load => {
-    :runtime_at(seconds, _) = @look_up(:runtime_at(load)) else panic("no runtime")
+    :runtime_at(seconds, _) = @look_up(:runtime_at(load, @supply.updated)) else panic("no runtime")
     Int(seconds)
   })
 }
@@ -57,7 +59,7 @@ test "the rules hold after any commands" (actions: List<Action>) {
   now = Moment.from_seconds(10)
   for action in actions {
     earlier_runtimes = model.hypothetical_runtimes()
-    earlier_capacity = model.status(now).capacity
+    earlier_capacity = model.status(stamp(now)).capacity
     match action {
       :sample(unit, second, hundreds) => {
         if received.any(each => each.unit == unit and each.second > second) { ignored += 1 }
@@ -82,7 +84,7 @@ test "the rules hold after any commands" (actions: List<Action>) {
       }
     }
 
-    status = model.status(now)
+    status = model.status(stamp(now))
     load = plain_load(received)
     expect status.load == load and status.ignored == ignored
     expect status.capacity <= status.nameplate
@@ -102,17 +104,17 @@ test "the rules hold after any commands" (actions: List<Action>) {
       told = none
     }
 
-    report = model.look_up(:runtime(now))
+    report = model.look_up(:runtime(stamp(now)))
     expect (report is :runtime(_)) == not received.is_empty()
     :runtime(runtime) = report else continue
     expect runtime.seconds * load <= status.capacity
     if told is some(seconds) { expect runtime.seconds <= seconds }
     if has_moved {
-      expect model.look_up(:runtime_at(load)) == :runtime_at(runtime.seconds, load)
+      expect model.look_up(:runtime_at(load, stamp(now))) == :runtime_at(runtime.seconds, load)
     }
 
     :runtime_at(at_peak, _) =
-      model.look_up(:runtime_at(steady_loads.max() else 0)) else panic("no runtime")
+      model.look_up(:runtime_at(steady_loads.max() else 0, stamp(now))) else panic("no runtime")
     expect (runtime.unheld is not none) == (at_peak > runtime.seconds)
     if runtime.unheld is some(longer) {
       expect longer == at_peak and longer * load <= status.capacity
@@ -160,7 +162,7 @@ test "a unit is silent unless its load is in the total and recent, whatever the 
 
     silent =
       senders.count(unit => not (trusted.get(unit) is some((from, to)) and from <= now <= to))
-    status = model.status(now)
+    status = model.status(stamp(now))
     expect status.silent == silent and status.collectors == senders.size
     expect status.load == 500 * trusted.size
 
@@ -168,7 +170,7 @@ test "a unit is silent unless its load is in the total and recent, whatever the 
     expect rows.map(row => row.name) == senders.map(unit => copy unit.name).sorted()
     expect rows.sum(row => row.watts) == status.load and rows.count(row => row.is_silent) == silent
 
-    report = model.look_up(:runtime(now))
+    report = model.look_up(:runtime(stamp(now)))
     expect (report is :refused(:no_samples)) == trusted.is_empty()
     if report is :runtime(runtime) { expect runtime.silent == silent }
   }
@@ -189,8 +191,14 @@ test "a model in the first layout is read, and its samples arrived when they wer
     ("east", Latest { taken: now - 1m, watts: 500, arrived: now - 1m }),
     ("west", Latest { taken: now, watts: 400, arrived: now }),
   ])
-  expect model.look_up(:runtime(now + 90s))
-    == :runtime(Runtime { seconds: 8000, load: 900, fitted_load: 900, silent: 1, unheld: none })
+  expect model.look_up(:runtime(stamp(now + 90s))) == :runtime(Runtime {
+    seconds: 8000,
+    load: 900,
+    fitted_load: 900,
+    silent: 1,
+    unheld: none,
+    gauge: none,
+  })
 }
 
 // A model with one collector, as it was saved before there could be any with no sample. A poor test
@@ -206,8 +214,14 @@ test "a model in the second layout is read, and all of its collectors have a sam
   expect model.collectors.latest
     == Map.of_pairs([("east", Latest { taken: now + 1m, watts: 500, arrived: now })])
   expect model.collectors.unsampled.is_empty()
-  expect model.look_up(:runtime(now))
-    == :runtime(Runtime { seconds: 100, load: 500, fitted_load: 500, silent: 0, unheld: 9000 })
+  expect model.look_up(:runtime(stamp(now))) == :runtime(Runtime {
+    seconds: 100,
+    load: 500,
+    fitted_load: 500,
+    silent: 0,
+    unheld: 9000,
+    gauge: none,
+  })
 }
 
 test "a command that was logged without a time is read" {

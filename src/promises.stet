@@ -13,11 +13,11 @@ fn Model.after(self, command: Command) -> Model? {
 // ## A steady load
 
 spec fn Model.is_at_start_of_step(self) -> Bool {
-  @step is some(step) and step.starts_at(@collectors.load, @battery)
+  @step is some(step) and step.starts_at(@collectors.load, @battery, @charge())
 }
 
 // A step starts at the first sample, whenever the load jumps, and whenever the runtime rises.
-pub proof fn where_steps_start(before: Model, command: Command, after: Model, now: Moment) {
+pub proof fn where_steps_start(before: Model, command: Command, after: Model, now: Stamp) {
   require before.is_fitted(), identical(before.after(command), some(after))
 
   claim if before.step is none and after.collectors.latest.size > 0 { after.is_at_start_of_step() }
@@ -51,8 +51,8 @@ pub proof fn steady_runtime_never_rises(
   models: [Model],
   commands: [Command],
   level: Int,
-  earlier: (Size, Moment),
-  later: (Size, Moment),
+  earlier: (Size, Stamp),
+  later: (Size, Stamp),
 ) {
   require is_run(models, commands), is_steady(models, level), earlier.0 <= later.0 < models.size
   claim if models[earlier.0].look_up(:runtime(earlier.1)) is :runtime(first)
@@ -92,26 +92,27 @@ pub proof fn only_a_test_raises_a_runtime(
   before: Model,
   command: Command,
   after: Model,
+  now: Stamp,
   load: Watts,
 ) {
   require identical(before.after(command), some(after)), command is not :record_test(_)
   claim after.battery.derated_capacity(load) <= before.battery.derated_capacity(load)
-  claim before.look_up(:runtime_at(load)) is :runtime_at(earlier, _)
-    and after.look_up(:runtime_at(load)) is :runtime_at(later, _)
+  claim before.look_up(:runtime_at(load, now)) is :runtime_at(earlier, _)
+    and after.look_up(:runtime_at(load, now)) is :runtime_at(later, _)
     and later <= earlier
 }
 
-pub proof fn higher_load_is_told_no_longer(model: Model, lower: Watts, higher: Watts) {
+pub proof fn higher_load_is_told_no_longer(model: Model, lower: Watts, higher: Watts, now: Stamp) {
   require lower <= higher
-  claim model.look_up(:runtime_at(lower)) is :runtime_at(longer, _)
-    and model.look_up(:runtime_at(higher)) is :runtime_at(shorter, _)
+  claim model.look_up(:runtime_at(lower, now)) is :runtime_at(longer, _)
+    and model.look_up(:runtime_at(higher, now)) is :runtime_at(shorter, _)
     and shorter <= longer
 
-  battery.higher_load_runs_no_longer(model.battery, lower, higher, full)
+  battery.higher_load_runs_no_longer(model.battery, lower, higher, model.charge_at(now))
 }
 
 // The runtime at the present load takes no more energy than the batteries would deliver at it.
-pub proof fn runtime_has_the_energy(model: Model, now: Moment) {
+pub proof fn runtime_has_the_energy(model: Model, now: Stamp) {
   require model.is_fitted()
 
   spec load = model.collectors.load
@@ -122,12 +123,12 @@ pub proof fn runtime_has_the_energy(model: Model, now: Moment) {
 
 // `unheld` is the hypothetical runtime at the fitted load, and is there just when that's the
 // longer. It takes no more energy than the batteries would deliver at the present load.
-pub proof fn unheld_is_longer_and_has_the_energy(model: Model, now: Moment) {
+pub proof fn unheld_is_longer_and_has_the_energy(model: Model, now: Stamp) {
   require model.is_fitted()
 
   spec load = model.collectors.load
   claim if model.look_up(:runtime(now)) is :runtime(runtime) {
-    model.look_up(:runtime_at(runtime.fitted_load)) is :runtime_at(at_peak, _)
+    model.look_up(:runtime_at(runtime.fitted_load, now)) is :runtime_at(at_peak, _)
       and match runtime.unheld {
         some(longer) => longer == at_peak
           and longer > runtime.seconds
@@ -137,7 +138,7 @@ pub proof fn unheld_is_longer_and_has_the_energy(model: Model, now: Moment) {
   }
 
   if model.step is some(step) {
-    battery.higher_load_runs_no_longer(model.battery, load, step.peak, full)
+    battery.higher_load_runs_no_longer(model.battery, load, step.peak, model.charge_at(now))
   }
 }
 
@@ -147,7 +148,7 @@ pub proof fn status_shows_the_capacity(
   before: Model,
   command: Command,
   after: Model,
-  now: Moment,
+  now: Stamp,
   load: Watts,
 ) {
   require identical(before.after(command), some(after))
@@ -161,7 +162,7 @@ pub proof fn status_shows_the_capacity(
 
 // Once a unit has sent a sample that there was room for, and until it's retired, it has a load in
 // the total or else is counted as silent. That's so whatever its samples were answered.
-pub proof fn no_sender_is_left_out(models: [Model], commands: [Command], name: Text, now: Moment) {
+pub proof fn no_sender_is_left_out(models: [Model], commands: [Command], name: Text, now: Stamp) {
   require is_run(models, commands), is_kept(name, models, commands)
 
   spec last = models[commands.size]
@@ -192,8 +193,8 @@ proof fn sender_stays_known(models: [Model], commands: [Command], name: Text, at
   prove changes_names(commands[at - 1], models[at - 1].collectors, models[at].collectors)
 }
 
-pub proof fn rows_add_up_to_the_status(model: Model, now: Moment) {
-  claim model.look_up(:collectors(now)) is :collectors(rows)
+pub proof fn rows_add_up_to_the_status(model: Model, now: Stamp) {
+  claim model.look_up(:collectors(now.wall)) is :collectors(rows)
     and model.look_up(:status(now)) is :status(status)
     and rows.sum(row => row.watts) == status.load
     and rows.size == status.collectors

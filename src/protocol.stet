@@ -1,9 +1,11 @@
 // Reads request lines and writes replies. README.md describes the protocol.
 import time
 import ./battery { Test, TestSeconds, TestWatts }
+import ./clock { Stamp }
 import ./collectors { Name, Row, Sample }
 import ./history { Page }
 import ./model { Answer, Command, Query, Report, Runtime, Status }
+import ./supply { Gauge, SecondsAgo }
 import ./units { CollectorWatts, Watts, joules_per_watt_hour }
 
 pub type Request =
@@ -14,22 +16,28 @@ pub type Request =
   | bad_argument  // It begins as a request does, and the rest is wrong.
   | unknown       // The client may be speaking some other protocol.
 
-pub fn parse(line: [u8], now: Moment) -> Request {
+pub fn parse(line: [u8], now: Stamp) -> Request {
   // A sample is the only command that doesn't need staff, and it's judged by the server's clock.
-  claim if result is :command(command) { command is :sample(_, _, received) and received == now }
-  claim if result is :staff_command(:record_test(discharge)) { discharge.date == time.date(now) }
+  claim if result is :command(command) {
+    command is :sample(_, _, received) and received == now.wall
+  }
+
+  claim if result is :staff_command(:record_test(discharge)) {
+    discharge.date == time.date(now.wall)
+  }
 
   text = line.utf8() else return :unknown
   words = text.words().list()
   request: Request? = match words {
-    ["SAMPLE", ..] => parse_sample(words[1..], now)
+    ["SAMPLE", ..] => parse_sample(words[1..], now.wall)
     ["RUNTIME"] => :query(:runtime(now))
-    ["RUNTIME", ..] => parse_runtime_at(words[1..])
+    ["RUNTIME", ..] => parse_runtime_at(words[1..], now)
     ["STATUS"] => :query(:status(now))
-    ["COLLECTORS"] => :query(:collectors(now))
+    ["COLLECTORS"] => :query(:collectors(now.wall))
     ["HISTORY", ..] => parse_history(words[1..])
     ["STAFF", token] => :sign_in(token)
-    ["TEST", ..] => parse_test(words[1..], now)
+    ["TEST", ..] => parse_test(words[1..], now.wall)
+    ["MAINS", ..] => parse_mains(words[1..])
     ["RETIRE", name] => Name.of(name).map(valid => Request.staff_command(:retire(valid)))
     ["STATUS", ..] | ["COLLECTORS", ..] | ["STAFF", ..] | ["RETIRE", ..] => none
     else => :unknown
@@ -48,9 +56,9 @@ fn parse_sample(arguments: [Str], now: Moment) -> Request? {
   :command(:sample(try Name.of(name), sample, now))
 }
 
-fn parse_runtime_at(arguments: [Str]) -> Request? {
+fn parse_runtime_at(arguments: [Str], now: Stamp) -> Request? {
   [watts] = arguments else return none
-  :query(:runtime_at(try Watts.of(try watts.parse_digits(10))))
+  :query(:runtime_at(try Watts.of(try watts.parse_digits(10)), now))
 }
 
 fn parse_history(arguments: [Str]) -> Request? {
@@ -67,6 +75,15 @@ fn parse_test(arguments: [Str], now: Moment) -> Request? {
   }
 
   :staff_command(:record_test(discharge))
+}
+
+fn parse_mains(arguments: [Str]) -> Request? {
+  match arguments {
+    ["lost"] => :staff_command(:lose_mains(0))
+    ["lost", ago] => :staff_command(:lose_mains(try SecondsAgo.of(try ago.parse_digits(10))))
+    ["back"] => :staff_command(:restore_mains)
+    else => none
+  }
 }
 
 pub fn format_answer(answer: Answer) -> Text {
@@ -86,7 +103,8 @@ pub fn format_report(report: Report) -> Text {
     result
       == "OK seconds={runtime.seconds} load={runtime.load}"
         + " fitted_load={runtime.fitted_load} silent={runtime.silent}"
-        + if runtime.unheld is some(longer) { " unheld={longer}\n" } else { "\n" }
+        + (if runtime.unheld is some(longer) { " unheld={longer}" } else { "" })
+        + "{format_gauge(runtime.gauge)}\n"
   }
 
   claim if report is :runtime_at(seconds, load) { result == "OK seconds={seconds} load={load}\n" }
@@ -94,12 +112,13 @@ pub fn format_report(report: Report) -> Text {
     result
       == "OK load={status.load} collectors={status.collectors} silent={status.silent}"
         + " ignored={status.ignored} capacity_wh={status.capacity / 3600}"
-        + " nameplate_wh={status.nameplate / 3600}\n"
+        + " nameplate_wh={status.nameplate / 3600}{format_gauge(status.gauge)}\n"
   }
 
   match report {
-    :runtime(Runtime { seconds, load, fitted_load, silent, unheld }) => {
-      ending = if unheld is some(longer) { " unheld={longer}\n" } else { "\n" }
+    :runtime(Runtime { seconds, load, fitted_load, silent, unheld, gauge }) => {
+      longer = if unheld is some(time_left) { " unheld={time_left}" } else { "" }
+      ending = "{longer}{format_gauge(gauge)}\n"
       "OK seconds={seconds} load={load} fitted_load={fitted_load} silent={silent}{ending}"
     }
     :runtime_at(seconds, load) => "OK seconds={seconds} load={load}\n"
@@ -121,7 +140,18 @@ fn format_status(status: Status) -> Text {
     "nameplate_wh={status.nameplate / joules_per_watt_hour}",
   ]
 
-  "OK {fields.join(" ")}\n"
+  "OK {fields.join(" ")}{format_gauge(status.gauge)}\n"
+}
+
+fn format_gauge(gauge: Gauge?) -> Text {
+  claim result == match gauge {
+    some(Gauge { is_lost: true, percent }) => " mains=lost charge={percent}"
+    some(Gauge { is_lost: false, percent }) => " mains=back charge={percent}"
+    none => ""
+  }
+
+  shown = gauge else return ""
+  " mains={if shown.is_lost { "lost" } else { "back" }} charge={shown.percent}"
 }
 
 fn format_collectors(rows: [Row]) -> Text {

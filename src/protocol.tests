@@ -1,8 +1,15 @@
+import bytes
+import ./battery { Datasheet }
+import ./model { Event, Model, Settings }
+import ./peukert { Curve }
+import ./supply { RechargeSeconds }
+
 const noon = Moment.from_seconds(1_800_000_000)  // 2027-01-15T08:00:00Z
+const at_noon = Stamp { steady: noon + 48h, wall: noon }
 
 test "a sample's time may have any offset" {
   taken = each("2027-01-15T08:00:00Z", "2027-01-15T09:00:00.000+01:00")
-  expect parse("SAMPLE pdu-1 {taken} 450", noon)
+  expect parse("SAMPLE pdu-1 {taken} 450", at_noon)
     == :command(:sample("pdu-1", Sample { taken: noon, watts: 450 }, noon))
 }
 
@@ -22,6 +29,12 @@ test "a request with a wrong argument is told so" {
     "COLLECTORS b",
     "HISTORY 2027-01-15T08:00:00Z",
     "HISTORY 2027-01-15 2027-01-16",
+    "MAINS",
+    "MAINS off",
+    "MAINS lost -1",
+    "MAINS lost 10000001",
+    "MAINS lost 1 2",
+    "MAINS back 5",
     "STAFF",
     "RETIRE",
     "RETIRE a/b",
@@ -30,16 +43,98 @@ test "a request with a wrong argument is told so" {
     "TEST 1000 10000001",
     "SAMPLE a=b 2027-01-15T08:00:00Z 450",
   )
-  expect parse(line, noon) == :bad_argument
+  expect parse(line, at_noon) == :bad_argument
 }
 
-expect parse("", noon) == :unknown
-expect parse("GET / HTTP/1.1", noon) == :unknown
-expect parse([0xff], noon) == :unknown
+expect parse("MAINS lost 10000000", at_noon) == :staff_command(:lose_mains(10_000_000))
+expect parse("", at_noon) == :unknown
+expect parse("GET / HTTP/1.1", at_noon) == :unknown
+expect parse([0xff], at_noon) == :unknown
 expect format_history(Page { rows: [], next: noon }) == "OK rows=0 next=2027-01-15T08:00:00.000Z\n"
 
 test "a collector's time has three decimals, as a time in the history does" {
   row = Row { name: "a", watts: 5, taken: noon + each(123_000us, 123_999us), is_silent: false }
   expect format_collectors([row])
     == "OK rows=1\na watts=5 taken=2027-01-15T08:00:00.123Z silent=0\n"
+}
+
+// ## Outages
+// A bench answers lines with no delay, which a scene can't, so that the figures are exact.
+
+type Bench { model: Model, now: Moment = noon }
+
+// It has new batteries of 10 kWh at 1 kW.
+fn Bench.new(recharge_seconds: RechargeSeconds = 28_800) -> Bench {
+  datasheet = Datasheet {
+    nameplate: 36_000_000,
+    curve: Curve { rated_watts: 1000, exponent: 1.2 },
+    installed: time.date(noon),
+    yearly_fade: 4,
+  }
+
+  Bench { model: Model.new(Settings { datasheet, tolerance: 100, recharge_seconds }) }
+}
+
+fn Bench.ask(edit self, line: Str) -> Text {
+  at = Stamp { steady: @now, wall: @now }
+  reply = match parse(line, at) {
+    :command(command) | :staff_command(command) => {
+      format_answer(@model.handle(Event { command, at }) catch _ { panic("{line} was refused") })
+    }
+    :query(query) => format_report(@model.look_up(query))
+    :sign_in(_) | :bad_argument | :unknown => panic("{line} isn't for the model")
+  }
+
+  reply.trim_end()
+}
+
+fn Bench.tell(edit self, line: Str) { expect @ask(line) == "OK" }
+
+fn Bench.sample(edit self, watts: Int) { @tell("SAMPLE a {@now} {watts}") }
+
+test "an outage counts down, and the recharge shows as unheld until a new outage undoes it" {
+  var bench = Bench.new(recharge_seconds: 20)
+  bench.sample(1000)
+  bench.tell("MAINS back")
+  expect bench.ask("RUNTIME") == "OK seconds=36000 load=1000 fitted_load=1000 silent=0"
+
+  bench.tell("MAINS lost 8820")
+  at_1000 = "load=1000 fitted_load=1000 silent=0"
+  expect bench.ask("RUNTIME") == "OK seconds=27180 {at_1000} mains=lost charge=75"
+  expect bench.ask("RUNTIME 4000") == "OK seconds=5149 load=4000"
+  expect bench.ask("STATUS").ends_with(" capacity_wh=10000 nameplate_wh=10000 mains=lost charge=75")
+  bench.now += 3s
+  bench.tell("MAINS lost 20000")
+  expect bench.ask("RUNTIME") == "OK seconds=27177 {at_1000} mains=lost charge=75"
+
+  bench.sample(500)
+  at_500 = "load=500 fitted_load=500 silent=0"
+  expect bench.ask("RUNTIME") == "OK seconds=54354 {at_500} mains=lost charge=75"
+  bench.model = bytes.try_decode<Model>(bytes.encode(bench.model)) else panic("it can't be read")
+  bench.now += 3s
+  expect bench.ask("RUNTIME") == "OK seconds=54351 {at_500} mains=lost charge=75"
+
+  bench.tell("MAINS back")
+  bench.now += 1s
+  expect bench.ask("RUNTIME") == "OK seconds=54351 {at_500} unheld=57951 mains=back charge=80"
+  bench.now += 5s
+  expect bench.ask("RUNTIME") == "OK seconds=54351 {at_500} unheld=72000"
+  bench.sample(1000)
+  expect bench.ask("RUNTIME") == "OK seconds=36000 {at_1000}"
+
+  bench.tell("MAINS lost 5000")
+  expect bench.ask("RUNTIME") == "OK seconds=27169 {at_1000} mains=lost charge=75"
+}
+
+test "a test in an outage changes the capacity, and leaves the charge" {
+  var bench = Bench.new()
+  bench.sample(1000)
+  expect bench.ask("TEST 1000 18000") == "OK capacity_wh=5000"
+  bench.tell("MAINS lost 8910")
+  held = "OK seconds=9090 load=1000 fitted_load=1000 silent=0"
+  expect bench.ask("RUNTIME") == "{held} mains=lost charge=50"
+  expect bench.ask("TEST 1000 36000") == "OK capacity_wh=10000"
+  expect bench.ask("RUNTIME") == "{held} unheld=18180 mains=lost charge=50"
+  bench.now += 4s
+  expect bench.ask("RUNTIME") == "{held} unheld=18176 mains=lost charge=50"
 }

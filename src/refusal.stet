@@ -5,4 +5,4 @@ pub type Refusal =
   | not_installed        // By the server's clock, the batteries haven't been installed yet.
   | too_many_collectors  // There's no room for another name.
   | unknown_collector    // No collector has that name.
-  | unchanged            // The server was started with the settings that it already had.
+  | unchanged            // The settings, or the mains, are already as they're said to be.

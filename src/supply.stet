@@ -18,7 +18,7 @@ data Recharge is Bytes { since: Moment, charge: Charge, seconds: RechargeSeconds
 data Discharge is Bytes { charge: Charge }
 
 pub type Supply {
-  pub readonly recharge_seconds: RechargeSeconds = default_recharge_seconds,
+  pub readonly recharge_seconds: RechargeSeconds,
 
   // The time of the latest command. The load and the batteries have been as they are since then.
   pub readonly updated: Stamp = Stamp { steady: Moment.epoch(), wall: Moment.epoch() },
@@ -31,7 +31,7 @@ pub type Supply {
 
 pub Supply is Bytes
 
-pub fn Supply.new() -> Supply { Supply {} }
+pub fn Supply.new(recharge_seconds: RechargeSeconds) -> Supply { Supply { recharge_seconds } }
 
 pub fn Supply.is_lost(self) -> Bool { @discharge is not none }
 
@@ -58,6 +58,19 @@ pub fn Supply.charge_at(self, now: Moment, load: Watts, battery: Battery) -> Cha
   time = max(now, @updated.steady)
   discharge = @discharge else return (@recharges.last()?.charge_at(time) else full)
   drained(discharge.charge, time - @updated.steady, load, battery.derated_capacity(load))
+}
+
+pub type WholePercent = Int where 0 <= it <= 100
+
+fn percent_of(charge: Charge) -> WholePercent { Int(charge * 100 / full) }
+
+// What clients are told of the supply.
+pub data Gauge { is_lost: Bool, percent: WholePercent }
+
+// There's nothing to tell while the batteries are full and on mains.
+pub fn Supply.gauge(self, charge: Charge) -> Gauge? {
+  if charge == full and not @is_lost() { return none }
+  Gauge { is_lost: @is_lost(), percent: percent_of(charge) }
 }
 
 // Returns the steady time at a start. Only the server's clock can say how long it was down.

@@ -29,7 +29,7 @@ fn Supply.at_1000_watts(self, seconds: Int) -> Charge {
 
 // Mains was lost at 0, and this many seconds before that.
 fn lost(ago: SecondsAgo) -> Supply {
-  var supply = Supply.new()
+  var supply = Supply.new(default_recharge_seconds)
   supply.advance(at(0), 1000, small)
   supply.lose(ago, 1000, small)
   supply
@@ -95,7 +95,7 @@ fn percent_after_late_news(ago: SecondsAgo) -> Int {
   supply.set_recharge_seconds(25)
   supply.advance(at(40), 1000, small)
   supply.lose(ago, 100, small)
-  Int(supply.at_1000_watts(40) / percent(1))
+  percent_of(supply.at_1000_watts(40))
 }
 
 // The charge was 20% at 0, 30% at 10, 70% at 20 and full from 27.5. Ten seconds draw one percent.

@@ -46,7 +46,7 @@ pub fn handle_connection(
 
     // Nothing waits between this and the call, so the model gets its calls in order of time.
     now = steady_clock.now()
-    match protocol.parse(line, now.wall) {
+    match protocol.parse(line, now) {
       :command(command) => {
         calls =
           [Call.execute(Event { command, at: now })] + take_waiting_commands(edit connection, now)
@@ -89,7 +89,7 @@ fn take_waiting_commands(edit connection: listener.Connection, now: Stamp) -> Li
   while calls.size < max_batch_size {
     size = connection.buffered().find('\n') else break
     if size > max_line_size { break }
-    :command(command) = protocol.parse(connection.buffered()[..size], now.wall) else break
+    :command(command) = protocol.parse(connection.buffered()[..size], now) else break
     calls.push(:execute(Event { command, at: now }))
     connection.skip(size + 1)
   }
@@ -103,6 +103,7 @@ fn call_model(take calls: List<Call>) -> Text {
   lines = replies.map(reply => match reply {
     :answered(answer) => protocol.format_answer(answer)
     :looked_up(report) => protocol.format_report(report)
+    :refused(:unchanged) => protocol.format_answer(:done)
     :refused(refusal) => format_error(refusal.name)
     :failed(_) => format_error("unavailable")
   })

@@ -22,6 +22,7 @@ pub type Joules = Int where 0 <= it <= max_joules
 pub type Seconds = Int where 0 <= it <= max_joules
 
 // The charge is a share of full. Each draw on it is rounded up, so its unit is small enough that
-// a million million draws cost even the longest runtime less than a second.
-pub const full: i128 = 1_000_000_000_000_000_000_000_000
+// a million million draws cost even the longest runtime less than a second. It's a multiple of an
+// hour's seconds, so that round figures come out exact.
+pub const full: i128 = 3_600_000_000_000_000_000_000_000
 pub type Charge = i128 where 0 <= it <= full
