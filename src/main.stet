@@ -18,7 +18,7 @@ import ./clock { SteadyClock }
 import ./model { Event, Model, Oracle, Settings }
 import ./peukert { Curve, Exponent, RatedWatts }
 import ./refusal { Refusal }
-import ./supply { RechargeSeconds, default_recharge_seconds }
+import ./supply { RechargeSeconds, default_recharge_seconds, save_interval }
 import ./talk
 import ./units { Watts, joules_per_watt_hour, max_watt_hours }
 
@@ -79,6 +79,17 @@ fn keep_aging_batteries(steady_clock: SteadyClock) {
   while tasks.sleep(aging_interval) is :woke { age_batteries(steady_clock) }
 }
 
+// A restart then finds the charge as clients last saw it, even if the clock has been set back. If a
+// call fails, the next makes up for it.
+fn keep_saving_time(steady_clock: SteadyClock) {
+  while tasks.sleep(save_interval) is :woke {
+    _ = state_machine.execute(Oracle, Event {
+      command: :save_time,
+      at: steady_clock.now(),
+    }) catch _ {}
+  }
+}
+
 // Without any tokens, nobody is staff.
 fn read_staff_tokens() -> config.Tokens {
   if settings.has("STAFF_TOKENS") {
@@ -96,7 +107,9 @@ fn serve(address: net.Address, staff_tokens: config.Tokens, steady_clock: Steady
     port => Console.line("listening on {address.line_with_port(port)}"),
     connection => talk.handle_connection(edit connection, staff_tokens, steady_clock),
     talk.send_goodbye,
-    background: () => keep_aging_batteries(steady_clock),
+    background: () => {
+      _ = tasks.all(() => keep_aging_batteries(steady_clock), () => keep_saving_time(steady_clock))
+    },
   )
   if not has_listened { fail error.other("couldn't listen") }
 }
@@ -114,6 +127,7 @@ fn main() {
       execute: Model.handle,
       look_up: Model.look_up,
       precheck: Model.precheck,
+      keys: model.keys,
       serve: () => {
         steady_clock = resume_clock()
         configure(options.model_settings(), steady_clock)

@@ -561,3 +561,108 @@ test "a new recharge time counts from the start that brings it" with scenarios {
     expect ask("bob", "STAFF {token}\nMAINS lost 55") == "OK\nOK" and status("charge") == 5
   })
 }
+
+// Mains has just been lost, with ten hours left.
+fn in_outage(scene: fn()) {
+  with_new_batteries("", () => {
+    expect sample("a", 1000) == "OK" and as_staff("MAINS lost") == "OK"
+    scene()
+  })
+}
+
+fn seconds(connection: Str = "script") -> Int { field(ask(connection, "RUNTIME"), "seconds") }
+
+test "the countdown goes on while the server is down" with scenarios {
+  in_outage(() => {
+    wait(10s)
+    match each("stop", "kill", "power failure") {
+      "stop" => send_sigterm()
+      "kill" => kill()
+      else => power_loss()
+    }
+
+    wait(100s)
+    start([])
+    expect ask("script", "RUNTIME")
+      == "OK seconds=35889 load=1000 fitted_load=1000 silent=0 mains=lost charge=99"
+  })
+}
+
+test "setting the clock neither undoes a draw nor stops the countdown" with scenarios {
+  in_outage(() => {
+    wait(10s)
+    expect seconds() == 35_989
+    move_clock(each(-1h, 1h))
+    expect seconds() == 35_989
+    wait(10s)
+    expect seconds() == 35_979
+
+    kill()
+    wait(10s)
+    start([])
+    expect seconds("again") == 35_969
+  })
+}
+
+test "a restart under a clock that's been set back undoes no draw" with scenarios {
+  in_outage(() => {
+    wait(60s + 100ms * each(0..10))
+    told = field(ask("script", "RUNTIME 1"), "seconds")
+    if each(true, false) { kill() } else { power_loss() }
+    move_clock(-1h)
+    start([])
+    expect told - 3000 <= field(ask("again", "RUNTIME 1"), "seconds") <= told
+    before = seconds("again")
+    wait(9.9s)
+    expect seconds("again") == before - 10
+  })
+}
+
+test "a clock that's set ahead recharges nothing, even through a kill" with scenarios {
+  with_new_batteries("", () => {
+    expect sample("a", 1000) == "OK" and as_staff("MAINS lost 18000") == "OK"
+    expect ask("ann", "MAINS back") == "OK"
+    move_clock(24h)
+    wait(5s)
+    kill()
+    start([])
+    expect status("charge") == 50
+  })
+}
+
+test "the countdown goes on while the disk is full or slow, and scripts are told" with scenarios {
+  in_outage(() => {
+    set_disk_fault(each(:full, :slow(20s)))
+    for passed in 1..=30 {
+      wait(900ms)
+      expect seconds() == 35_999 - passed
+    }
+
+    set_disk_fault(:ok)
+  })
+}
+
+test "on a full disk the monitor can repeat itself, but not end the outage" with scenarios {
+  in_outage(() => {
+    set_disk_fault(:full)
+    expect write_bytes("ann", "MAINS back\n", 10s).bytes() == "ERR unavailable\n"
+    expect ask("ann", "MAINS lost 500") == "OK"
+    before = seconds()
+    kill()
+    wait(100s)
+    start([])
+    expect before - 101 <= seconds("again") <= before - 100
+    set_disk_fault(:ok)
+  })
+}
+
+test "a query still waits for any other change to be saved, even that of a refusal" with scenarios {
+  in_outage(() => {
+    set_disk_fault(:slow(20s))
+    line = each("MAINS back", "TEST 1000 5", "SAMPLE b {now() + 1h} 5", "SAMPLE a {now() - 1h} 5")
+    expect ask("ann", line) == ""
+    expect write_bytes("script", "STATUS\n", 6s).bytes() == "ERR unavailable\n"
+    set_disk_fault(:ok)
+    wait(1m)
+  })
+}

@@ -13,7 +13,7 @@ import ./fit { Step }
 import ./history { History, Page }
 import ./refusal { Refusal }
 import ./supply { Gauge, RechargeSeconds, SecondsAgo, Supply, default_recharge_seconds }
-import ./units { Charge, Joules, Seconds, Watts }
+import ./units { Charge, Joules, Seconds, Watts, full }
 
 pub shared port Oracle = state_machine.Machine<Model, Event, Query, Answer, Refusal, Report>
 
@@ -100,6 +100,7 @@ pub type Command =
   | configure(Settings)
   | lose_mains(SecondsAgo)
   | restore_mains
+  | save_time  // It only logs its time, for a restart to go on from.
 
 pub Command is Bytes
 
@@ -116,7 +117,17 @@ pub Event is Bytes {
   }
 }
 
-pub type Answer = done | ignored | tested(capacity: Joules)
+pub type Answer = done | ignored | tested(capacity: Joules) | time_saved
+
+// A query waits for the disk behind every command but `save_time`, which changes no answer. So a
+// slow disk doesn't keep a shutdown script waiting just because there's an outage.
+pub const keys = state_machine.Keys<Query, Answer> { changed_by, read_by }
+
+fn changed_by(answer: Answer) -> List<Text> {
+  if answer is :time_saved { [] } else { ["model"] }
+}
+
+fn read_by(_query: Query) -> Text? { "model" }
 
 // A sample replaces its own collector's and a retirement removes it. The others' stay as they were.
 spec fn changes_latest(command: Command, before: Collectors, after: Collectors) -> Bool {
@@ -152,6 +163,7 @@ pub fn Model.precheck(self, event: Event) {
       and settings.recharge_seconds == @supply.recharge_seconds
     :lose_mains(_) => @supply.is_lost()
     :restore_mains => not @supply.is_lost()
+    :save_time => not @supply.is_lost() and @charge() == full
     else => false
   }
 
@@ -159,6 +171,7 @@ pub fn Model.precheck(self, event: Event) {
     :configure(settings) => settings == @settings()
     :lose_mains(_) => @supply.is_lost()
     :restore_mains => not @supply.is_lost()
+    :save_time => @supply.gauge(@charge()) is none
     :sample(_, _, _) | :retire(_) | :age(_) | :record_test(_) => false
   }
 
@@ -262,6 +275,7 @@ pub fn Model.execute(edit self, command: Command) -> Answer {
     }
     :lose_mains(ago) => @supply.lose(ago, @collectors.load, @battery)
     :restore_mains => @supply.restore()
+    :save_time => return :time_saved
   }
 
   @refit()

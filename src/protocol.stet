@@ -91,7 +91,7 @@ pub fn format_answer(answer: Answer) -> Text {
   claim if answer is :tested(joules) { result == "OK capacity_wh={joules / 3600}\n" }
 
   match answer {
-    :done => "OK\n"
+    :done | :time_saved => "OK\n"
     :ignored => "OK ignored\n"
     :tested(capacity) => "OK capacity_wh={capacity / joules_per_watt_hour}\n"
   }

@@ -5,4 +5,4 @@ pub type Refusal =
   | not_installed        // By the server's clock, the batteries haven't been installed yet.
   | too_many_collectors  // There's no room for another name.
   | unknown_collector    // No collector has that name.
-  | unchanged            // The settings, or the mains, are already as they're said to be.
+  | unchanged            // There's nothing to save. A client is sent OK for this one.

@@ -9,6 +9,9 @@ const micros_per_second = 1_000_000
 pub type RechargeSeconds = Int where 1 <= it <= 10_000_000
 pub const default_recharge_seconds = 28_800
 
+// Until the batteries are full and on mains, the time is saved this often.
+pub const save_interval = 1s
+
 pub type SecondsAgo = Int where 0 <= it <= 10_000_000
 
 // A stretch on mains at one rate. It starts at the end of an outage, or when the rate is changed.
@@ -75,7 +78,11 @@ pub fn Supply.gauge(self, charge: Charge) -> Gauge? {
 
 // Returns the steady time at a start. Only the server's clock can say how long it was down.
 pub fn Supply.resumes_at(self, wall: Moment) -> Moment {
-  @updated.steady + max(wall - @updated.wall, 0s)
+  if wall >= @updated.wall { return @updated.steady + (wall - @updated.wall) }
+
+  // The clock has been set back. Clients may have been told of a draw since the time was last
+  // saved, so count the interval, and as long again for the disk.
+  @updated.steady + if @is_lost() { save_interval * 2 } else { 0s }
 }
 
 // ## Changes

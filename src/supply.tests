@@ -121,4 +121,5 @@ test "steady time goes on by as long as the clock says that the server was down"
   supply.advance(Stamp { steady: at(10).steady, wall: at(-500).wall }, 1000, small)
   expect supply.resumes_at(at(-470).wall) == at(40).steady
   expect supply.resumes_at(at(-900).wall) == at(10).steady
+  expect lost(0).resumes_at(at(-900).wall) == at(2).steady
 }
