@@ -666,3 +666,23 @@ test "a query still waits for any other change to be saved, even that of a refus
     wait(1m)
   })
 }
+
+test "anyone can list the outages, which outlast a kill and are dated by the server's clock"
+    with scenarios {
+  in_outage(() => {
+    wait(1m)
+    move_clock(-1h)
+    expect ask("ann", "MAINS back") == "OK"
+    wait(1m)
+    expect ask("ann", "MAINS lost 20") == "OK"
+    if each(true, false) { kill() } else { power_loss() }
+    wait(10m)
+    start([])
+    reply = ask("dashboard", "OUTAGES")
+    ["OK rows=2", first, second] = reply.lines() else panic("{reply}")
+    expect first.starts_with("2027-03-01T09:00:00.")
+      and first.ends_with("Z seconds=60 charge=99 ended=1")
+    expect second.starts_with("2027-03-01T08:01:40.")
+    expect second.ends_with("Z seconds=620 charge=98 ended=0")
+  })
+}

@@ -12,7 +12,7 @@ import ./collectors { Collectors, Latest, Name, Row, Sample }
 import ./fit { Step }
 import ./history { History, Page }
 import ./refusal { Refusal }
-import ./supply { Gauge, RechargeSeconds, SecondsAgo, Supply, default_recharge_seconds }
+import ./supply { Gauge, Outage, RechargeSeconds, SecondsAgo, Supply, default_recharge_seconds }
 import ./units { Charge, Joules, Seconds, Watts, full }
 
 pub shared port Oracle = state_machine.Machine<Model, Event, Query, Answer, Refusal, Report>
@@ -298,6 +298,7 @@ pub type Query =
   | status(now: Stamp)
   | collectors(now: Moment)
   | history(from: Moment, to: Moment)
+  | outages(now: Stamp)
   | steady_time(wall: Moment)  // It's asked once, at a start.
 
 pub type Report =
@@ -306,6 +307,7 @@ pub type Report =
   | status(Status)
   | collectors(List<Row>)
   | history(Page)
+  | outages(List<Outage>)
   | steady_time(Moment)
   | refused(Refusal)
 
@@ -369,6 +371,7 @@ pub fn Model.look_up(self, query: Query) -> Report {
     :status(now) => :status(@status(now))
     :collectors(now) => :collectors(@collectors.rows(now))
     :history(from, to) => :history(@history.page(from, to))
+    :outages(now) => :outages(@supply.outages(now.steady, @collectors.load, @battery))
     :steady_time(wall) => :steady_time(@supply.resumes_at(wall))
   }
 }

@@ -5,7 +5,7 @@ import ./clock { Stamp }
 import ./collectors { Name, Row, Sample }
 import ./history { Page }
 import ./model { Answer, Command, Query, Report, Runtime, Status }
-import ./supply { Gauge, SecondsAgo }
+import ./supply { Gauge, Outage, SecondsAgo }
 import ./units { CollectorWatts, Watts, joules_per_watt_hour }
 
 pub type Request =
@@ -35,11 +35,12 @@ pub fn parse(line: [u8], now: Stamp) -> Request {
     ["STATUS"] => :query(:status(now))
     ["COLLECTORS"] => :query(:collectors(now.wall))
     ["HISTORY", ..] => parse_history(words[1..])
+    ["OUTAGES"] => :query(:outages(now))
     ["STAFF", token] => :sign_in(token)
     ["TEST", ..] => parse_test(words[1..], now.wall)
     ["MAINS", ..] => parse_mains(words[1..])
     ["RETIRE", name] => Name.of(name).map(valid => Request.staff_command(:retire(valid)))
-    ["STATUS", ..] | ["COLLECTORS", ..] | ["STAFF", ..] | ["RETIRE", ..] => none
+    ["STATUS", ..] | ["COLLECTORS", ..] | ["OUTAGES", ..] | ["STAFF", ..] | ["RETIRE", ..] => none
     else => :unknown
   }
 
@@ -125,6 +126,7 @@ pub fn format_report(report: Report) -> Text {
     :status(status) => format_status(status)
     :collectors(rows) => format_collectors(rows)
     :history(page) => format_history(page)
+    :outages(outages) => format_outages(outages)
     :steady_time(_) => panic("no request asks for it")
     :refused(refusal) => format_error(refusal.name)
   }
@@ -170,6 +172,16 @@ fn format_history(page: Page) -> Text {
   reply.add("\n")
   for row in page.rows {
     reply.add("{row.start} low={row.low} mean={row.mean} peak={row.peak} samples={row.samples}\n")
+  }
+
+  reply
+}
+
+fn format_outages(outages: [Outage]) -> Text {
+  var reply = "OK rows={outages.size}\n"
+  for outage in outages {
+    figures = "seconds={outage.length.seconds()} charge={outage.percent}"
+    reply.add("{time.format_ms(outage.began)} {figures} ended={Int(outage.has_ended)}\n")
   }
 
   reply

@@ -35,6 +35,7 @@ test "a request with a wrong argument is told so" {
     "MAINS lost 10000001",
     "MAINS lost 1 2",
     "MAINS back 5",
+    "OUTAGES 1",
     "STAFF",
     "RETIRE",
     "RETIRE a/b",
@@ -97,12 +98,15 @@ test "an outage counts down, and the recharge shows as unheld until a new outage
   bench.sample(1000)
   bench.tell("MAINS back")
   expect bench.ask("RUNTIME") == "OK seconds=36000 load=1000 fitted_load=1000 silent=0"
+  expect bench.ask("OUTAGES") == "OK rows=0"
 
   bench.tell("MAINS lost 8820")
   at_1000 = "load=1000 fitted_load=1000 silent=0"
   expect bench.ask("RUNTIME") == "OK seconds=27180 {at_1000} mains=lost charge=75"
   expect bench.ask("RUNTIME 4000") == "OK seconds=5149 load=4000"
   expect bench.ask("STATUS").ends_with(" capacity_wh=10000 nameplate_wh=10000 mains=lost charge=75")
+  expect bench.ask("OUTAGES")
+    == "OK rows=1\n2027-01-15T05:33:00.000Z seconds=8820 charge=75 ended=0"
   bench.now += 3s
   bench.tell("MAINS lost 20000")
   expect bench.ask("RUNTIME") == "OK seconds=27177 {at_1000} mains=lost charge=75"
@@ -124,6 +128,29 @@ test "an outage counts down, and the recharge shows as unheld until a new outage
 
   bench.tell("MAINS lost 5000")
   expect bench.ask("RUNTIME") == "OK seconds=27169 {at_1000} mains=lost charge=75"
+  expect bench.ask("OUTAGES") == """
+    OK rows=2
+    2027-01-15T05:33:00.000Z seconds=8826 charge=75 ended=1
+    2027-01-15T08:00:06.000Z seconds=6 charge=75 ended=0
+    """
+}
+
+test "the latest 1,000 outages are listed, counting one that's going on" {
+  var bench = Bench.new()
+  for _ in 0..=1000 {
+    bench.tell("MAINS back")
+    bench.tell("MAINS lost")
+    bench.now += 1.999999s
+  }
+
+  is_over = each(true, false)
+  if is_over { bench.tell("MAINS back") }
+  reply = bench.ask("OUTAGES")
+  lines = reply.lines()
+  expect lines[0] == "OK rows=1000" and lines.size == 1001
+  expect lines[1] == "2027-01-15T08:00:01.999Z seconds=1 charge=99 ended=1"
+  expect lines[1000] == "2027-01-15T08:33:19.999Z seconds=1 charge=99 ended={Int(is_over)}"
+  expect reply.count("ended=0") == Int(not is_over)
 }
 
 test "a test in an outage changes the capacity, and leaves the charge" {

@@ -1,10 +1,12 @@
-// Whether mains power is on, and the batteries' charge. Every Moment here is in steady time.
+// Whether mains power is on, the batteries' charge, and the record of outages. Times are steady
+// ones unless they're said to be by the server's clock.
 import bytes { Bytes }
 import ./battery { Battery }
 import ./clock { Stamp }
 import ./units { Charge, Joules, Watts, full }
 
 const micros_per_second = 1_000_000
+const max_outages = 1000
 
 pub type RechargeSeconds = Int where 1 <= it <= 10_000_000
 pub const default_recharge_seconds = 28_800
@@ -18,7 +20,12 @@ pub type SecondsAgo = Int where 0 <= it <= 10_000_000
 data Recharge is Bytes { since: Moment, charge: Charge, seconds: RechargeSeconds }
 
 // The outage that's going on. Its charge is as of the supply's `updated`.
-data Discharge is Bytes { charge: Charge }
+data Discharge is Bytes { began: Stamp, charge: Charge }
+
+pub type WholePercent = Int where 0 <= it <= 100
+
+// It `began` by the server's clock. The other figures are as of its end, or else the present.
+pub data Outage is Bytes { began: Moment, length: Duration, percent: WholePercent, has_ended: Bool }
 
 pub type Supply {
   pub readonly recharge_seconds: RechargeSeconds,
@@ -30,6 +37,7 @@ pub type Supply {
   // The stretches since the last outage, oldest first. They're all kept, since the next outage can
   // be said to have begun in any of them. Before the first outage there are none.
   recharges: List<Recharge> = [],
+  ended: List<Outage> = [],  // oldest first
 }
 
 pub Supply is Bytes
@@ -63,8 +71,6 @@ pub fn Supply.charge_at(self, now: Moment, load: Watts, battery: Battery) -> Cha
   drained(discharge.charge, time - @updated.steady, load, battery.derated_capacity(load))
 }
 
-pub type WholePercent = Int where 0 <= it <= 100
-
 fn percent_of(charge: Charge) -> WholePercent { Int(charge * 100 / full) }
 
 // What clients are told of the supply.
@@ -83,6 +89,19 @@ pub fn Supply.resumes_at(self, wall: Moment) -> Moment {
   // The clock has been set back. Clients may have been told of a draw since the time was last
   // saved, so count the interval, and as long again for the disk.
   @updated.steady + if @is_lost() { save_interval * 2 } else { 0s }
+}
+
+// ## The record
+
+fn Discharge.record(self, now: Moment, charge: Charge, has_ended: Bool) -> Outage {
+  Outage { began: @began.wall, length: now - @began.steady, percent: percent_of(charge), has_ended }
+}
+
+// Returns the latest outages, oldest first.
+pub fn Supply.outages(self, now: Moment, load: Watts, battery: Battery) -> List<Outage> {
+  discharge = @discharge else return @ended
+  charge = @charge_at(now, load, battery)
+  @ended + [discharge.record(max(now, @updated.steady), charge, has_ended: false)]
 }
 
 // ## Changes
@@ -109,8 +128,13 @@ pub fn Supply.lose(edit self, ago: SecondsAgo, load: Watts, battery: Battery) {
 
   began = now - length
   charge = @recharges.last_where(each => each.since <= began)?.charge_at(began) else full
-  @discharge = Discharge { charge: drained(charge, length, load, battery.derated_capacity(load)) }
+  @discharge = Discharge {
+    began: Stamp { steady: began, wall: @updated.wall - length },
+    charge: drained(charge, length, load, battery.derated_capacity(load)),
+  }
+
   @recharges.clear()
+  if @ended.size >= max_outages { @ended.remove(0) }
 }
 
 // Ends the outage, if there is one.
@@ -118,6 +142,7 @@ pub fn Supply.restore(edit self) {
   discharge = @discharge else return
   since = @updated.steady
   @recharges = [Recharge { since, charge: discharge.charge, seconds: @recharge_seconds }]
+  @ended.push(discharge.record(since, discharge.charge, has_ended: true))
   @discharge = none
 }
 
