@@ -686,3 +686,28 @@ test "anyone can list the outages, which outlast a kill and are dated by the ser
     expect second.ends_with("Z seconds=620 charge=98 ended=0")
   })
 }
+
+test "whatever fails as the monitor, a collector and a script race, nothing told is taken back"
+    with scenarios {
+  with_new_batteries("", () => {
+    expect sample("a", 1000) == "OK" and as_staff("MAINS lost 9000") == "OK"
+    expect ask("bob", "STAFF {token}") == "OK"
+    (back, _, _, during) = simulate(
+      () => tasks.all(
+        () => ask("ann", "MAINS back"),
+        () => ask("bob", "MAINS lost 100"),
+        () => sample("a", 900),
+        () => ask("script", "RUNTIME"),
+      )
+    )
+
+    power_loss()
+    start([])
+    after = ask("again", "RUNTIME")
+    expect field(after, "seconds") < 27_000
+    if during.starts_with("OK") { expect field(after, "seconds") <= field(during, "seconds") }
+    list = ask("again", "OUTAGES")
+    if back == "OK" { expect list.count("ended=1") == 1 }
+    expect list.ends_with("ended=0") == after.contains("mains=lost")
+  })
+}

@@ -176,6 +176,159 @@ test "a unit is silent unless its load is in the total and recent, whatever the 
   }
 }
 
+// ## Outages
+
+type Pause = Int where 0 <= it <= 40
+type Ago = Int where 0 <= it <= 120
+type Tens = Int where 0 <= it <= 12
+
+type Happening =
+  | wait(Pause)
+  | sample(Hundreds)
+  | retire
+  | lost(Ago)
+  | back
+  | discharge(Tens)
+  | set_clock(Minutes)
+  | restart(recharge: Scale, down: Pause)
+
+// The plain version of the supply, which goes a second at a time and keeps the charge at each.
+type PlainSupply {
+  charges: List<F64> = [1.0],
+  recharge_seconds: Int = 60,
+  outages: List<PlainOutage> = [],
+}
+
+data PlainOutage { began: Int, ended: Int? = none }
+
+fn PlainSupply.second(self) -> Int { @charges.size - 1 }
+
+fn PlainSupply.charge(self) -> F64 { @charges[@second()] }
+
+fn PlainSupply.is_lost(self) -> Bool { @outages.last() is some(last) and last.ended is none }
+
+fn less_draw(charge: F64, seconds: Int, full_runtime: F64) -> F64 {
+  if full_runtime == 0.0 { 0.0 } else { max(charge - F64(seconds) / full_runtime, 0.0) }
+}
+
+fn PlainSupply.wait(edit self, seconds: Int, full_runtime: F64) {
+  for _ in 0..seconds {
+    recharged = min(@charge() + 1.0 / F64(@recharge_seconds), 1.0)
+    @charges.push(if @is_lost() { less_draw(@charge(), 1, full_runtime) } else { recharged })
+  }
+}
+
+fn PlainSupply.lose(edit self, ago: Int, full_runtime: F64) {
+  if @is_lost() { return }
+  now = @second()
+  began = max(now - ago, @outages.last()?.ended else -1000)
+  @charges[now] = less_draw(@charges[max(began, 0)], now - began, full_runtime)
+  @outages.push(PlainOutage { began })
+}
+
+fn Model.full_runtime(self, load: Watts) -> F64 {
+  F64(@battery.derated_capacity(load)) / F64(max(load, 1))
+}
+
+// The floats may be a little out either way.
+fn is_rounded_down(told: Int, exact: F64) -> Bool { exact - 1.000001 < F64(told) <= exact + 1e-6 }
+
+// At the rated 1,000 W, these batteries last two minutes.
+fn small_batteries(recharge_seconds: RechargeSeconds) -> Settings {
+  datasheet = Datasheet { ..settings_for(2, 1.2, 4).datasheet, nameplate: 120_000 }
+  Settings { datasheet, tolerance, recharge_seconds }
+}
+
+test "the charge, the runtime and the record agree with a plain version" (
+  happenings: List<Happening>,
+) {
+  var model = Model.new(small_batteries(60)), plain = PlainSupply {}
+  var now = stamp(Moment.from_seconds(1_800_000_000)), load: Watts = 0, has_sample = false
+  var steady_loads = List<Int>(), shortest = F64.infinity(), ends = List<F64>()
+  for happening in happenings {
+    (was_lost, earlier_charge) = (plain.is_lost(), model.charge_at(now))
+    pause = match happening {
+      :wait(seconds) | :restart(_, seconds) => Int(seconds)
+      else => 0
+    }
+
+    plain.wait(pause, model.full_runtime(load))
+    now = Stamp { steady: now.steady + 1s * pause, wall: now.wall + 1s * pause }
+    var command: Command? = none
+    match happening {
+      :wait(_) => {}
+      :sample(hundreds) => {
+        load = hundreds * 100
+        has_sample = true
+        command = :sample("east", Sample { taken: Moment.epoch(), watts: load }, now.wall)
+      }
+      :retire => if has_sample {
+        load = 0
+        has_sample = false
+        command = :retire("east")
+      }
+      :lost(ago) => {
+        plain.lose(ago, model.full_runtime(load))
+        command = :lose_mains(ago)
+      }
+      :back => {
+        if plain.is_lost() {
+          plain.outages[plain.outages.size - 1].ended = plain.second()
+          ends.push(plain.charge())
+        }
+
+        command = :restore_mains
+      }
+      :discharge(tens) => {
+        command = :record_test(Test { date: time.date(now.wall), watts: 1000, seconds: tens * 10 })
+      }
+      :set_clock(minutes) => {
+        now.wall += 1m * minutes
+        command = :save_time
+      }
+      :restart(scale, _) => {
+        model = bytes.try_decode<Model>(bytes.encode(model)) else panic("it can't be read back")
+        now.steady = model.supply.resumes_at(now.wall)
+        plain.recharge_seconds = 30 * scale
+        command = :configure(small_batteries(30 * scale))
+      }
+    }
+
+    if command is some(sent) { _ = model.handle(Event { command: sent, at: now }) }
+    if plain.is_lost() and model.full_runtime(load) == 0.0 { plain.charges[plain.second()] = 0.0 }
+    if was_lost { expect model.charge_at(now) <= earlier_charge }
+
+    gauge = model.status(now).gauge
+    expect (gauge?.is_lost else false) == plain.is_lost()
+    expect is_rounded_down(gauge?.percent else 100, plain.charge() * 100.0)
+    for watts in hypothetical_loads {
+      :runtime_at(seconds, _) = model.look_up(:runtime_at(watts, now)) else panic("no runtime")
+      expect is_rounded_down(seconds, plain.charge() * model.full_runtime(watts))
+    }
+
+    :outages(rows) = model.look_up(:outages(now)) else panic("no list")
+    expect rows.size == plain.outages.size
+    for i, outage in plain.outages {
+      expect rows[i].length == 1s * ((outage.ended else plain.second()) - outage.began)
+      expect rows[i].has_ended == (outage.ended is not none)
+      expect is_rounded_down(rows[i].percent, (ends.get(i) else plain.charge()) * 100.0)
+    }
+
+    if not has_sample and steady_loads.is_empty() { continue }
+    steady_loads.push(load)
+    if not is_steady(steady_loads) {
+      steady_loads = [load]
+      shortest = F64.infinity()
+    }
+
+    at_peak = plain.charge() * model.full_runtime(steady_loads.max() else 0)
+    shortest = min(shortest, at_peak)
+    :runtime(runtime) = model.look_up(:runtime(now)) else continue
+    expect is_rounded_down(runtime.seconds, shortest) and runtime.gauge == gauge
+    expect is_rounded_down(runtime.unheld else runtime.seconds, at_peak)
+  }
+}
+
 // ## Saved data
 
 // A model with two collectors, as it was saved before their arrival times were kept.
