@@ -3,6 +3,8 @@ import exec
 import net
 import streams
 
+pub const staff_token = "0123456789abcdef0123"
+
 pub type Client { pub socket: net.Conn, lines: streams.LineReader }
 
 pub fn connect(port: net.Port) -> Client {
@@ -27,12 +29,21 @@ pub fn Client.check(edit self, request: Str, expected_start: Str) {
 
 // It has the largest batteries, which don't age, and keeps its data in the folder data.
 pub fn start(port: net.Port) -> exec.Child {
+  start_with(port, "--nameplate-wh 100000000 --rated-watts 100000000000")
+}
+
+pub fn start_with(port: net.Port, figures: Str) -> exec.Child {
   program = Env.get("PROGRAM") else panic("PROGRAM isn't set")
-  battery = "--nameplate-wh 100000000 --rated-watts 100000000000 --installed 2020-01-01"
+  battery = "{figures} --installed 2020-01-01"
   arguments = "--listen 127.0.0.1:{port} {battery} --yearly-fade 0"
   command = exec.any_program(program, arguments.words().map(word => copy word))
-  :started(server) = exec.start(command, exec.Start { output: :pipe, error: :inherit })
-    else panic("the server didn't start")
+  staff = exec.EnvVar { name: "STAFF_TOKENS", value: "ann:0123456789abcdef0123" }
+  :started(server) = exec.start(command, exec.Start {
+    output: :pipe,
+    error: :inherit,
+    settings: [staff],
+  }) else panic("the server didn't start")
+
   if Exec.stream(server, :output)?.next() is none { panic("the server didn't start") }
   server
 }
