@@ -131,6 +131,11 @@ pub proof fn higher_load_runs_no_longer(
   }
 }
 
+pub proof fn less_charge_runs_no_longer(battery: Battery, load: Watts, less: Charge, more: Charge) {
+  require less <= more
+  claim battery.runtime(load, less) <= battery.runtime(load, more)
+}
+
 // ## Aging
 
 // The capacity after a day's aging has lost at least what the datasheet says, counting from the

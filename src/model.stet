@@ -37,7 +37,7 @@ pub Model is Bytes { is_saved = true }
 
 pub fn Model.new(settings: Settings) -> Model {
   claim result.is_fitted() and result.step is none and result.collectors.ignored == 0
-  claim result.history.is_sound()
+  claim result.history.is_sound() and not result.supply.is_lost() and result.charge() == full
   claim result.tolerance == settings.tolerance and result.battery.datasheet == settings.datasheet
 
   Model {
@@ -188,11 +188,23 @@ fn Model.settings(self) -> Settings {
 
 // Lets the time pass until a command, and then runs it.
 pub fn Model.handle(edit self, event: Event) -> Answer {
+  claim if (old self).is_fitted() { @is_fitted() and holds_runtime(old self, self) }
+
   @advance(event.at)
   @execute(event.command)
 }
 
 fn Model.advance(edit self, now: Stamp) {
+  claim identical(self, Model { ..old self, supply: @supply, step: @step })
+  claim @supply.is_lost() == (old @supply).is_lost() and @charge() == (old self).charge_at(now)
+  claim if (old self).is_fitted() { @is_fitted() and follows_load(old self, self) }
+  claim if (old self).is_fitted() and old @step is some(step) {
+    @step is some(next)
+      and next.low == step.low
+      and next.peak == step.peak
+      and next.runtime <= step.runtime
+  }
+
   @supply.advance(now, @collectors.load, @battery)
 
   // The step keeps what the countdown has reached, since the command may lengthen the runtime.
@@ -220,6 +232,13 @@ pub fn Model.execute(edit self, command: Command) -> Answer {
   claim if command is :sample(_, _, _) | :retire(_) { identical(@battery, old @battery) }
   claim @battery.datasheet
     == if command is :configure(settings) { settings.datasheet } else { old @battery.datasheet }
+
+  // Only the monitor changes the state of the mains.
+  claim @supply.is_lost() == match command {
+    :lose_mains(_) => true
+    :restore_mains => false
+    else => (old @supply).is_lost()
+  }
 
   // A test is always taken, once the batteries are installed.
   claim if command is :record_test(discharge) {
@@ -337,6 +356,7 @@ pub fn Model.look_up(self, query: Query) -> Report {
         and runtime.seconds == min(step.runtime, @battery.runtime(step.peak, @charge_at(now)))
         and runtime.fitted_load == step.peak
         and runtime.load == @collectors.load
+        and runtime.gauge == @supply.gauge(@charge_at(now))
         and runtime.silent == @collectors.count_silent(now.wall)
     } else {
       result is :refused(:no_samples)
@@ -352,6 +372,7 @@ pub fn Model.look_up(self, query: Query) -> Report {
       and status.load == @collectors.latest.values().sum(sample => sample.watts)
       and status.collectors == @collectors.latest.size + @collectors.unsampled.size
       and status.silent == @collectors.count_silent(now.wall)
+      and status.gauge == @supply.gauge(@charge_at(now))
       and status.ignored == @collectors.ignored
       and status.capacity == @battery.capacity
       and status.nameplate == @battery.datasheet.nameplate

@@ -39,6 +39,12 @@ pub type Supply {
   recharges: List<Recharge> = [],
   ended: List<Outage> = [],  // oldest first
 }
+  claim every each in @recharges { each.since <= @updated.steady }
+
+  // No stretch ended with more charge than the last one began with.
+  claim every i in 1..@recharges.size {
+    @recharges[i - 1].charge_at(@recharges[i].since) <= @recharges[@recharges.size - 1].charge
+  }
 
 pub Supply is Bytes
 
@@ -52,6 +58,13 @@ pub fn Supply.is_lost(self) -> Bool { @discharge is not none }
 // is what full batteries deliver at that load. As for a runtime, no load is taken as one watt.
 fn drained(charge: Charge, elapsed: Duration, load: Watts, capacity: Joules) -> Charge {
   require elapsed >= 0s
+  claim result <= charge
+  claim if capacity == 0 { result == 0 }
+
+  // The share that's drawn is the energy used over the capacity, rounded up by less than a unit.
+  spec used = elapsed.micros() * max(load, 1) * full
+  claim result == 0 or (charge - result) * capacity * 1_000_000 >= used
+  claim capacity == 0 or (charge - result - 1) * capacity * 1_000_000 < used
 
   microjoules = i128(elapsed.micros()) * max(load, 1)
   if microjoules >= capacity * micros_per_second { return 0 }
@@ -60,6 +73,11 @@ fn drained(charge: Charge, elapsed: Duration, load: Watts, capacity: Joules) -> 
 }
 
 fn Recharge.charge_at(self, now: Moment) -> Charge {
+  // The share that's gained is the time so far over the time to recharge, rounded down.
+  spec due = max(now - @since, 0s).micros() * full
+  claim @charge <= result and (result - @charge) * @seconds * 1_000_000 <= due
+  claim result == full or (result - @charge + 1) * @seconds * 1_000_000 > due
+
   micros = i128(max(now - @since, 0s).micros())
   min(@charge + micros * (full / micros_per_second) / @seconds, full)
 }
@@ -71,13 +89,78 @@ pub fn Supply.charge_at(self, now: Moment, load: Watts, battery: Battery) -> Cha
   drained(discharge.charge, time - @updated.steady, load, battery.derated_capacity(load))
 }
 
-fn percent_of(charge: Charge) -> WholePercent { Int(charge * 100 / full) }
+// While no command comes, the charge only falls in an outage, and only rises on mains.
+pub proof fn charge_moves_one_way(
+  supply: Supply,
+  earlier: Moment,
+  later: Moment,
+  load: Watts,
+  battery: Battery,
+) {
+  require earlier <= later or earlier <= supply.updated.steady
+
+  spec first = supply.charge_at(earlier, load, battery)
+  spec second = supply.charge_at(later, load, battery)
+  claim if supply.is_lost() { second <= first } else { first <= second }
+}
+
+// In an outage, a charge lasts for as long as its energy would carry the load.
+pub proof fn charge_lasts(
+  supply: Supply,
+  now: Moment,
+  later: Moment,
+  load: Watts,
+  battery: Battery,
+) {
+  require supply.is_lost(), now <= later
+
+  spec capacity = battery.derated_capacity(load)
+  spec charge = supply.charge_at(now, load, battery)
+  claim if ((later - now).micros() + 1) * max(load, 1) * full <= capacity * charge * 1_000_000 {
+    supply.charge_at(later, load, battery) > 0
+  }
+
+  if supply.discharge is some(discharge) {
+    since = supply.updated.steady
+    (first, second) = (max(now, since) - since, max(later, since) - since)
+    prove (second.micros() - first.micros() + 1) * max(load, 1)
+      <= ((later - now).micros() + 1) * max(load, 1)
+    rounding_empties_nothing(discharge.charge, first, second, load, capacity)
+  }
+}
+
+proof fn rounding_empties_nothing(
+  charge: Charge,
+  first: Duration,
+  second: Duration,
+  load: Watts,
+  capacity: Joules,
+) {
+  require 0s <= first <= second
+  claim if (second.micros() - first.micros() + 1) * max(load, 1) * full
+      <= capacity * drained(charge, first, load, capacity) * 1_000_000 {
+    drained(charge, second, load, capacity) > 0
+  }
+}
+
+fn percent_of(charge: Charge) -> WholePercent {
+  claim result * full <= charge * 100 < (result + 1) * full
+
+  Int(charge * 100 / full)
+}
 
 // What clients are told of the supply.
 pub data Gauge { is_lost: Bool, percent: WholePercent }
 
 // There's nothing to tell while the batteries are full and on mains.
 pub fn Supply.gauge(self, charge: Charge) -> Gauge? {
+  claim match result {
+    some(gauge) => gauge.is_lost == @is_lost() and gauge.percent == percent_of(charge)
+    none => true
+  }
+
+  claim (result is none) == (not @is_lost() and charge == full)
+
   if charge == full and not @is_lost() { return none }
   Gauge { is_lost: @is_lost(), percent: percent_of(charge) }
 }
@@ -109,6 +192,11 @@ pub fn Supply.outages(self, now: Moment, load: Watts, battery: Battery) -> List<
 
 // Draws for the time that has passed, so that the load or the batteries can change.
 pub fn Supply.advance(edit self, now: Stamp, load: Watts, battery: Battery) {
+  claim @is_lost() == (old self).is_lost() and @recharge_seconds == old @recharge_seconds
+  claim @updated.steady == max(now.steady, old @updated.steady)
+  claim @charge_at(@updated.steady, load, battery)
+    == (old self).charge_at(now.steady, load, battery)
+
   if @discharge is some(discharge) {
     @discharge = Discharge { ..discharge, charge: @charge_at(now.steady, load, battery) }
   }
@@ -118,6 +206,13 @@ pub fn Supply.advance(edit self, now: Stamp, load: Watts, battery: Battery) {
 
 // Starts an outage, though never before the last one ended. It does nothing in an outage.
 pub fn Supply.lose(edit self, ago: SecondsAgo, load: Watts, battery: Battery) {
+  claim @is_lost() and @updated == old @updated
+  claim if (old self).is_lost() { identical(self, old self) }
+
+  // However late the news is, it never adds to the charge.
+  claim @charge_at(@updated.steady, load, battery)
+    <= (old self).charge_at(@updated.steady, load, battery)
+
   if @is_lost() { return }
   now = @updated.steady
   length = if @recharges.first() is some(first) {
@@ -127,7 +222,7 @@ pub fn Supply.lose(edit self, ago: SecondsAgo, load: Watts, battery: Battery) {
   }
 
   began = now - length
-  charge = @recharges.last_where(each => each.since <= began)?.charge_at(began) else full
+  charge = @charge_in_the_past(began)
   @discharge = Discharge {
     began: Stamp { steady: began, wall: @updated.wall - length },
     charge: drained(charge, length, load, battery.derated_capacity(load)),
@@ -137,8 +232,27 @@ pub fn Supply.lose(edit self, ago: SecondsAgo, load: Watts, battery: Battery) {
   if @ended.size >= max_outages { @ended.remove(0) }
 }
 
+// Returns what the charge was at a time since the last outage ended.
+fn Supply.charge_in_the_past(self, time: Moment) -> Charge {
+  claim if @recharges.last() is some(last) and @recharges[0].since <= time <= @updated.steady {
+    result <= last.charge_at(@updated.steady)
+  }
+
+  at = @recharges.find_last_where(each => each.since <= time) else return full
+  stretch = @recharges[at]
+  spec end = @recharges.get(at + 1)?.since else @updated.steady
+  prove if time <= @updated.steady {
+    time <= end and stretch.charge_at(time) <= stretch.charge_at(end)
+  }
+
+  stretch.charge_at(time)
+}
+
 // Ends the outage, if there is one.
 pub fn Supply.restore(edit self) {
+  claim not @is_lost() and @updated == old @updated
+  claim if not (old self).is_lost() { identical(self, old self) }
+
   discharge = @discharge else return
   since = @updated.steady
   @recharges = [Recharge { since, charge: discharge.charge, seconds: @recharge_seconds }]
