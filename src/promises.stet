@@ -90,25 +90,11 @@ proof fn seconds_fall_between_commands(model: Model, earlier: Stamp, later: Stam
 
   load = model.collectors.load
   supply.charge_moves_one_way(model.supply, earlier.steady, later.steady, load, model.battery)
-  supply.charge_moves_one_way(
-    model.supply, model.supply.updated.steady, earlier.steady, load, model.battery,
-  )
-  if model.step is some(step) {
-    if model.supply.is_lost() {
-      battery.less_charge_runs_no_longer(
-        model.battery,
-        step.peak,
-        model.charge_at(later),
-        model.charge_at(earlier),
-      )
-    } else {
-      battery.less_charge_runs_no_longer(
-        model.battery,
-        step.peak,
-        model.charge(),
-        model.charge_at(earlier),
-      )
-    }
+
+  // On mains, the step's runtime is already the shorter.
+  if model.step is some(step) and not model.supply.is_lost() {
+    charge = model.charge_at(earlier)
+    battery.less_charge_runs_no_longer(model.battery, step.peak, model.charge(), charge)
   }
 }
 

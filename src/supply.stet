@@ -125,21 +125,6 @@ pub proof fn charge_lasts(
     (first, second) = (max(now, since) - since, max(later, since) - since)
     prove (second.micros() - first.micros() + 1) * max(load, 1)
       <= ((later - now).micros() + 1) * max(load, 1)
-    rounding_empties_nothing(discharge.charge, first, second, load, capacity)
-  }
-}
-
-proof fn rounding_empties_nothing(
-  charge: Charge,
-  first: Duration,
-  second: Duration,
-  load: Watts,
-  capacity: Joules,
-) {
-  require 0s <= first <= second
-  claim if (second.micros() - first.micros() + 1) * max(load, 1) * full
-      <= capacity * drained(charge, first, load, capacity) * 1_000_000 {
-    drained(charge, second, load, capacity) > 0
   }
 }
 
