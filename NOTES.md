@@ -1,5 +1,12 @@
 # Notes
 
+## Open questions
+- Rule 12 can't be kept for a draw that was never saved, if the server then restarts under a clock
+  that's been set back. That's under a second's draw, unless the disk was full or slow. Scripts are
+  still answered then, since refusing them in an outage seemed worse. Is that right?
+- On a full disk, a new `MAINS lost` is refused (rule 6), so replies show full batteries until the
+  monitor's repeat is saved. Should the server count down from a message that it couldn't save?
+
 ## Rules that must always hold
 1. While my load stays within the tolerance, the `seconds` of `RUNTIME` never rises, even after a
    test, and through any outages and recharging. That's plus or minus the tolerance around any one
@@ -41,8 +48,7 @@
 - Tests, aging and new battery figures leave the charge's share of full as it is.
 - `MAINS lost N` goes back through each `--recharge-seconds` that has applied since the last outage.
   Before the first outage, it can reach back to before the server was first started.
-- A `MAINS` message that changes nothing gets `OK` even on a full disk. Any other is then refused as
-  `unavailable`, and counts only when it's sent again.
+- A `MAINS` message that changes nothing gets `OK`, even on a full disk.
 - Setting the server's clock, either way, changes neither the charge nor an outage's length while
   the server is running. The clock only dates each outage, and measures how long the server was down.
 - `RUNTIME` ends in `unheld` whenever `RUNTIME watts` at the `fitted_load` would give more than

@@ -1,22 +1,23 @@
 # Battery backup runtime oracle
 
 A TCP server that says how long the backup batteries would carry the load if mains power failed.
-Collectors stream load samples to it, and dashboards and shutdown scripts ask for the runtime. It
-assumes that the batteries are full, so it doesn't count down during an outage.
+Collectors stream load samples to it, and dashboards and shutdown scripts ask for the runtime. The
+UPS monitor tells it of outages, so that it counts down during one and recharges afterwards.
 
     stet build
     STAFF_TOKENS=ann:use-a-long-random-token tmp/main --listen 127.0.0.1:7000 --data data \
         --nameplate-wh 10000 --rated-watts 1000 --installed 2026-03-01
 
 `--rated-watts` is the load at which the nameplate was measured. `--help` describes `--peukert`
-(1.2), `--yearly-fade` (4%) and `--tolerance` (100 W). Then, in bash:
+(1.2), `--yearly-fade` (4%), `--tolerance` (100 W) and `--recharge-seconds` (28,800). Then, in bash:
 
     exec 3<>/dev/tcp/127.0.0.1/7000
     printf 'SAMPLE pdu-1 %s 2000\nRUNTIME\nRUNTIME 4000\n' "$(date -u +%FT%TZ)" >&3
     head -n 3 <&3
 
 To upgrade, stop the old build with SIGTERM. If it was killed, the new one won't open its data until
-the old one has been started and stopped again, or `DATA_NEW_RULES=1` is set for one start.
+the old one has been started and stopped again, or `DATA_NEW_RULES=1` is set for one start. Data from
+before outages were followed starts full and on mains, and the older build can't read it afterwards.
 
 ## The protocol
 A request is one line, and each gets a reply, in order. Collectors have to read theirs too. Numbers
@@ -30,9 +31,16 @@ are whole, and times are RFC 3339.
 | `STATUS` | `OK load=1950 collectors=1 silent=0 ignored=0 capacity_wh=9600 nameplate_wh=10000` |
 | `COLLECTORS` | `OK rows=2`, and then a line for every collector in byte order of name, with its latest sample, such as `a watts=800 taken=2027-03-01T09:00:00.000Z silent=0`, or `b watts=0 taken=never silent=1` if it has none |
 | `HISTORY from to` | `OK rows=1`, and then a line for each quarter of an hour that starts at or after `from` and before `to`, such as `2027-03-01T09:00:00.000Z low=1950 mean=1975 peak=2000 samples=2`. After 1,000 rows, the first line also has `next=time`, to ask from |
-| `STAFF token` | `OK`, which allows the next two on this connection |
+| `OUTAGES` | `OK rows=1`, and then a line for each of the latest 1,000, oldest first, such as `2027-03-01T09:00:00.000Z seconds=8820 charge=75 ended=1`. That's when it began, its length and the charge at its end. One that's still going on has `ended=0`, and the figures so far |
+| `STAFF token` | `OK`, which allows the rest of these on this connection |
 | `TEST watts seconds` | `OK capacity_wh=9000`. It records that the full batteries carried that load for that long |
 | `RETIRE name` | `OK`. It forgets a collector and its load |
+| `MAINS lost`, `MAINS lost N` | `OK`. An outage starts now, or began N seconds ago (up to 10,000,000), though never before the last one ended. In an outage, it changes nothing |
+| `MAINS back` | `OK`. It ends the outage, if there is one |
+
+Unless the batteries are full and on mains, `RUNTIME` (with no watts) and `STATUS` end in
+` mains=lost charge=75` or ` mains=back charge=75`, after any `unheld`. That's in whole percent,
+rounded down.
 
 `silent` counts the collectors whose latest sample was taken, or arrived, over two minutes ago. Their
 last load still counts. It also counts those that have no sample yet, because all of theirs were
@@ -43,12 +51,14 @@ The server isn't told its collectors in advance, so a unit that has never sent a
 to it, and isn't counted as silent. The same goes for one that there was no room for, or that has
 only ever got errors other than `future`. So check the list against the room.
 
-`seconds` never rises while the load is steady, even after a good capacity test, as when batteries
-have been replaced or a mistyped test put right. `RUNTIME` then ends in `unheld`, which is the longer
-time that the batteries would now carry the `fitted_load`. **A shutdown script should use `unheld`
-when it's there,** and otherwise `seconds`. It goes away when the load moves enough to start a new
-step, since `seconds` then catches up. It also goes once it's no longer more than `seconds`, through
-aging, a poorer test, lower battery figures or a higher `fitted_load`.
+`seconds` never rises while the load is steady, even as the batteries recharge, or after a good
+capacity test, as when they've been replaced or a mistyped test put right. `RUNTIME` then has
+`unheld`, which is the longer time that the batteries would now carry the `fitted_load`.
+**Dashboards and shutdown scripts should use `unheld` when it's there,** and otherwise `seconds`.
+After an outage that emptied the batteries, `seconds` stays at 0 even once they're full again.
+`unheld` goes away when the load moves enough to start a new step, since `seconds` then catches up.
+It also goes once it's no longer more than `seconds`, through an outage, aging, a poorer test, lower
+battery figures or a higher `fitted_load`.
 
 A failure is `ERR word`, with `bad_argument`, `denied` or a word from src/refusal.stet. After
 `unavailable` (the disk is full or slow) a write may have been saved, and is safe to send again.
@@ -56,13 +66,49 @@ A failure is `ERR word`, with `bad_argument`, `denied` or a word from src/refusa
 
 Nothing is encrypted, and samples and queries need no token, so listen only on a trusted network.
 
+## An outage
+New batteries of 10 kWh are carrying 1,000 W. Mains fails at 09:00, and the monitor, which has sent
+`STAFF`, gets through a minute later.
+
+    09:01  MAINS lost 60  OK
+    09:01  RUNTIME        OK seconds=35940 load=1000 fitted_load=1000 silent=0 mains=lost charge=99
+    11:30  RUNTIME        OK seconds=27000 load=1000 fitted_load=1000 silent=0 mains=lost charge=75
+    11:30  RUNTIME 500    OK seconds=54000 load=500
+    11:30  MAINS back     OK
+    12:30  RUNTIME        OK seconds=27000 load=1000 fitted_load=1000 silent=0 unheld=31500 mains=back charge=87
+    13:30  RUNTIME        OK seconds=27000 load=1000 fitted_load=1000 silent=0 unheld=36000
+    13:30  OUTAGES        OK rows=1
+                          2027-03-01T09:00:00.000Z seconds=9000 charge=75 ended=1
+
+The charge is worked out, and not measured, so it has these limits.
+- **The server knows only of outages that it's told about.** One that starts and ends while the
+  server is down is missed, and a missed `MAINS back` leaves it counting down. So have the monitor
+  repeat the present state, with N. That also covers a message that got `ERR unavailable`.
+- While no samples come, the disk is full or the server is down, it draws at the last known load.
+  `MAINS lost N` draws all N seconds at the present load, whatever the load was then.
+- A reply has the figures for when its request was read, and a slow disk can delay it five seconds.
+- **A wrong clock** gives an outage a wrong date. While the server runs, it changes neither the
+  charge nor an outage's length, since those go by a timer. That timer may stop if the machine sleeps.
+- The time that the server was down comes from the clock as it starts, so get that right first. If
+  it has jumped ahead, too much is drawn in an outage, and on mains **too much is recharged**. If it
+  has been set back, too little time is counted, and in an outage **too little is drawn**.
+- Until the batteries are full and on mains, the time is saved every second, and a restart never
+  goes back before that. If the clock is behind it, an outage is taken to have gone on two seconds
+  more. So a restart under a clock that's been set back can undo only what wasn't saved: under a
+  second's draw if the clock went back about as long as the server was down, or the draw since a
+  full or slow disk last took a write.
+
 ## The model
 - **Load** is the sum of each collector's latest sample. Its curve is fitted with flat steps: a step
   lasts while its loads are within the tolerance of one level, and `fitted_load` is its peak.
 - **Capacity** falls from the nameplate in a straight line, day by day. A test sets it to what was
   measured, and the yearly loss to the average since installation, if that's over `--yearly-fade`.
-- **Runtime** is capacity × min(1, (rated load / load) ^ (exponent − 1)) / load, rounded down. For
-  the present load, it's the shortest that there has been in the step.
+- **Charge** is a share of full. In an outage, each second draws 1/R, where R is the unrounded
+  runtime of full batteries at the `load`. On mains it goes evenly from empty to full in
+  `--recharge-seconds`, and a new value counts from the start that brings it. `capacity_wh` is that
+  of full batteries.
+- **Runtime** is charge × capacity × min(1, (rated load / load) ^ (exponent − 1)) / load, rounded
+  down. For the present load, it's the shortest that there has been in the step.
 
 After replacing the batteries, restart with their figures, and then record a test. Until then, new
 figures can only lower the capacity. `seconds` rises only when the next step starts, and until then
@@ -71,24 +117,35 @@ the new runtime is in `unheld`.
 ## What's proved
 These hold for the model's commands and queries, in src/model.stet and what it imports, from a new
 model and through any number of commands. src/promises.stet states the main ones for a client.
+Those that compare two replies take it that the model's time doesn't go back between them.
 
 **Runtime**
 - A step starts at the first sample, and at each load that's too far from the step's to be within
   the tolerance of one level with them. It starts with just that load, and that load's runtime.
 - The runtime at the present load (`seconds`) rises only when a step starts. It then never rises
-  while the load stays within the tolerance of one level, even after a test or a change of battery
-  figures. But a load that settles partway through a step can still start a new one, by as little as
-  a watt, and so can a new `--tolerance`. Its runtime may rise that once.
-- The runtime at the present load never takes more energy than the derated capacity at that load.
+  while the load stays within the tolerance of one level, through any outages, recharging, tests and
+  changes of battery figures. But a load that settles partway through a step can still start a new
+  one, by as little as a watt, and so can a new `--tolerance`. Its runtime may rise that once.
+- No runtime takes more energy than the charge's share of the derated capacity at its load.
 - `unheld` is there just when the hypothetical runtime at the fitted load is longer than `seconds`,
-  and is that runtime. It never takes more energy than the derated capacity at the present load.
-- With the batteries in the same state, a higher hypothetical load never gets a longer runtime than
-  a lower one. It can get a longer one than the present load, whose runtime is held down.
+  and is that runtime. It never takes more energy than the charge has at the present load.
+- At any one moment, a higher hypothetical load never gets a longer runtime than a lower one.
+  It can get a longer one than the present load, whose runtime is held down.
+
+**Charge**
+- During an outage the charge never rises, whatever is sent. It falls by at least the energy that the
+  load uses, until it's empty.
+- If the load and the batteries stay as they are in an outage, there's charge left until the
+  `seconds` or `unheld` that was promised has run out.
+- Only time on mains adds to the charge. No command does, not even `MAINS lost N`, and none takes
+  from it while mains stays on. Only `MAINS` changes the state of the mains.
+- `RUNTIME` and `STATUS` give the state of the mains and the charge, rounded down, just when the
+  batteries aren't full and on mains.
 
 **Capacity**
-- Derated capacity is never over the nameplate. At any one load, only a capacity test raises it, or
-  lengthens that load's hypothetical runtime. A change of battery figures doesn't.
-- Just after a test, the hypothetical runtime at its load is no longer than it lasted, and at most a
+- Derated capacity is never over the nameplate. At any one load, only a capacity test raises it, and
+  no other command lengthens that load's hypothetical runtime. A change of battery figures doesn't.
+- Just after a test, full batteries' runtime at its load is no longer than it lasted, and at most a
   second shorter unless the capacity is the whole nameplate. A test of 0 seconds leaves no capacity.
 - Aging takes off at least the yearly fade, counting from the last test's date or from new. That's
   nothing while the date is still to come, as after a test that was recorded under a wrong clock.
@@ -117,12 +174,15 @@ tested:
 - That the share of the capacity at each load follows Peukert's law. The proofs take the curve as
   it's computed, and show only that it never rises with the load.
 - That the batteries age no faster than the line, and how a poor test steepens it.
-- Reading a request's words and numbers, the text of `COLLECTORS`, `HISTORY` and errors, checking
-  staff's tokens, and passing requests to the model and its replies back.
+- That the charge falls no faster than it should, recharges at the right rate, and goes back to the
+  right figure for `MAINS lost N`. These and `OUTAGES` are compared with a plain version.
+- That the model's time runs forward when the clock is set, and goes on after a restart.
+- Reading a request's words and numbers, the text of `COLLECTORS`, `HISTORY`, `OUTAGES` and errors,
+  checking staff's tokens, and passing requests to the model and its replies back.
 - That `main` passes on the flags, and ages the batteries every ten minutes.
 - That the model is read back as it was saved, and that what was confirmed outlasts a crash or a
   power failure. So the rules above rely on tests to hold across a restart.
 
-The scripts in test/ run the built server with 10,000 collectors and with 400 days of history,
-through a kill. Those days are made by running the model, since the server uses its own clock. One
-script connects all 10,000 at once, so it needs a limit of about 14,000 open files.
+The scripts in test/ run the built server with 10,000 collectors, with 1,000 outages and with 400
+days of history, through a kill. Those days are made by running the model, since the server uses its
+own clock. One script connects all 10,000 at once, so it needs a limit of about 14,000 open files.

@@ -165,3 +165,23 @@ test "a test in an outage changes the capacity, and leaves the charge" {
   bench.now += 4s
   expect bench.ask("RUNTIME") == "{held} unheld=18176 mains=lost charge=50"
 }
+
+test "the outage in README.md" {
+  var bench = Bench.new()
+  bench.sample(1000)
+  bench.tell("MAINS lost 60")
+  expect bench.ask("RUNTIME").starts_with("OK seconds=35940 ")
+  bench.now += 149m
+  bench.sample(1000)
+  held = "OK seconds=27000 load=1000 fitted_load=1000 silent=0"
+  expect bench.ask("RUNTIME") == "{held} mains=lost charge=75"
+  expect bench.ask("RUNTIME 500") == "OK seconds=54000 load=500"
+  bench.tell("MAINS back")
+  for ending in ["unheld=31500 mains=back charge=87", "unheld=36000"] {
+    bench.now += 1h
+    bench.sample(1000)
+    expect bench.ask("RUNTIME") == "{held} {ending}"
+  }
+
+  expect bench.ask("OUTAGES").ends_with("Z seconds=9000 charge=75 ended=1")
+}
