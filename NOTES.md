@@ -1,11 +1,11 @@
 # Notes
 
 ## Open questions
-- Rule 12 can't be kept for a draw that was never saved, if the server then restarts under a clock
-  that's been set back. That's under a second's draw, unless the disk was full or slow. Scripts are
-  still answered then, since refusing them in an outage seemed worse. Is that right?
-- On a full disk, a new `MAINS lost` is refused (rule 6), so replies show full batteries until the
-  monitor's repeat is saved. Should the server count down from a message that it couldn't save?
+- `CHARGE` is to set the charge to the reading, but rule 12 says that it never rises in an outage,
+  whatever is sent. The ticket doesn't lift that rule, so it wins: in an outage, a reading that's
+  over the server's charge leaves it as it is, and the reply has that lower charge. So a reading
+  that was mistyped too low can't be put right until `MAINS back`. Should a reading be an exception
+  to rule 12?
 
 ## Rules that must always hold
 1. While my load stays within the tolerance, the `seconds` of `RUNTIME` never rises, even after a
@@ -26,7 +26,12 @@
     moment.
 11. `unheld` is there just when it's longer than `seconds`, and never promises more time than the
     charge that's left would carry the present load.
-12. During an outage the charge never rises, whatever is sent, even through a restart.
+12. During an outage the charge never rises, whatever is sent, even through a restart. The one limit
+    is a draw that was never saved, which a restart under a clock that's been set back can undo.
+    That's under a second's draw, unless the disk was full or slow, when scripts are still answered.
+13. Only staff can give a reading of the charge, and one that's confirmed outlasts a kill.
+14. A reading never changes the capacity, the state of the mains, or the row of an outage that has
+    ended.
 
 ## Other rules
 - A sample with the same time as its collector's last isn't older, so it replaces it.
@@ -46,9 +51,13 @@
 - An outage draws the charge at the `load`, and not at the `fitted_load`. If the batteries have no
   capacity at that load, they're empty at once, and stay so if the load falls or a test is put right.
 - Tests, aging and new battery figures leave the charge's share of full as it is.
-- `MAINS lost N` goes back through each `--recharge-seconds` that has applied since the last outage.
-  Before the first outage, it can reach back to before the server was first started.
+- `MAINS lost N` goes back through each `--recharge-seconds` that has applied since the last outage
+  or reading. Before the first outage, it can reach back to before the server was first started.
+- A reading that was taken on mains stands, even if it raised the charge and `MAINS lost N` then
+  dates an outage before it. Rule 12 counts from when the server takes that message.
 - A `MAINS` message that changes nothing gets `OK`, even on a full disk.
+- A reading is saved even if it agrees with the charge, since `MAINS lost N` draws only from then.
+  So a full disk refuses every reading.
 - Setting the server's clock, either way, changes neither the charge nor an outage's length while
   the server is running. The clock only dates each outage, and measures how long the server was down.
 - `RUNTIME` ends in `unheld` whenever `RUNTIME watts` at the `fitted_load` would give more than
@@ -71,7 +80,7 @@
 - The server's date is trusted, and aging is never undone, so a date that was too late costs
   capacity until the next test. A test that's recorded under that date stops the aging until the
   date really comes, so record it again once the clock is right.
-- Tests, retirements and `MAINS` messages are logged with the staff member's name. Without
+- Tests, readings, retirements and `MAINS` messages are logged with the staff member's name. Without
   `STAFF_TOKENS`, nobody is staff.
 - On a full disk, samples are refused, aging waits, and queries are answered from what was saved. A
   query waits five seconds for a slow disk. No reply waits for a later request, though samples that
