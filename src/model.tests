@@ -377,6 +377,28 @@ test "a model in the second layout is read, and all of its collectors have a sam
   })
 }
 
+// A model as it was saved before there were readings. A minute's outage at 1,000 W left its small
+// batteries at 50%, and the time to recharge went from 60 to 120 seconds when they were at 60%.
+const third_layout = "hmEROl6uy0vduu/k8YQ2A4Wg7r824WJEZWFzdIQAAARPw4Ug/QIeAPkEJRdlBhnoAx4A+QQl"
+  + "F2UGYBnoAwAYZIGODmIeAJfz8hZlBoTQJQ0smq/m5xnoAxnoAwEZ6AOD0CUNLOt9GegDGegDGDyFtjUAVDRycYgL"
+  + "pYLYXDOKHoAN9CgXZQYegA30KBdlBhh44KIDqxxcq7vjHgCAmCgXZQYYPGIaKn0BHwAAAFVF1w0yHoAN9CgXZQYY"
+  + "eGIaZckBHwAAAGaGNarVoQTZZ+dqo4/FtQEeAPkEJRdlBhgyGwCHkwOElCWjhJGlhajghHkQu0jJhyyfGZABABrA"
+  + "1AGCXOK35hnoAxmwBBrA1AFg"
+
+test "a model in the third layout is read, and knows when its last outage ended" {
+  saved = codec.from_base64(third_layout) else panic("it isn't base64")
+  ended = Moment.from_seconds(1_800_000_000)
+  now = stamp(ended + 12s)
+  var model = bytes.try_decode<Model>(saved) else panic("it can't be read")
+  expect model.status(now).gauge == Gauge { is_lost: false, percent: 65 }
+
+  _ = model.handle(Event { command: :lose_mains(9000), at: now })
+  expect model.look_up(:outages(now)) == :outages([
+    Outage { began: ended - 1m, length: 1m, percent: 50, has_ended: true },
+    Outage { began: ended, length: 12s, percent: 40, has_ended: false },
+  ])
+}
+
 test "a command that was logged without a time is read" {
   command = each(Command.retire("east"), Command.age(Date.from_day_number(9)))
   expect bytes.try_decode<Event>(bytes.encode(command))?.command == command

@@ -16,8 +16,14 @@ pub const save_interval = 1s
 
 pub type SecondsAgo = Int where 0 <= it <= 10_000_000
 
-// A stretch on mains at one rate. It starts at the end of an outage, or when the rate is changed.
+// A stretch on mains at one rate. It starts at the end of an outage, at a reading of the UPS's own
+// gauge, or when the rate is changed.
 data Recharge is Bytes { since: Moment, charge: Charge, seconds: RechargeSeconds }
+
+// What the first stretch starts from. A reading keeps when the last outage ended, if there was one.
+type Origin = outage | reading(last_ended: Moment?)
+
+pub Origin is Bytes
 
 // The outage that's going on. Its charge is as of the supply's `updated`.
 data Discharge is Bytes { began: Stamp, charge: Charge }
@@ -34,9 +40,10 @@ pub type Supply {
   pub readonly updated: Stamp = Stamp { steady: Moment.epoch(), wall: Moment.epoch() },
   discharge: Discharge? = none,
 
-  // The stretches since the last outage, oldest first. They're all kept, since the next outage can
-  // be said to have begun in any of them. Before the first outage there are none.
+  // The stretches since the last outage or reading, oldest first. They're all kept, since the next
+  // outage can be said to have begun in any of them. Until there's been either, there are none.
   recharges: List<Recharge> = [],
+  origin: Origin = :outage,
   ended: List<Outage> = [],  // oldest first
 }
   claim every each in @recharges { each.since <= @updated.steady }
@@ -161,6 +168,11 @@ pub fn Supply.resumes_at(self, wall: Moment) -> Moment {
 
 // ## The record
 
+// Returns when the last outage ended, while mains is on.
+fn Supply.last_ended(self) -> Moment? {
+  if @origin is :reading(last_ended) { last_ended } else { @recharges.first()?.since }
+}
+
 fn Discharge.record(self, now: Moment, charge: Charge, has_ended: Bool) -> Outage {
   Outage { began: @began.wall, length: now - @began.steady, percent: percent_of(charge), has_ended }
 }
@@ -200,24 +212,22 @@ pub fn Supply.lose(edit self, ago: SecondsAgo, load: Watts, battery: Battery) {
 
   if @is_lost() { return }
   now = @updated.steady
-  length = if @recharges.first() is some(first) {
-    min(1s * ago, max(now - first.since, 0s))
-  } else {
-    1s * ago
-  }
-
+  length = if @last_ended() is some(end) { min(1s * ago, max(now - end, 0s)) } else { 1s * ago }
   began = now - length
-  charge = @charge_in_the_past(began)
+
+  // If there's been a reading since then, the gauge had already seen the draw until that reading.
+  drawn_from = max(began, @recharges.first()?.since else began)
+  charge = @charge_in_the_past(drawn_from)
   @discharge = Discharge {
     began: Stamp { steady: began, wall: @updated.wall - length },
-    charge: drained(charge, length, load, battery.derated_capacity(load)),
+    charge: drained(charge, now - drawn_from, load, battery.derated_capacity(load)),
   }
 
   @recharges.clear()
   if @ended.size >= max_outages { @ended.remove(0) }
 }
 
-// Returns what the charge was at a time since the last outage ended.
+// Returns what the charge was at a time since the last outage or reading.
 fn Supply.charge_in_the_past(self, time: Moment) -> Charge {
   claim if @recharges.last() is some(last) and @recharges[0].since <= time <= @updated.steady {
     result <= last.charge_at(@updated.steady)
@@ -241,8 +251,22 @@ pub fn Supply.restore(edit self) {
   discharge = @discharge else return
   since = @updated.steady
   @recharges = [Recharge { since, charge: discharge.charge, seconds: @recharge_seconds }]
+  @origin = :outage
   @ended.push(discharge.record(since, discharge.charge, has_ended: true))
   @discharge = none
+}
+
+// Takes what the UPS's own gauge says. In an outage the charge never rises, so a reading can then
+// only lower it.
+pub fn Supply.take_reading(edit self, percent: WholePercent) {
+  charge = full / 100 * percent
+  if @discharge is some(discharge) {
+    @discharge = Discharge { ..discharge, charge: min(charge, discharge.charge) }
+    return
+  }
+
+  @origin = :reading(@last_ended())
+  @recharges = [Recharge { since: @updated.steady, charge, seconds: @recharge_seconds }]
 }
 
 pub fn Supply.set_recharge_seconds(edit self, seconds: RechargeSeconds) {

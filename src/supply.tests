@@ -123,3 +123,64 @@ test "steady time goes on by as long as the clock says that the server was down"
   expect supply.resumes_at(at(-900).wall) == at(10).steady
   expect lost(0).resumes_at(at(-900).wall) == at(2).steady
 }
+
+// ## Readings
+
+fn Supply.read_at(edit self, seconds: Int, reading: WholePercent) {
+  @advance(at(seconds), 1000, small)
+  @take_reading(reading)
+}
+
+test "on mains, the charge becomes a reading and recharges from there" {
+  var supply = recharging()
+  reading = each(0, 29, 31, 95)
+  supply.read_at(10, reading)
+  expect supply.at_1000_watts(10) == percent(reading)
+  expect supply.at_1000_watts(15) == percent(reading + 5)
+}
+
+test "in an outage, a reading lowers the charge and never raises it" {
+  var supply = lost(0)
+  (reading, taken) = each((5, 5), (89, 89), (90, 90), (91, 90), (100, 90))
+  supply.read_at(10, reading)
+  expect supply.at_1000_watts(10) == percent(taken)
+  expect supply.at_1000_watts(15) == percent(taken - 5)
+}
+
+// Returns the outage's length in seconds, and the charge.
+fn late_news_after_readings(ago: SecondsAgo) -> (Int, Int) {
+  var supply = recharging()
+  supply.read_at(5, 90)
+  supply.read_at(10, 50)
+  supply.advance(at(20), 1000, small)
+  supply.set_recharge_seconds(50)
+  supply.advance(at(30), 1000, small)
+  supply.lose(ago, 1000, small)
+  outage = supply.outages(at(30).steady, 1000, small)[1]
+  (outage.length.seconds(), outage.percent)
+}
+
+// The charge was 50% at the latest reading, 60% ten seconds later, and 80% ten after that.
+test late_news_after_readings {
+  0          => (0, 80)
+  10         => (10, 50)
+  19         => (19, 32)
+  20         => (20, 30)
+  21         => (21, 30)
+  27         => (27, 30)
+  10_000_000 => (30, 30)
+}
+
+test "a reading doesn't limit the date of the first outage, or the draw of the second" {
+  var supply = Supply.new(100)
+  supply.read_at(0, 60)
+  supply.advance(at(5), 1000, small)
+  supply.lose(9000, 1000, small)
+  supply.restore()
+  supply.advance(at(15), 1000, small)
+  supply.lose(9000, 1000, small)
+  expect supply.outages(at(15).steady, 1000, small) == [
+    Outage { began: at(-8995).wall, length: 9000s, percent: 55, has_ended: true },
+    Outage { began: at(5).wall, length: 10s, percent: 45, has_ended: false },
+  ]
+}
