@@ -659,7 +659,13 @@ test "on a full disk the monitor can repeat itself, but not end the outage" with
 test "a query still waits for any other change to be saved, even that of a refusal" with scenarios {
   in_outage(() => {
     set_disk_fault(:slow(20s))
-    line = each("MAINS back", "TEST 1000 5", "SAMPLE b {now() + 1h} 5", "SAMPLE a {now() - 1h} 5")
+    line = each(
+      "MAINS back",
+      "CHARGE 5",
+      "TEST 1000 5",
+      "SAMPLE b {now() + 1h} 5",
+      "SAMPLE a {now() - 1h} 5",
+    )
     expect ask("ann", line) == ""
     expect write_bytes("script", "STATUS\n", 6s).bytes() == "ERR unavailable\n"
     set_disk_fault(:ok)
@@ -709,5 +715,66 @@ test "whatever fails as the monitor, a collector and a script race, nothing told
     list = ask("again", "OUTAGES")
     if back == "OK" { expect list.count("ended=1") == 1 }
     expect list.ends_with("ended=0") == after.contains("mains=lost")
+  })
+}
+
+// ## Readings
+
+test "only staff give a reading, the log says who, and one that's refused changes nothing"
+    with scenarios {
+  with_new_batteries("", () => {
+    expect sample("a", 1000) == "OK" and ask("ann", "STAFF {token}") == "OK"
+    for line in ["CHARGE", "CHARGE 101", "CHARGE -1", "CHARGE 60.5", "CHARGE 60 5"] {
+      expect ask("ann", line) == "ERR bad_argument"
+    }
+
+    expect ask("a", "CHARGE 60") == "ERR denied"
+    expect ask("a", "SAMPLE a {now()} 1000\nCHARGE 60") == "OK\nERR denied"
+    expect ask("script", "RUNTIME") == "OK seconds=36000 load=1000 fitted_load=1000 silent=0"
+
+    since = checkpoint()
+    expect ask("ann", "CHARGE 60") == "OK charge=60"
+    expect since.log_lines().any(line => line.contains("ann") and line.contains("CHARGE 60"))
+  })
+}
+
+test "a reading and its time outlast a restart, and the clock being set" with scenarios {
+  with_new_batteries("--recharge-seconds 10000000", () => {
+    expect sample("a", 1000) == "OK" and as_staff("CHARGE 60") == "OK charge=60"
+    match each("stop", "kill", "power failure") {
+      "stop" => send_sigterm()
+      "kill" => kill()
+      else => power_loss()
+    }
+
+    start([])
+    expect ask("script", "RUNTIME")
+      == "OK seconds=21600 load=1000 fitted_load=1000 silent=0 mains=back charge=60"
+    move_clock(each(0s, -24h, 24h))
+    wait(4s)
+    expect ask("bob", "STAFF {token}\nMAINS lost 9000") == "OK\nOK"
+    expect seconds() == 21_595
+  })
+}
+
+test "a reading that agrees with full batteries still counts against late news" with scenarios {
+  with_new_batteries("", () => {
+    expect sample("a", 1000) == "OK" and as_staff("CHARGE 100") == "OK charge=100"
+    wait(10s)
+    expect ask("ann", "MAINS lost 9000") == "OK" and seconds() == 35_989
+  })
+}
+
+test "a reading or an outage that a full disk refuses counts for nothing" with scenarios {
+  with_new_batteries("", () => {
+    expect sample("a", 1000) == "OK" and ask("ann", "STAFF {token}") == "OK"
+    set_disk_fault(:full)
+    line = each("CHARGE 60", "CHARGE 100", "MAINS lost")
+    expect write_bytes("ann", "{line}\n", 10s).bytes() == "ERR unavailable\n"
+    expect ask("script", "RUNTIME") == "OK seconds=36000 load=1000 fitted_load=1000 silent=0"
+
+    set_disk_fault(:ok)
+    wait(10s)
+    expect ask("ann", "MAINS lost 9000") == "OK" and seconds() == 26_999
   })
 }

@@ -12,7 +12,9 @@ import ./collectors { Collectors, Latest, Name, Row, Sample }
 import ./fit { Step }
 import ./history { History, Page }
 import ./refusal { Refusal }
-import ./supply { Gauge, Outage, RechargeSeconds, SecondsAgo, Supply, default_recharge_seconds }
+import ./supply {
+  Gauge, Outage, RechargeSeconds, SecondsAgo, Supply, WholePercent, default_recharge_seconds,
+}
 import ./units { Charge, Joules, Seconds, Watts, full }
 
 pub shared port Oracle = state_machine.Machine<Model, Event, Query, Answer, Refusal, Report>
@@ -101,6 +103,7 @@ pub type Command =
   | lose_mains(SecondsAgo)
   | restore_mains
   | save_time  // It only logs its time, for a restart to go on from.
+  | take_reading(WholePercent)
 
 pub Command is Bytes
 
@@ -117,7 +120,7 @@ pub Event is Bytes {
   }
 }
 
-pub type Answer = done | ignored | tested(capacity: Joules) | time_saved
+pub type Answer = done | ignored | tested(capacity: Joules) | charge(WholePercent) | time_saved
 
 // A query waits for the disk behind every command but `save_time`, which changes no answer. So a
 // slow disk doesn't keep a shutdown script waiting just because there's an outage.
@@ -172,7 +175,7 @@ pub fn Model.precheck(self, event: Event) {
     :lose_mains(_) => @supply.is_lost()
     :restore_mains => not @supply.is_lost()
     :save_time => @supply.gauge(@charge()) is none
-    :sample(_, _, _) | :retire(_) | :age(_) | :record_test(_) => false
+    :sample(_, _, _) | :retire(_) | :age(_) | :record_test(_) | :take_reading(_) => false
   }
 
   if is_unchanged { fail Refusal.unchanged }
@@ -295,10 +298,15 @@ pub fn Model.execute(edit self, command: Command) -> Answer {
     :lose_mains(ago) => @supply.lose(ago, @collectors.load, @battery)
     :restore_mains => @supply.restore()
     :save_time => return :time_saved
+    :take_reading(percent) => @supply.take_reading(percent)
   }
 
   @refit()
-  if command is :record_test(_) { :tested(@battery.capacity) } else { :done }
+  match command {
+    :record_test(_) => :tested(@battery.capacity)
+    :take_reading(_) => :charge(supply.percent_of(@charge()))
+    else => :done
+  }
 }
 
 fn Model.refit(edit self) {

@@ -5,7 +5,7 @@ import ./clock { Stamp }
 import ./collectors { Name, Row, Sample }
 import ./history { Page }
 import ./model { Answer, Command, Query, Report, Runtime, Status }
-import ./supply { Gauge, Outage, SecondsAgo }
+import ./supply { Gauge, Outage, SecondsAgo, WholePercent }
 import ./units { CollectorWatts, Watts, joules_per_watt_hour }
 
 pub type Request =
@@ -39,6 +39,7 @@ pub fn parse(line: [u8], now: Stamp) -> Request {
     ["STAFF", token] => :sign_in(token)
     ["TEST", ..] => parse_test(words[1..], now.wall)
     ["MAINS", ..] => parse_mains(words[1..])
+    ["CHARGE", ..] => parse_charge(words[1..])
     ["RETIRE", name] => Name.of(name).map(valid => Request.staff_command(:retire(valid)))
     ["STATUS", ..] | ["COLLECTORS", ..] | ["OUTAGES", ..] | ["STAFF", ..] | ["RETIRE", ..] => none
     else => :unknown
@@ -87,14 +88,21 @@ fn parse_mains(arguments: [Str]) -> Request? {
   }
 }
 
+fn parse_charge(arguments: [Str]) -> Request? {
+  [percent] = arguments else return none
+  :staff_command(:take_reading(try WholePercent.of(try percent.parse_digits(10))))
+}
+
 pub fn format_answer(answer: Answer) -> Text {
   claim (result == "OK ignored\n") == (answer is :ignored)
   claim if answer is :tested(joules) { result == "OK capacity_wh={joules / 3600}\n" }
+  claim if answer is :charge(percent) { result == "OK charge={percent}\n" }
 
   match answer {
     :done | :time_saved => "OK\n"
     :ignored => "OK ignored\n"
     :tested(capacity) => "OK capacity_wh={capacity / joules_per_watt_hour}\n"
+    :charge(percent) => "OK charge={percent}\n"
   }
 }
 

@@ -35,6 +35,13 @@ test "a request with a wrong argument is told so" {
     "MAINS lost 10000001",
     "MAINS lost 1 2",
     "MAINS back 5",
+    "CHARGE",
+    "CHARGE 101",
+    "CHARGE -1",
+    "CHARGE 60.5",
+    "CHARGE 60%",
+    "CHARGE 60 5",
+    "CHARGE 99999999999999999999999",
     "OUTAGES 1",
     "STAFF",
     "RETIRE",
@@ -184,4 +191,58 @@ test "the outage in README.md" {
   }
 
   expect bench.ask("OUTAGES").ends_with("Z seconds=9000 charge=75 ended=1")
+}
+
+// ## Readings
+
+test "readings correct the charge before, during and after an outage" {
+  var bench = Bench.new(recharge_seconds: 10_000_000)
+  bench.sample(1000)
+  at_1000 = "load=1000 fitted_load=1000 silent=0"
+  expect bench.ask("CHARGE 60") == "OK charge=60"
+  expect bench.ask("RUNTIME") == "OK seconds=21600 {at_1000} mains=back charge=60"
+  expect bench.ask("RUNTIME 4000") == "OK seconds=4092 load=4000"
+  expect bench.ask("STATUS").ends_with(" capacity_wh=10000 nameplate_wh=10000 mains=back charge=60")
+  expect bench.ask("OUTAGES") == "OK rows=0"
+
+  bench.model = bytes.try_decode<Model>(bytes.encode(bench.model)) else panic("it can't be read")
+  bench.now += 5s
+  bench.tell("MAINS lost 9000")
+  expect bench.ask("RUNTIME") == "OK seconds=21595 {at_1000} mains=lost charge=59"
+  dated = "OK rows=1\n2027-01-15T05:30:05.000Z"
+  expect bench.ask("OUTAGES") == "{dated} seconds=9000 charge=59 ended=0"
+
+  expect bench.ask("CHARGE 25") == "OK charge=25"
+  bench.now += 3s
+  expect bench.ask("RUNTIME") == "OK seconds=8997 {at_1000} mains=lost charge=24"
+  bench.tell("MAINS back")
+  expect bench.ask("OUTAGES") == "{dated} seconds=9003 charge=24 ended=1"
+
+  expect bench.ask("CHARGE 100") == "OK charge=100"
+  expect bench.ask("RUNTIME 1000") == "OK seconds=36000 load=1000"
+  expect bench.ask("RUNTIME") == "OK seconds=8997 {at_1000} unheld=36000"
+  expect bench.ask("STATUS").ends_with(" nameplate_wh=10000")
+  expect bench.ask("OUTAGES") == "{dated} seconds=9003 charge=24 ended=1"
+}
+
+test "a reading needs no sample, and an outage can begin in the recharge after it" {
+  var bench = Bench.new(recharge_seconds: 20)
+  expect bench.ask("CHARGE 0") == "OK charge=0"
+  expect bench.ask("RUNTIME") == "ERR no_samples"
+  bench.now += 5s
+  expect bench.ask("RUNTIME 1000") == "OK seconds=9000 load=1000"
+  expect bench.ask("STATUS").ends_with(" mains=back charge=25")
+
+  // It was at 10%, and one watt has been drawn for three seconds.
+  bench.tell("MAINS lost 3")
+  expect bench.ask("RUNTIME 1000") == "OK seconds=3599 load=1000"
+}
+
+test "a higher reading in an outage is answered with the charge that the server keeps" {
+  var bench = Bench.new()
+  bench.sample(1000)
+  bench.tell("MAINS lost 8820")
+  expect bench.ask("CHARGE {each(76, 100)}") == "OK charge=75"
+  expect bench.ask("RUNTIME")
+    == "OK seconds=27180 load=1000 fitted_load=1000 silent=0 mains=lost charge=75"
 }

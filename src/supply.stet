@@ -135,7 +135,7 @@ pub proof fn charge_lasts(
   }
 }
 
-fn percent_of(charge: Charge) -> WholePercent {
+pub fn percent_of(charge: Charge) -> WholePercent {
   claim result * full <= charge * 100 < (result + 1) * full
 
   Int(charge * 100 / full)
