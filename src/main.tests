@@ -778,3 +778,32 @@ test "a reading or an outage that a full disk refuses counts for nothing" with s
     expect ask("ann", "MAINS lost 9000") == "OK" and seconds() == 26_999
   })
 }
+
+test "whatever fails as two readings, late news and a script race, a confirmed reading is kept"
+    with scenarios {
+  with_new_batteries("--recharge-seconds 10000000", () => {
+    expect sample("a", 1000) == "OK"
+    for name in ["ann", "bob", "monitor"] { expect ask(name, "STAFF {token}") == "OK" }
+
+    (lower, higher, lost, during) = simulate(
+      () => tasks.all(
+        () => ask("ann", "CHARGE 40"),
+        () => ask("bob", "CHARGE 60"),
+        () => ask("monitor", "MAINS lost 9000"),
+        () => ask("script", "STATUS"),
+      )
+    )
+
+    power_loss()
+    start([])
+    after = ask("again", "STATUS")
+    expect field(after, "capacity_wh") == 10_000
+    if lost == "OK" { expect after.contains("mains=lost") }
+    if higher.starts_with("OK") { expect field(after, "charge") <= field(higher, "charge") }
+    if lower.starts_with("OK") {
+      expect field(after, "charge") <= 60 and seconds("again") <= 14_400
+    }
+
+    if during.contains("mains=lost") { expect field(after, "charge") <= field(during, "charge") }
+  })
+}

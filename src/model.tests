@@ -188,6 +188,7 @@ type Happening =
   | retire
   | lost(Ago)
   | back
+  | reading(WholePercent)
   | discharge(Tens)
   | set_clock(Minutes)
   | restart(recharge: Scale, down: Pause)
@@ -197,7 +198,10 @@ type PlainSupply {
   charges: List<F64> = [1.0],
   recharge_seconds: Int = 60,
   outages: List<PlainOutage> = [],
+  reading: PlainReading? = none,  // the latest since an outage ended
 }
+
+data PlainReading { second: Int, charge: F64 }
 
 data PlainOutage { began: Int, ended: Int? = none }
 
@@ -223,7 +227,18 @@ fn PlainSupply.lose(edit self, ago: Int, full_runtime: F64) {
   now = @second()
   began = max(now - ago, @outages.last()?.ended else -1000)
   @charges[now] = less_draw(@charges[max(began, 0)], now - began, full_runtime)
+  if @reading is some(latest) and latest.second >= began {
+    @charges[now] = less_draw(latest.charge, now - latest.second, full_runtime)
+  }
+
   @outages.push(PlainOutage { began })
+}
+
+fn PlainSupply.read(edit self, percent: Int) {
+  charge = F64(percent) / 100.0
+  if @is_lost() and charge > @charge() { return }
+  @charges[@second()] = charge
+  @reading = PlainReading { second: @second(), charge }
 }
 
 fn Model.full_runtime(self, load: Watts) -> F64 {
@@ -274,10 +289,15 @@ test "the charge, the runtime and the record agree with a plain version" (
       :back => {
         if plain.is_lost() {
           plain.outages[plain.outages.size - 1].ended = plain.second()
+          plain.reading = none
           ends.push(plain.charge())
         }
 
         command = :restore_mains
+      }
+      :reading(percent) => {
+        plain.read(percent)
+        command = :take_reading(percent)
       }
       :discharge(tens) => {
         command = :record_test(Test { date: time.date(now.wall), watts: 1000, seconds: tens * 10 })
@@ -294,7 +314,10 @@ test "the charge, the runtime and the record agree with a plain version" (
       }
     }
 
-    if command is some(sent) { _ = model.handle(Event { command: sent, at: now }) }
+    if command is some(sent) and model.handle(Event { command: sent, at: now }) is :charge(told) {
+      expect is_rounded_down(told, plain.charge() * 100.0)
+    }
+
     if plain.is_lost() and model.full_runtime(load) == 0.0 { plain.charges[plain.second()] = 0.0 }
     if was_lost { expect model.charge_at(now) <= earlier_charge }
 
