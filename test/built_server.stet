@@ -11,6 +11,12 @@ pub fn connect(port: net.Port) -> Client {
   Client { socket: net.connect("127.0.0.1", port), lines: streams.LineReader.new(256) }
 }
 
+pub fn sign_in(port: net.Port) -> Client {
+  var client = connect(port)
+  client.check("STAFF {staff_token}", "OK")
+  client
+}
+
 pub fn Client.reply(edit self) -> Text {
   if not @socket.next_line(edit @lines) { panic("the server closed the connection") }
   @lines.line().utf8_lossy()

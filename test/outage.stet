@@ -5,16 +5,10 @@ import net
 import settings
 import tasks
 import time
-import ./built_server { Client, connect, staff_token }
+import ./built_server { connect, sign_in }
 
 fn start(port: net.Port) -> exec.Child {
   built_server.start_with(port, "--nameplate-wh 10000 --rated-watts 1000")
-}
-
-fn sign_in(port: net.Port) -> Client {
-  var client = connect(port)
-  client.check("STAFF {staff_token}", "OK")
-  client
 }
 
 // The outage began between these times, with ten hours left.

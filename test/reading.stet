@@ -1,0 +1,54 @@
+// Gives the built server every reading that there is, and kills it. The longest outage that can be
+// reported is then drawn only from the last of them, by the real clock.
+import exec
+import net
+import settings
+import tasks
+import ./built_server { Client, sign_in }
+
+fn start(port: net.Port) -> exec.Child {
+  built_server.start_with(port, "--nameplate-wh 10000 --rated-watts 1000")
+}
+
+// The reading was taken between these times, and left ten hours.
+fn check_drawn_since(edit client: Client, earliest: MonotonicTime, latest: MonotonicTime) {
+  least_passed = Clock.monotonic() - latest
+  client.socket.add("RUNTIME 1000\n")
+  reply = client.reply()
+  most_passed = Clock.monotonic() - earliest
+  is_right = reply.trim_prefix("OK seconds=").trim_suffix(" load=1000").to_int() is some(seconds)
+    and (10h - most_passed).seconds() <= seconds <= (10h - least_passed).seconds()
+  if not is_right { panic("after {least_passed}, RUNTIME 1000 got {reply}") }
+}
+
+fn give_reading(edit client: Client, percent: Int, expected: Int) {
+  client.socket.add("CHARGE {percent}\n")
+  client.check_reply("OK charge={expected}")
+}
+
+fn main() {
+  port = settings.port("PORT") else panic("PORT isn't set")
+  var server = start(port)
+  var client = sign_in(port)
+  client.check("SAMPLE a {Clock.now()} 1000", "OK")
+  for percent in 0..100 { give_reading(edit client, percent, expected: percent) }
+
+  earliest = Clock.monotonic()
+  give_reading(edit client, 100, expected: 100)
+  latest = Clock.monotonic()
+
+  _ = exec.stop(server, :kill, 10s)
+  _ = tasks.sleep(2s)
+  server = start(port)
+  client = sign_in(port)
+  client.check("MAINS lost 10000000", "OK")
+  check_drawn_since(edit client, earliest, latest)
+
+  give_reading(edit client, 100, expected: 99)
+  give_reading(edit client, 25, expected: 25)
+  _ = exec.stop(server, :kill, 10s)
+  server = start(port)
+  client = sign_in(port)
+  give_reading(edit client, 100, expected: 24)
+  if exec.stop(server, :term, 30s) is not :exited(0) { panic("it didn't stop cleanly") }
+}
