@@ -232,7 +232,10 @@ pub fn Model.execute(edit self, command: Command) -> Answer {
   }
 
   claim if command is :age(today) { succeeds and @battery.has_aged_to(today) }
-  claim if command is :sample(_, _, _) | :retire(_) { identical(@battery, old @battery) }
+  claim if command is :sample(_, _, _) | :retire(_) | :take_reading(_) {
+    identical(@battery, old @battery)
+  }
+
   claim @battery.datasheet
     == if command is :configure(settings) { settings.datasheet } else { old @battery.datasheet }
 
@@ -250,6 +253,11 @@ pub fn Model.execute(edit self, command: Command) -> Answer {
     } else {
       succeeds and result == :tested(@battery.capacity) and @battery.agrees_with(discharge)
     }
+  }
+
+  // A reading is always answered with the charge that it leaves, in whole percent, rounded down.
+  claim if command is :take_reading(_) {
+    succeeds and result is :charge(told) and told * full <= @charge() * 100 < (told + 1) * full
   }
 
   // A sample that's older than its collector's last one changes only the count, and nothing else
@@ -343,7 +351,7 @@ pub data Runtime {
   load: Watts,
   fitted_load: Watts,
   silent: Int,
-  unheld: Seconds?,  // the runtime at the fitted load, if a test or a recharge made it the longer
+  unheld: Seconds?,  // the runtime at the fitted load, if that has become the longer
   gauge: Gauge?,
 }
 

@@ -145,7 +145,7 @@ pub proof fn charge_never_rises_in_an_outage(
   )
   if earlier.0 < later.0 {
     next = models[earlier.0 + 1]
-    no_command_adds_charge(model, events[earlier.0], next)
+    only_a_reading_adds_charge(model, events[earlier.0], next)
     at = earlier.0 + 1
     soonest = Stamp {
       ..next_time,
@@ -157,7 +157,7 @@ pub proof fn charge_never_rises_in_an_outage(
 }
 
 // In an outage, the charge falls by at least the energy that the load has used since the last
-// command, until it's empty. `no_command_adds_charge` then carries that past the next one.
+// command, until it's empty. `only_a_reading_adds_charge` then carries that past the next one.
 pub proof fn outage_draws_what_the_load_uses(model: Model, now: Stamp) {
   require model.supply.is_lost()
 
@@ -191,29 +191,69 @@ pub proof fn charge_outlasts_the_promise(model: Model, now: Stamp, later: Stamp)
   supply.charge_lasts(model.supply, now.steady, later.steady, load, model.battery)
 }
 
-// Only time on mains adds to the charge. Nothing but an outage takes from it.
-pub proof fn no_command_adds_charge(before: Model, event: Event, after: Model) {
+// Unless it's a reading on mains, no command adds to the charge, or takes from it on mains.
+pub proof fn only_a_reading_adds_charge(before: Model, event: Event, after: Model) {
   require identical(before.after(event), some(after))
   claim after.supply.updated.steady >= event.at.steady
-  claim after.charge() <= before.charge_at(event.at)
-  claim after.supply.is_lost() or after.charge() == before.charge_at(event.at)
+  claim if not is_reading_on_mains(before, event) {
+    after.charge() <= before.charge_at(event.at)
+      and (after.supply.is_lost() or after.charge() == before.charge_at(event.at))
+  }
+}
+
+// ## Readings
+
+spec fn is_reading_on_mains(before: Model, event: Event) -> Bool {
+  event.command is :take_reading(_) and not before.supply.is_lost()
+}
+
+// The charge becomes exactly the reading's share of full, unless that would raise it in an outage.
+pub proof fn reading_sets_the_charge(before: Model, event: Event, after: Model) {
+  require identical(before.after(event), some(after))
+
+  spec earlier = before.charge_at(event.at)
+  claim if event.command is :take_reading(percent) {
+    if before.supply.is_lost() and percent * full > earlier * 100 {
+      after.charge() == earlier
+    } else {
+      after.charge() * 100 == percent * full
+    }
+  }
+}
+
+// A reading changes neither the capacity, the state of the mains nor an ended outage's row.
+pub proof fn reading_changes_nothing_else(before: Model, event: Event, after: Model, now: Stamp) {
+  require identical(before.after(event), some(after)), event.command is :take_reading(_)
+  claim identical(after.battery, before.battery)
+  claim after.supply.is_lost() == before.supply.is_lost()
+  claim if before.look_up(:outages(now)) returns first
+      and after.look_up(:outages(now)) returns second {
+    first is :outages(earlier)
+      and second is :outages(later)
+      and later.size == earlier.size
+      and every i, row in earlier {
+        if row.has_ended { later[i] == row } else { not later[i].has_ended }
+      }
+  }
 }
 
 // ## Capacity
 
-// Unless it's a capacity test, no command lengthens the runtime at any hypothetical load at the
-// moment that it's run.
-pub proof fn only_a_test_raises_a_runtime(before: Model, event: Event, after: Model, load: Watts) {
+// Only a capacity test raises the capacity at any load. Unless it's a test or a reading on mains,
+// no command lengthens the runtime at any hypothetical load at the moment that it's run.
+pub proof fn what_raises_a_runtime(before: Model, event: Event, after: Model, load: Watts) {
   require identical(before.after(event), some(after)), event.command is not :record_test(_)
 
   spec now = event.at
   claim after.battery.derated_capacity(load) <= before.battery.derated_capacity(load)
   claim before.look_up(:runtime_at(load, now)) is :runtime_at(earlier, _)
     and after.look_up(:runtime_at(load, now)) is :runtime_at(later, _)
-    and later <= earlier
+    and (later <= earlier or is_reading_on_mains(before, event))
 
-  no_command_adds_charge(before, event, after)
-  battery.less_charge_runs_no_longer(after.battery, load, after.charge(), before.charge_at(now))
+  only_a_reading_adds_charge(before, event, after)
+  if not is_reading_on_mains(before, event) {
+    battery.less_charge_runs_no_longer(after.battery, load, after.charge(), before.charge_at(now))
+  }
 }
 
 pub proof fn higher_load_is_told_no_longer(model: Model, lower: Watts, higher: Watts, now: Stamp) {

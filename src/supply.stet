@@ -259,6 +259,9 @@ pub fn Supply.restore(edit self) {
 // Takes what the UPS's own gauge says. In an outage the charge never rises, so a reading can then
 // only lower it.
 pub fn Supply.take_reading(edit self, percent: WholePercent) {
+  claim @is_lost() == (old self).is_lost() and @updated == old @updated
+  claim identical(@ended, old @ended)
+
   charge = full / 100 * percent
   if @discharge is some(discharge) {
     @discharge = Discharge { ..discharge, charge: min(charge, discharge.charge) }
