@@ -2,7 +2,8 @@
 
 A TCP server that says how long the backup batteries would carry the load if mains power failed.
 Collectors stream load samples to it, and dashboards and shutdown scripts ask for the runtime. The
-UPS monitor tells it of outages, so that it counts down during one and recharges afterwards.
+UPS monitor tells it of outages, so that it counts down during one and recharges afterwards. Staff
+can correct the charge from the UPS's own gauge.
 
     stet build
     STAFF_TOKENS=ann:use-a-long-random-token tmp/main --listen 127.0.0.1:7000 --data data \
@@ -17,7 +18,8 @@ UPS monitor tells it of outages, so that it counts down during one and recharges
 
 To upgrade, stop the old build with SIGTERM. If it was killed, the new one won't open its data until
 the old one has been started and stopped again, or `DATA_NEW_RULES=1` is set for one start. Data from
-before outages were followed starts full and on mains, and the older build can't read it afterwards.
+before outages were followed starts full and on mains. A build from before `CHARGE` can't read the
+data once this one has run.
 
 ## The protocol
 A request is one line, and each gets a reply, in order. Collectors have to read theirs too. Numbers
@@ -37,6 +39,7 @@ are whole, and times are RFC 3339.
 | `RETIRE name` | `OK`. It forgets a collector and its load |
 | `MAINS lost`, `MAINS lost N` | `OK`. An outage starts now, or began N seconds ago (up to 10,000,000), though never before the last one ended. In an outage, it changes nothing |
 | `MAINS back` | `OK`. It ends the outage, if there is one |
+| `CHARGE percent` | `OK charge=60`, with the charge that the server then has. It passes on a reading of the UPS's own gauge, from 0 to 100. In an outage, it can only lower the charge |
 
 Unless the batteries are full and on mains, `RUNTIME` (with no watts) and `STATUS` end in
 ` mains=lost charge=75` or ` mains=back charge=75`, after any `unheld`. That's in whole percent,
@@ -51,14 +54,14 @@ The server isn't told its collectors in advance, so a unit that has never sent a
 to it, and isn't counted as silent. The same goes for one that there was no room for, or that has
 only ever got errors other than `future`. So check the list against the room.
 
-`seconds` never rises while the load is steady, even as the batteries recharge, or after a good
-capacity test, as when they've been replaced or a mistyped test put right. `RUNTIME` then has
-`unheld`, which is the longer time that the batteries would now carry the `fitted_load`.
+`seconds` never rises while the load is steady, even as the batteries recharge, or after a higher
+reading or a good capacity test, as when they've been replaced or a mistyped test put right.
+`RUNTIME` then has `unheld`, which is the longer time that they would now carry the `fitted_load`.
 **Dashboards and shutdown scripts should use `unheld` when it's there,** and otherwise `seconds`.
 After an outage that emptied the batteries, `seconds` stays at 0 even once they're full again.
 `unheld` goes away when the load moves enough to start a new step, since `seconds` then catches up.
-It also goes once it's no longer more than `seconds`, through an outage, aging, a poorer test, lower
-battery figures or a higher `fitted_load`.
+It also goes once it's no longer more than `seconds`, through an outage, aging, a poorer test, a lower
+reading, lower battery figures or a higher `fitted_load`.
 
 A failure is `ERR word`, with `bad_argument`, `denied` or a word from src/refusal.stet. After
 `unavailable` (the disk is full or slow) a write may have been saved, and is safe to send again.
@@ -80,10 +83,12 @@ New batteries of 10 kWh are carrying 1,000 W. Mains fails at 09:00, and the moni
     13:30  OUTAGES        OK rows=1
                           2027-03-01T09:00:00.000Z seconds=9000 charge=75 ended=1
 
-The charge is worked out, and not measured, so it has these limits.
+Between readings the charge is worked out, and not measured, so it has these limits.
 - **The server knows only of outages that it's told about.** One that starts and ends while the
   server is down is missed, and a missed `MAINS back` leaves it counting down. So have the monitor
-  repeat the present state, with N. That also covers a message that got `ERR unavailable`.
+  repeat the present state, with N.
+- A `MAINS` message that can't be saved, as on a full disk, gets `ERR unavailable`, and nothing
+  counts down from it. **Replies then take no account of that outage until a repeat is saved.**
 - While no samples come, the disk is full or the server is down, it draws at the last known load.
   `MAINS lost N` draws all N seconds at the present load, whatever the load was then.
 - A reply has the figures for when its request was read, and a slow disk can delay it five seconds.
@@ -97,6 +102,26 @@ The charge is worked out, and not measured, so it has these limits.
   more. So a restart under a clock that's been set back can undo only what wasn't saved: under a
   second's draw if the clock went back about as long as the server was down, or the draw since a
   full or slow disk last took a write.
+
+## Correcting the charge
+After a false alarm, or an outage that the server never heard of, staff can pass on what the gauge on
+the UPS's panel says. The server takes that exact share of full, and draws or recharges from there.
+It needs no sample. With the same batteries and load:
+
+    09:00  CHARGE 60        OK charge=60
+    09:00  RUNTIME          OK seconds=21600 load=1000 fitted_load=1000 silent=0 mains=back charge=60
+    09:01  MAINS lost 9000  OK
+    09:01  RUNTIME          OK seconds=21540 load=1000 fitted_load=1000 silent=0 mains=lost charge=59
+    09:01  CHARGE 80        OK charge=59
+    09:01  CHARGE 25        OK charge=25
+
+- **In an outage the charge never rises,** so a reading that's over the server's charge leaves it as
+  it is. Check the reply. After a false alarm, send `MAINS back` first, and then the reading. Take
+  care in a real outage, since a reading that's too low stands until `MAINS back`.
+- `MAINS lost N` dates the outage as usual. But if there's been a reading since that date, the charge
+  becomes the latest one, less what the present load would have drawn since it.
+- A higher reading lengthens `RUNTIME watts` at once. While the load is steady it shows in `unheld`,
+  and `seconds` stays where it was.
 
 ## The model
 - **Load** is the sum of each collector's latest sample. Its curve is fitted with flat steps: a step
@@ -123,9 +148,10 @@ Those that compare two replies take it that the model's time doesn't go back bet
 - A step starts at the first sample, and at each load that's too far from the step's to be within
   the tolerance of one level with them. It starts with just that load, and that load's runtime.
 - The runtime at the present load (`seconds`) rises only when a step starts. It then never rises
-  while the load stays within the tolerance of one level, through any outages, recharging, tests and
-  changes of battery figures. But a load that settles partway through a step can still start a new
-  one, by as little as a watt, and so can a new `--tolerance`. Its runtime may rise that once.
+  while the load stays within the tolerance of one level, through any outages, recharging, readings,
+  tests and changes of battery figures. But a load that settles partway through a step can still
+  start a new one, by as little as a watt, and so can a new `--tolerance`. Its runtime may rise that
+  once.
 - No runtime takes more energy than the charge's share of the derated capacity at its load.
 - `unheld` is there just when the hypothetical runtime at the fitted load is longer than `seconds`,
   and is that runtime. It never takes more energy than the charge has at the present load.
@@ -135,16 +161,20 @@ Those that compare two replies take it that the model's time doesn't go back bet
 **Charge**
 - During an outage the charge never rises, whatever is sent. It falls by at least the energy that the
   load uses, until it's empty.
-- If the load and the batteries stay as they are in an outage, there's charge left until the
-  `seconds` or `unheld` that was promised has run out.
-- Only time on mains adds to the charge. No command does, not even `MAINS lost N`, and none takes
-  from it while mains stays on. Only `MAINS` changes the state of the mains.
+- If the load and the batteries stay as they are in an outage, and no reading lowers the charge,
+  there's some left until the `seconds` or `unheld` that was promised has run out.
+- Only time on mains, or a reading on mains, adds to the charge. No other command does, not even
+  `MAINS lost N`, or takes from it while mains stays on. Only `MAINS` changes the state of the mains.
+- A reading makes the charge exactly that share of full, unless that would raise it in an outage,
+  when it stays as it is. The answer is the charge that it leaves, rounded down.
+- A reading never changes the capacity, the state of the mains or the row of an outage that has ended.
 - `RUNTIME` and `STATUS` give the state of the mains and the charge, rounded down, just when the
   batteries aren't full and on mains.
 
 **Capacity**
-- Derated capacity is never over the nameplate. At any one load, only a capacity test raises it, and
-  no other command lengthens that load's hypothetical runtime. A change of battery figures doesn't.
+- Derated capacity is never over the nameplate. At any one load, only a capacity test raises it. No
+  command but that, or a reading on mains, lengthens that load's hypothetical runtime. A change of
+  battery figures doesn't.
 - Just after a test, full batteries' runtime at its load is no longer than it lasted, and at most a
   second shorter unless the capacity is the whole nameplate. A test of 0 seconds leaves no capacity.
 - Aging takes off at least the yearly fade, counting from the last test's date or from new. That's
@@ -162,7 +192,8 @@ Those that compare two replies take it that the model's time doesn't go back bet
   same count as `STATUS`.
 - `COLLECTORS` has one true row for each collector, in byte order of name. The rows add up to the
   `load`, `collectors` and `silent` of `STATUS` at that moment.
-- The reply lines of `RUNTIME`, `STATUS` and `TEST` have the model's figures under the right names.
+- The reply lines of `RUNTIME`, `STATUS`, `TEST` and `CHARGE` have the model's figures under the
+  right names.
 - Each sample that's taken adds the total load to its quarter of an hour, and nothing else changes
   the history. Only the oldest row is ever dropped, when there would be more than 38,400.
 - A page of history has a true row for each recorded quarter of an hour that starts in its range, in
@@ -175,14 +206,17 @@ tested:
   it's computed, and show only that it never rises with the load.
 - That the batteries age no faster than the line, and how a poor test steepens it.
 - That the charge falls no faster than it should, recharges at the right rate, and goes back to the
-  right figure for `MAINS lost N`. These and `OUTAGES` are compared with a plain version.
+  right figure for `MAINS lost N`, with or without a reading. These and `OUTAGES` are compared with
+  a plain version.
 - That the model's time runs forward when the clock is set, and goes on after a restart.
 - Reading a request's words and numbers, the text of `COLLECTORS`, `HISTORY`, `OUTAGES` and errors,
-  checking staff's tokens, and passing requests to the model and its replies back.
+  checking staff's tokens, denying their commands to others, and passing requests to the model and
+  its replies back.
 - That `main` passes on the flags, and ages the batteries every ten minutes.
 - That the model is read back as it was saved, and that what was confirmed outlasts a crash or a
   power failure. So the rules above rely on tests to hold across a restart.
 
-The scripts in test/ run the built server with 10,000 collectors, with 1,000 outages and with 400
-days of history, through a kill. Those days are made by running the model, since the server uses its
-own clock. One script connects all 10,000 at once, so it needs a limit of about 14,000 open files.
+The scripts in test/ run the built server with 10,000 collectors, with 1,000 outages, with every
+reading and with 400 days of history, through a kill. Those days are made by running the model, since
+the server uses its own clock. One script connects all 10,000 at once, so it needs a limit of about
+14,000 open files.

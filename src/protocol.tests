@@ -246,3 +246,15 @@ test "a higher reading in an outage is answered with the charge that the server 
   expect bench.ask("RUNTIME")
     == "OK seconds=27180 load=1000 fitted_load=1000 silent=0 mains=lost charge=75"
 }
+
+test "the readings in README.md" {
+  var bench = Bench.new()
+  bench.sample(1000)
+  at_1000 = "load=1000 fitted_load=1000 silent=0"
+  expect bench.ask("CHARGE 60") == "OK charge=60"
+  expect bench.ask("RUNTIME") == "OK seconds=21600 {at_1000} mains=back charge=60"
+  bench.now += 1m
+  bench.tell("MAINS lost 9000")
+  expect bench.ask("RUNTIME") == "OK seconds=21540 {at_1000} mains=lost charge=59"
+  expect bench.ask("CHARGE 80") == "OK charge=59" and bench.ask("CHARGE 25") == "OK charge=25"
+}
