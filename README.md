@@ -142,7 +142,10 @@ the new runtime is in `unheld`.
 ## What's proved
 These hold for the model's commands and queries, in src/model.stet and what it imports, from a new
 model and through any number of commands. src/promises.stet states the main ones for a client.
-Those that compare two replies take it that the model's time doesn't go back between them.
+
+Those that compare two replies take it that the model's time doesn't go back between them. It can go
+back at a restart under a clock that's been set back. Any draw that wasn't saved is then undone, so
+both the charge and `seconds` can rise (see "An outage").
 
 **Runtime**
 - A step starts at the first sample, and at each load that's too far from the step's to be within
@@ -159,12 +162,15 @@ Those that compare two replies take it that the model's time doesn't go back bet
   It can get a longer one than the present load, whose runtime is held down.
 
 **Charge**
-- During an outage the charge never rises, whatever is sent. It falls by at least the energy that the
-  load uses, until it's empty.
-- If the load and the batteries stay as they are in an outage, and no reading lowers the charge,
-  there's some left until the `seconds` or `unheld` that was promised has run out.
-- Only time on mains, or a reading on mains, adds to the charge. No other command does, not even
-  `MAINS lost N`, or takes from it while mains stays on. Only `MAINS` changes the state of the mains.
+- Once the server has been told of an outage, the charge never rises until it ends, whatever is sent.
+  From then on it falls by at least the energy that the load uses, until it's empty. The draw for
+  the N seconds before `MAINS lost N` is only tested.
+- In an outage at a constant load, the charge lasts for the `seconds` or `unheld` that was promised.
+  What's proved is that time alone doesn't empty it sooner. That samples, other commands and the
+  save each second take nothing extra is only tested.
+- The charge rises only on mains, by recharging or by a reading. `MAINS lost N` never raises it.
+  While mains stays on, only a reading lowers it.
+- Only `MAINS` changes the state of the mains.
 - A reading makes the charge exactly that share of full, unless that would raise it in an outage,
   when it stays as it is. The answer is the charge that it leaves, rounded down.
 - A reading never changes the capacity, the state of the mains or the row of an outage that has ended.
@@ -172,9 +178,9 @@ Those that compare two replies take it that the model's time doesn't go back bet
   batteries aren't full and on mains.
 
 **Capacity**
-- Derated capacity is never over the nameplate. At any one load, only a capacity test raises it. No
-  command but that, or a reading on mains, lengthens that load's hypothetical runtime. A change of
-  battery figures doesn't.
+- Derated capacity is never over the nameplate. At any one load, only a capacity test raises it.
+- `RUNTIME watts` gets longer only through a test, recharging or a reading on mains. A change of
+  battery figures never lengthens it.
 - Just after a test, full batteries' runtime at its load is no longer than it lasted, and at most a
   second shorter unless the capacity is the whole nameplate. A test of 0 seconds leaves no capacity.
 - Aging takes off at least the yearly fade, counting from the last test's date or from new. That's
@@ -198,7 +204,8 @@ Those that compare two replies take it that the model's time doesn't go back bet
   the history. Only the oldest row is ever dropped, when there would be more than 38,400.
 - A page of history has a true row for each recorded quarter of an hour that starts in its range, in
   order, and no others. If it stops short, it has 1,000 rows, and `next` is the first that it left out.
-- `SAMPLE` is the only command that isn't marked as needing staff.
+- Every request that changes anything, apart from `SAMPLE`, is marked as needing staff. That others
+  are then denied it is only tested.
 
 The proofs are about calls that return, and so leave out running out of memory. These are only
 tested:
