@@ -1,5 +1,65 @@
 # Reviews
 
+## 2027-01-07, at 3e41606
+**One bug found.** This review looked where the one below didn't.
+
+### Bug: in an outage, collectors' backlogs leave shutdown scripts unanswered on a healthy disk
+**Input.** Start a new server with `--nameplate-wh 10000000 --rated-watts 1000000`, installed today,
+and send a sample and `MAINS lost`. Then 10,000 collectors connect, as after a network failure. Each
+sends a backlog of 900 samples of 100 W, one for each second of the last quarter of an hour, without
+waiting between them, and reads its replies. Meanwhile ten scripts send `RUNTIME`, and staff send
+`CHARGE 100`, each a second after its last reply.
+
+**Right answer.** Every `RUNTIME` promptly gets about `OK seconds=36000 … mains=lost charge=99`, and
+the samples are taken, however slowly. That many collectors are allowed, and NOTES.md expects
+backlogs. README.md gives `unavailable` only for a full or slow disk, and the ticket wants scripts
+answered even then. A script needs its answer most in an outage.
+
+**What it did,** in each of three runs, one of them with the data in memory. The disk took 0.3 ms
+for a sync.
+- For most of 47 seconds, a script waited five seconds for each reply. Of about 87 `RUNTIME`
+  requests, from 16 to 34 got `ERR unavailable`, and so did two or three of staff's nine readings.
+- About half of the nine million samples got `ERR unavailable`, and the log didn't say why.
+
+The sizes depend on the machine. Here, 5,000 collectors with 1,000 samples each were enough to fail
+a script, and 10,000 with 120 each had 40% of their samples refused. With 3,000 collectors, or on
+mains, nothing was refused, but scripts waited three or four seconds. Queries can do it too, with no
+token: 2,000 `COLLECTORS` at once, of 10,000 long names, got a `RUNTIME` refused.
+
+### What else was tried
+On the built server:
+- SIGTERM, SIGINT and a kill while busy in an outage, and writes that twice stopped fitting while it
+  was busy. Every confirmed sample was kept, and scripts were answered while writes were refused.
+- A data folder that's reached through a link, or removed or replaced while in use. It stops taking
+  writes, though one that came just after the folder was swapped went into the old folder.
+- A paused process, a log that nobody reads, small memory limits, and lists that nobody reads.
+- Clients that half close, or send `STAFF` and `MAINS lost` and hang up. None of 200 was missed.
+- The ends of each flag's range, odd `STAFF_TOKENS`, leap seconds, and control characters in the log.
+
+In scenario tests: a clock that's ahead at a start, and a full, failing or slow disk in an outage.
+
+### For the owner to decide
+README.md or NOTES.md allows each of these, but they could hurt a user. Each was seen with new
+batteries of 10,000 Wh, rated at 1,000 W.
+
+1. **A test below the rated load overstates the capacity.** By Peukert's law at 1.2, batteries with
+   6,000 Wh left carry 250 W for about 114,000 seconds. `TEST 250 114000` gives `capacity_wh=7916`,
+   and `RUNTIME 1000` gives 28,500 seconds, where they'd last 21,600. Should such a test be scaled
+   down, or README.md say to test at the rated load or above?
+2. **A start under a clock that's ahead fills flat batteries.** An outage empties them, and just
+   after `MAINS back` the server restarts with its clock eight hours fast, as when local time is
+   taken for UTC. Even once the clock is right, `RUNTIME` at 1,000 W gives
+   `seconds=0 … silent=0 unheld=36000`, and scripts are told to use `unheld`. Only `CHARGE` mends it.
+3. **One start with a wrong figure costs capacity until the next test, even if that start fails.**
+   With `--nameplate-wh 1000` and a port that's in use, the server exits with `couldn't listen`. A
+   start with the right flags then has `capacity_wh=1000`. A mistyped `--installed 2007-01-07`
+   leaves 1994, and a clock that's ten years fast leaves 6000.
+4. **A test under a date that's too late stops the aging, with no sign of it.** After one that was
+   recorded ten years ahead, and five real years, `STATUS` gives `capacity_wh=10000` and not 8000.
+5. **A slow disk leaves scripts unanswered even when no collector is sending,** which adds to item 3
+   below. In an outage, with 20 seconds for each sync, `RUNTIME` got `ERR unavailable` three times
+   in a row when the batteries were due to be aged, which is every ten minutes.
+
 ## 2027-01-07, at 99763ba
 **No bug found.**
 
