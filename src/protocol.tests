@@ -160,6 +160,17 @@ test "the latest 1,000 outages are listed, counting one that's going on" {
   expect reply.count("ended=0") == Int(not is_over)
 }
 
+test "a test under the rated load is converted to that load" {
+  var bench = Bench.new()
+  expect bench.ask("TEST 250 114000") == "OK capacity_wh=5999"
+  expect bench.ask("RUNTIME 1000") == "OK seconds=21598 load=1000"
+  expect bench.ask("RUNTIME 250") == "OK seconds=86395 load=250"
+  expect bench.ask("TEST 500 72000") == "OK capacity_wh=8705"
+  expect bench.ask("TEST 500 90000") == "OK capacity_wh=10000"
+  expect bench.ask("TEST 1000 21600") == "OK capacity_wh=6000"
+  expect bench.ask("TEST 2000 9000") == "OK capacity_wh=5743"
+}
+
 test "a test in an outage changes the capacity, and leaves the charge" {
   var bench = Bench.new()
   bench.sample(1000)
