@@ -1,4 +1,5 @@
-import ./units { joules_per_watt_hour }
+import ./peukert { Exponent }
+import ./units { joules_per_watt_hour, max_joules }
 
 fn day(number: Int) -> Date { Date.from_day_number(20_000 + number) }
 
@@ -87,6 +88,38 @@ test "no test shows more than the nameplate" {
 test "a fast discharge is converted to the rated load" {
   // It delivered 6,964 Wh, and at twice the rated load a battery delivers 87% of its capacity.
   expect tested(730, 2000, 12_536) == (8000, 7000)
+}
+
+// Returns the largest batteries after a test, and the joules that the law as it's usually written
+// gives them at the rated load.
+fn tested_and_lawful(curve: Curve, watts: TestWatts, seconds: TestSeconds) -> (Battery, F64) {
+  var battery = Battery.new(Datasheet { ..datasheet(), nameplate: max_joules, curve })
+  battery.record_test(Test { date: day(0), watts, seconds })
+  ratio = F64(watts) / F64(curve.rated_watts)
+  (battery, F64(watts * seconds) * ratio.pow(F64(curve.exponent.units - 1000) / 1000.0))
+}
+
+// The floats may be out by this share.
+const float_error = 1e-13
+
+test "no test promises more at the rated load than the law gives from it" (
+  curve: Curve,
+  watts: TestWatts,
+  seconds: TestSeconds,
+) {
+  (battery, lawful) = tested_and_lawful(curve, watts, seconds)
+  expect F64(battery.runtime(curve.rated_watts) * curve.rated_watts) <= lawful * (1.0 + float_error)
+
+  // Nor does it measure a whole joule less, short of the nameplate.
+  expect battery.capacity == max_joules or F64(battery.capacity + 1) > lawful * (1.0 - float_error)
+}
+
+// Over the rated load, the curve's share is rounded down, and dividing by that rounds up.
+test "rounding doesn't take a fast discharge past the law" {
+  (rated_watts, exponent, watts, seconds, promised) =
+    each((1000, Exponent(1.2), 2000, 9109, 20_926), (1, Exponent(2), 500_001, 1, 250_001_000_001))
+  (battery, _) = tested_and_lawful(Curve { rated_watts, exponent }, watts, seconds)
+  expect battery.runtime(rated_watts) == promised
 }
 
 test "a new battery's shortfall is spread over a year" {
