@@ -32,6 +32,8 @@
 13. Only staff can give a reading of the charge, and one that's confirmed outlasts a kill.
 14. A reading never changes the capacity, the state of the mains, or the row of an outage that has
     ended.
+15. No test, at any load, makes the server promise more at the rated load than Peukert's law gives
+    from that test.
 
 ## Other rules
 - A sample with the same time as its collector's last isn't older, so it replaces it.
@@ -76,6 +78,8 @@
 - A test is dated when it's recorded, and refused if that's before `--installed`. One that shows
   more than the nameplate counts as the nameplate, and one of 0 seconds leaves no capacity.
   Batteries under a year old are taken as a year old when the yearly loss is worked out.
+- A test over the rated load is converted by the curve's share, which is rounded to millionths, so
+  that its own runtime comes back. Where that would break rule 15, it gets the law's exact figure.
 - Aging follows the date in UTC, and is brought up to date at each start and every ten minutes.
 - The server's date is trusted, and aging is never undone, so a date that was too late costs
   capacity until the next test. A test that's recorded under that date stops the aging until the

@@ -17,7 +17,8 @@ can correct the charge from the UPS's own gauge.
     head -n 3 <&3
 
 To upgrade, stop the old build with SIGTERM. If it was killed, the new one won't open its data until
-the old one has been started and stopped again, or `DATA_NEW_RULES=1` is set for one start. Data from
+the old one has been started and stopped again, or `DATA_NEW_RULES=1` is set for one start. That
+setting measures any test from the last minutes before the kill afresh, by the new rules. Data from
 before outages were followed starts full and on mains. A build from before `CHARGE` can't read the
 data once this one has run.
 
@@ -128,6 +129,9 @@ It needs no sample. With the same batteries and load:
   lasts while its loads are within the tolerance of one level, and `fitted_load` is its peak.
 - **Capacity** falls from the nameplate in a straight line, day by day. A test sets it to what was
   measured, and the yearly loss to the average since installation, if that's over `--yearly-fade`.
+- **A test** measures watts × seconds × (watts / rated load) ^ (exponent − 1), up to the nameplate.
+  Runtimes gain nothing under the rated load, so after a test there, the runtime at its own load may
+  be well short of what it lasted: `TEST 250 114000` leaves 86,395 seconds at 250 W.
 - **Charge** is a share of full. In an outage, each second draws 1/R, where R is the unrounded
   runtime of full batteries at the `load`. On mains it goes evenly from empty to full in
   `--recharge-seconds`, and a new value counts from the start that brings it. `capacity_wh` is that
@@ -182,7 +186,10 @@ both the charge and `seconds` can rise (see "An outage").
 - `RUNTIME watts` gets longer only through a test, recharging or a reading on mains. A change of
   battery figures never lengthens it.
 - Just after a test, full batteries' runtime at its load is no longer than it lasted, and at most a
-  second shorter unless the capacity is the whole nameplate. A test of 0 seconds leaves no capacity.
+  second shorter unless the capacity is the whole nameplate or just what Peukert's law gives,
+  rounded down. A test of 0 seconds leaves no capacity.
+- Just after a test at any load, the runtime at the rated load is no longer than the law gives from
+  that test, in exact arithmetic.
 - Aging takes off at least the yearly fade, counting from the last test's date or from new. That's
   nothing while the date is still to come, as after a test that was recorded under a wrong clock.
 

@@ -169,14 +169,20 @@ fn Battery.projected_capacity(self, today: Date) -> Joules {
 // ## Capacity tests
 
 pub spec fn Battery.agrees_with(self, discharge: Test) -> Bool {
-  runtime = @runtime(discharge.watts)
+  (curve, load) = (@datasheet.curve, discharge.watts)
+  runtime = @runtime(load)
+  delivered = load * discharge.seconds
+  is_by_law =
+    curve.allows(@capacity, load, delivered) and not curve.allows(@capacity + 1, load, delivered)
 
   // At the test's own load, the batteries aren't promised to last longer than they just did. Nor
-  // is it over a second less, unless they did better than their nameplate.
+  // is it over a second less, unless their capacity is the nameplate or just what the law gives.
   runtime <= discharge.seconds
-    and (runtime >= discharge.seconds - 1 or @capacity == @datasheet.nameplate)
+    and (runtime >= discharge.seconds - 1 or @capacity == @datasheet.nameplate or is_by_law)
     // Batteries that carried nothing aren't promised for any load.
     and (discharge.seconds > 0 or @capacity == 0)
+    // Whatever the test's load, no more is promised at the rated load than the law gives.
+    and curve.allows(@runtime(curve.rated_watts) * curve.rated_watts, load, delivered)
 }
 
 // Sets the capacity to what the test measured, and the yearly loss to the average since the
@@ -206,6 +212,36 @@ pub fn Battery.record_test(edit self, discharge: Test) {
 
 // Returns what a test would have delivered at the rated load, up to the nameplate.
 fn Datasheet.measured_capacity(self, discharge: Test) -> Joules {
+  claim every seconds: Seconds {
+    if seconds * @curve.rated_watts <= result {
+      @curve.allows(
+        seconds * @curve.rated_watts,
+        discharge.watts,
+        discharge.watts * discharge.seconds,
+      )
+    }
+  }
+
+  delivered = discharge.watts * discharge.seconds
+  by_share = @capacity_by_share(discharge)
+  by_law = @curve.capacity_from(discharge.watts, delivered, limit: by_share)
+  prove every less: Joules {
+    if less <= by_law { @curve.allows(less, discharge.watts, delivered) }
+  } by {
+    if less <= by_law {
+      peukert.less_is_allowed(@curve, less, by_law, discharge.watts, delivered)
+    }
+  }
+
+  // Runtimes leave out the gain under the rated load, but the test had it. Over that load, the
+  // share's figure gives the test's own runtime back, though it's a few millionths too high. So it
+  // stands unless that would add a second at the rated load.
+  rated = @curve.rated_watts
+  if discharge.watts < rated or by_law / rated < by_share / rated { by_law } else { by_share }
+}
+
+// Returns the capacity whose share at the test's load is what it delivered, up to the nameplate.
+fn Datasheet.capacity_by_share(self, discharge: Test) -> Joules {
   delivered = discharge.watts * discharge.seconds
   if delivered == 0 { return 0 }
   share = @curve.share_at(discharge.watts)

@@ -114,6 +114,22 @@ test "no test promises more at the rated load than the law gives from it" (
   expect battery.capacity == max_joules or F64(battery.capacity + 1) > lawful * (1.0 - float_error)
 }
 
+fn joules_measured(exponent: Exponent, watts: TestWatts, seconds: TestSeconds) -> Joules {
+  tested_and_lawful(Curve { rated_watts: 3200, exponent }, watts, seconds).0.capacity
+}
+
+// Under the rated load, whole figures come out exact. Over it, the law alone gives 66,165,025.
+test joules_measured {
+  1, 100, 36_000   => 3_600_000
+  1.2, 100, 36_000 => 1_800_000
+  1.5, 32, 36_000  => 115_200
+  2, 960, 36_000   => 10_368_000
+  2, 1, 3199       => 0
+  1.2, 3199, 1000  => 3_198_800
+  1.2, 3200, 1000  => 3_200_000
+  1.2, 6400, 9000  => 66_165_068
+}
+
 // Over the rated load, the curve's share is rounded down, and dividing by that rounds up.
 test "rounding doesn't take a fast discharge past the law" {
   (rated_watts, exponent, watts, seconds, promised) =

@@ -361,10 +361,14 @@ test "new batteries count once they've been tested" with scenarios {
 
 test "a restart with a gentler curve doesn't lengthen a runtime until a test" with scenarios {
   with_server(() => {
-    restart_with(each("{flags} --peukert 1", flags.replace("watts 1000", "watts 2000")))
+    (gentler, at_rated_load) = each(
+      ("{flags} --peukert 1", "TEST 1000 34560"),
+      (flags.replace("watts 1000", "watts 2000"), "TEST 2000 17280"),
+    )
+    restart_with(gentler)
     expect ask("a", "RUNTIME 2000") == "OK seconds=15043 load=2000"
 
-    expect as_staff("TEST 1000 34560") == "OK capacity_wh=9600"
+    expect as_staff(at_rated_load) == "OK capacity_wh=9600"
     expect ask("a", "RUNTIME 2000") == "OK seconds=17280 load=2000"
   })
 }

@@ -1,7 +1,8 @@
 // Peukert's law, which says that a battery delivers less of its capacity the faster it's drained.
 // Above its rated load, it delivers (rated load / load) ^ (exponent - 1) of it.
+import big { Integer, power }
 import bytes { Bytes }
-import ./units { Watts, max_watts }
+import ./units { Joules, Watts, max_watts }
 
 pub const whole = 1_000_000
 
@@ -61,4 +62,56 @@ fn Curve.highest_load_with(self, share: Share) -> Watts {
   if excess == 0.0 { return max_watts }
   load = F64(@rated_watts) * (F64(whole) / F64(share)).pow(1.0 / excess)
   load.floor().to_int_clamped(0, max_watts)
+}
+
+// ## From a discharge to the capacity
+
+// The capacity is no more than delivered * (load / rated load) ^ (exponent - 1). Both sides are
+// raised to the power of 1,000 here, which leaves only whole numbers.
+pub spec fn Curve.allows(self, capacity: Int, load: Int, delivered: Int) -> Bool {
+  excess = @exponent.units - 1000
+  capacity == 0
+    or power(capacity, 1000) * power(@rated_watts, excess)
+      <= power(delivered, 1000) * power(load, excess)
+}
+
+// Returns the capacity at the rated load of batteries that delivered some joules at another load,
+// rounded down, up to a limit. It's exact, since floats could round a whole figure either way.
+pub fn Curve.capacity_from(self, load: Watts, delivered: Int, limit: Joules) -> Joules {
+  claim result <= limit and @allows(result, load, delivered)
+  claim result == limit or not @allows(result + 1, load, delivered)
+
+  excess = @exponent.units - 1000
+  scale = Integer.from_int(@rated_watts).pow(excess)
+  most = Integer.from_int(delivered).pow(1000).mul(Integer.from_int(load).pow(excess))
+  var low: Joules = 0, high = limit
+  while low < high {
+    invariant low <= high <= limit and @allows(low, load, delivered)
+    invariant high == limit or not @allows(high + 1, load, delivered)
+
+    middle = (low + high + 1) / 2
+    if Integer.from_int(middle).pow(1000).mul(scale).compare(most) <= 0 {
+      low = middle
+    } else {
+      high = middle - 1
+    }
+  }
+
+  low
+}
+
+pub proof fn less_is_allowed(curve: Curve, less: Joules, more: Joules, load: Int, delivered: Int) {
+  require less <= more, curve.allows(more, load, delivered)
+  claim curve.allows(less, load, delivered)
+
+  power_keeps_order(less, more, 1000)
+  power_keeps_order(0, curve.rated_watts, curve.exponent.units - 1000)
+}
+
+proof fn power_keeps_order(less: Int, more: Int, n: Size) {
+  require 0 <= less <= more
+  claim 0 <= power(less, n) <= power(more, n)
+  decreases n
+
+  if n > 0 { power_keeps_order(less, more, n - 1) }
 }
