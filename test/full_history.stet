@@ -55,7 +55,7 @@ fn model_after_400_days(first: Moment) -> Model {
   model
 }
 
-fn save_400_days(first: Moment) {
+pub fn save_400_days(first: Moment) {
   with Oracle = state_machine.new() {
     state_machine.run(
       Oracle,

@@ -1,0 +1,65 @@
+// Floods the built server with each kind of request that needs no token, in an outage and with the
+// longest lists. Each has to get its usual reply, while scripts and staff are answered promptly.
+//
+// It takes about five minutes. README.md says how to run it.
+import exec
+import net
+import settings
+import /test/built_server { Client, sign_in }
+import /test/flood
+import /test/full_history
+
+// This many `clients` each send the line that many `times`, and each reply begins as given.
+data Flood { line: Text, reply: Text, clients: Size = 10_000, times: Size = 3 }
+
+fn floods(now: Moment) -> List<Flood> {
+  [
+    Flood { line: "SAMPLE {flood.name(0)} {now - 1h} 5", reply: "OK ignored", times: 100 },
+    Flood { line: "SAMPLE {flood.name(0)} {now + 1h} 5", reply: "ERR future", times: 100 },
+    Flood { line: "SAMPLE one-more {now} 5", reply: "ERR too_many_collectors", times: 100 },
+    Flood { line: "SAMPLE a {now} 1.5", reply: "ERR bad_argument", times: 100 },
+    Flood { line: "CHARGE 5", reply: "ERR denied", times: 100 },
+    Flood { line: "RUNTIME", reply: "OK seconds=" },
+    Flood { line: "RUNTIME 2000000", reply: "OK seconds=" },
+    Flood { line: "STATUS", reply: "OK load=" },
+    Flood { line: "OUTAGES", reply: "OK rows=1000" },
+    Flood { line: "HISTORY 2000-01-01T00:00:00Z {now}", reply: "OK rows=1000 next=" },
+    Flood { line: "COLLECTORS", reply: "OK rows=10000", clients: 2000, times: 2 },
+  ]
+}
+
+fn check_reply(edit client: Client, start: Str) {
+  reply = client.reply()
+  if not reply.starts_with(start) { panic("expected {start}, but got {reply}") }
+  rows = reply.strip_prefix("OK rows=")?.cut(' ').0.to_int() else 0
+  for _ in 0..rows { _ = client.reply() }
+}
+
+fn fill_record_of_outages(port: net.Port) {
+  var staff = sign_in(port)
+  for _ in 0..1000 {
+    staff.check("MAINS back", "OK")
+    staff.check("MAINS lost", "OK")
+  }
+}
+
+fn main() {
+  port = settings.port("PORT") else panic("PORT isn't set")
+  full_history.save_400_days(first: Clock.now().round_down(15m) - 24h * 401)
+  server = flood.start_in_outage(port)
+  fill_record_of_outages(port)
+
+  Console.print("a quarter of an hour's samples")
+  flood.send_backlogs(port, 900, end: Clock.now())
+  for each in floods(Clock.now()) {
+    Console.print(each.line)
+    flood.run(
+      port,
+      each.clients,
+      _ => "{each.line}\n".repeat(each.times),
+      client => for _ in 0..each.times { check_reply(edit client, each.reply) },
+    )
+  }
+
+  if exec.stop(server, :term, 30s) is not :exited(0) { panic("it didn't stop cleanly") }
+}
