@@ -34,6 +34,8 @@
     ended.
 15. No test, at any load, makes the server promise more at the rated load than Peukert's law gives
     from that test.
+16. On a healthy disk, nothing that collectors or dashboards send within the limits gets a script
+    `unavailable`.
 
 ## Other rules
 - A sample with the same time as its collector's last isn't older, so it replaces it.
@@ -87,7 +89,7 @@
 - Tests, readings, retirements and `MAINS` messages are logged with the staff member's name. Without
   `STAFF_TOKENS`, nobody is staff.
 - On a full disk, samples are refused, aging waits, and queries are answered from what was saved. A
-  query waits five seconds for a slow disk. No reply waits for a later request, though samples that
-  arrive together are answered together.
+  query waits five seconds for a slow disk, once it has its turn. No reply waits for a later request,
+  though samples that arrive together are answered together.
 - A line can have 256 bytes. A connection is closed after ten idle minutes, or 30 seconds of silence
   inside a line.

@@ -68,6 +68,14 @@ A failure is `ERR word`, with `bad_argument`, `denied` or a word from src/refusa
 `unavailable` (the disk is full or slow) a write may have been saved, and is safe to send again.
 `unknown_request`, `too_long`, `busy` and a wrong token close the connection.
 
+Samples, lists (`COLLECTORS`, `HISTORY` and `OUTAGES`), `RUNTIME` and `STATUS`, and staff's commands
+wait their turns in separate lines. So on a healthy disk, scripts and staff are answered within
+two seconds even as 10,000 collectors catch up, and every sample and list is served, however long
+that takes. Give those no short timeout. A script does share its line with dashboards' `RUNTIME` and
+`STATUS`, and 10,000 of them at once take most of the two seconds. On a slow disk, a query can get
+`unavailable` whenever a write is waiting. That's five seconds after its turn came, and only 2 lists
+and 512 other queries have a turn at once.
+
 Nothing is encrypted, and samples and queries need no token, so listen only on a trusted network.
 
 ## An outage
@@ -92,7 +100,7 @@ Between readings the charge is worked out, and not measured, so it has these lim
   counts down from it. **Replies then take no account of that outage until a repeat is saved.**
 - While no samples come, the disk is full or the server is down, it draws at the last known load.
   `MAINS lost N` draws all N seconds at the present load, whatever the load was then.
-- A reply has the figures for when its request was read, and a slow disk can delay it five seconds.
+- A reply has the figures for when its turn came, and a slow disk can delay it five seconds more.
 - **A wrong clock** gives an outage a wrong date. While the server runs, it changes neither the
   charge nor an outage's length, since those go by a timer. That timer may stop if the machine sleeps.
 - The time that the server was down comes from the clock as it starts, so get that right first. If
@@ -226,11 +234,16 @@ tested:
 - Reading a request's words and numbers, the text of `COLLECTORS`, `HISTORY`, `OUTAGES` and errors,
   checking staff's tokens, denying their commands to others, and passing requests to the model and
   its replies back.
+- That scripts and staff are answered promptly in a flood, and that every sample and list is served.
 - That `main` passes on the flags, and ages the batteries every ten minutes.
 - That the model is read back as it was saved, and that what was confirmed outlasts a crash or a
   power failure. So the rules above rely on tests to hold across a restart.
 
 The scripts in test/ run the built server with 10,000 collectors, with 1,000 outages, with every
 reading and with 400 days of history, through a kill. Those days are made by running the model, since
-the server uses its own clock. One script connects all 10,000 at once, so it needs a limit of about
-14,000 open files.
+the server uses its own clock. Two scripts connect all 10,000 at once, so they need a limit of about
+14,000 open files. slow/floods.stet floods the server with every kind of request that needs no token.
+It takes about eight minutes, so run it by hand:
+
+    stet build && stet build slow/floods.stet -o tmp/floods
+    (cd "$(mktemp -d)" && PROGRAM="$OLDPWD/tmp/main" PORT=7000 "$OLDPWD/tmp/floods")

@@ -1,7 +1,7 @@
 // Floods the built server with each kind of request that needs no token, in an outage and with the
 // longest lists. Each has to get its usual reply, while scripts and staff are answered promptly.
 //
-// It takes about five minutes. README.md says how to run it.
+// It takes about eight minutes. README.md says how to run it.
 import exec
 import net
 import settings

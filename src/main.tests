@@ -233,6 +233,21 @@ test "a slow disk delays a sample's OK, and doesn't leave a script waiting" with
   })
 }
 
+test "a list's five seconds and its figures are from when it gets its turn" with scenarios {
+  with_server(() => {
+    set_disk_fault(:slow(8s))
+    expect sample("a", 900, age: 116s) == ""
+    for name in ["one", "two", "three"] { _ = write_bytes(name, "COLLECTORS\n", 10ms) }
+
+    for name in ["one", "two"] {
+      expect write_bytes(name, "", 6s).bytes() == "ERR unavailable\n"
+    }
+
+    expect write_bytes("three", "", 6s).bytes().ends_with(" silent=1\n")
+    set_disk_fault(:ok)
+  })
+}
+
 test "a reply doesn't wait for the requests that were sent after it" with scenarios {
   with_server(() => {
     expect sample("a", 1000) == "OK"

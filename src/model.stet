@@ -336,6 +336,19 @@ pub type Query =
   | outages(now: Stamp)
   | steady_time(wall: Moment)  // It's asked once, at a start.
 
+// Returns the same query, asked at another time.
+pub fn Query.at(self, now: Stamp) -> Query {
+  match self {
+    :runtime(_) => :runtime(now)
+    :runtime_at(load, _) => :runtime_at(load, now)
+    :status(_) => :status(now)
+    :collectors(_) => :collectors(now.wall)
+    :history(from, to) => :history(from, to)
+    :outages(_) => :outages(now)
+    :steady_time(_) => :steady_time(now.wall)
+  }
+}
+
 pub type Report =
   | runtime(Runtime)
   | runtime_at(seconds: Seconds, load: Watts)

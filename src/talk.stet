@@ -6,8 +6,9 @@ import server/config
 import server/listener
 import server/state_machine
 import ./clock { Stamp, SteadyClock }
-import ./model { Event, Oracle, Query }
+import ./model { Command, Event, Oracle, Query }
 import ./protocol { format_error }
+import ./turns { Lane }
 
 const max_line_size = 256
 const max_batch_size = 256
@@ -28,7 +29,7 @@ pub const options: listener.Options = listener.Options {
   limits: tasks.Limits { cpu: :per_slice(10s), memory: (2 << 20) + max_list_memory },
 
   // The line for new callers moves slowly when every collector reconnects at once, and a shutdown
-  // script would be at the back of it. The model already takes the work one call at a time.
+  // script would be at the back of it. Their requests take turns anyway (src/turns.stet).
   queues_new_callers: false,
 }
 
@@ -44,60 +45,102 @@ pub fn handle_connection(
     connection.mark_idle()
     line = connection.read_line(max_line_size)
 
-    // Nothing waits between this and the call, so the model gets its calls in order of time.
-    now = steady_clock.now()
-    match protocol.parse(line, now) {
-      :command(command) => {
-        calls =
-          [Call.execute(Event { command, at: now })] + take_waiting_commands(edit connection, now)
-        connection.send(call_model(calls))
-      }
-      :staff_command(command) => {
-        connection.send(execute_for(staff_member, Event { command, at: now }, line))
-      }
+    arrived = steady_clock.now()
+    reply = match protocol.parse(line, arrived) {
+      :command(command) => execute_batch(edit connection, command, arrived, steady_clock)
+      :staff_command(command) => execute_for(staff_member, command, line, steady_clock)
       :sign_in(token) => {
         :valid(name) = auth_throttle.verify_token_text(connection.socket, token, staff_tokens)
           else return connection.send(format_error("denied"))
         staff_member = name
-        connection.send("OK\n")
+        "OK\n"
       }
-      :query(query) => {
-        if query is :collectors(_) { connection.reserve_memory(max_list_memory) }
-        connection.send(call_model([:look_up(query)]))
-      }
-      :bad_argument => connection.send(format_error("bad_argument"))
+      :query(query) => look_up(edit connection, query, steady_clock)
+      :bad_argument => refuse("bad_argument")
       :unknown => return connection.send(format_error("unknown_request"))
     }
 
     // `send` holds a reply back if another request has arrived, and that one may wait for the disk.
+    connection.send(reply)
     connection.flush()
   }
 }
 
 // Staff's commands can lengthen the runtime, so each is logged with who sent it.
-fn execute_for(staff_member: Text?, event: Event, line: [u8]) -> Text {
-  name = staff_member else return format_error("denied")
-  reply = call_model([:execute(event)])
+fn execute_for(
+  staff_member: Text?,
+  command: Command,
+  line: [u8],
+  steady_clock: SteadyClock,
+) -> Text {
+  name = staff_member else return refuse("denied")
+  reply = in_turn(:staff, 1, () => execute([command], steady_clock))
   Log.line("{name} sent {line.utf8_lossy()} and got {reply.trim_end()}")
   reply
 }
 
-// Consumes the commands that have already arrived, up to the first line that's anything else. They
-// then share one wait for the disk, so that a collector with a backlog soon catches up.
-fn take_waiting_commands(edit connection: listener.Connection, now: Stamp) -> List<Call> {
-  var calls = List<Call>()
-  while calls.size < max_batch_size {
+// The commands that have already arrived behind the first share its turn and its wait for the disk,
+// so that a collector with a backlog soon catches up. They aren't parsed until then, since 10,000
+// backlogs would take seconds.
+fn execute_batch(
+  edit connection: listener.Connection,
+  first: Command,
+  arrived: Stamp,
+  steady_clock: SteadyClock,
+) -> Text {
+  waiting_lines = min(connection.buffered().count(byte => byte == '\n'), max_batch_size)
+  in_turn(:samples, 1 + waiting_lines, () => {
+    execute([first] + take_waiting_commands(edit connection, arrived), steady_clock)
+  })
+}
+
+// Consumes the commands that have already arrived, up to the first line that's anything else.
+fn take_waiting_commands(edit connection: listener.Connection, arrived: Stamp) -> List<Command> {
+  var commands = List<Command>()
+  while commands.size < max_batch_size {
     size = connection.buffered().find('\n') else break
     if size > max_line_size { break }
-    :command(command) = protocol.parse(connection.buffered()[..size], now) else break
-    calls.push(:execute(Event { command, at: now }))
+    :command(command) = protocol.parse(connection.buffered()[..size], arrived) else break
+    commands.push(command)
     connection.skip(size + 1)
   }
 
-  calls
+  commands
 }
 
-// Returns the replies to the calls, in order.
+fn look_up(edit connection: listener.Connection, query: Query, steady_clock: SteadyClock) -> Text {
+  lane: Lane = match query {
+    :collectors(_) | :history(_, _) | :outages(_) => :lists
+    :runtime(_) | :runtime_at(_, _) | :status(_) | :steady_time(_) => :figures
+  }
+
+  in_turn(lane, 1, () => {
+    if query is :collectors(_) { connection.reserve_memory(max_list_memory) }
+    call_model([:look_up(query.at(steady_clock.now()))])
+  })
+}
+
+// This needs no wait, so it makes one, or a backlog of such lines wouldn't give way to other
+// clients.
+fn refuse(word: Str) -> Text {
+  in_turn(:errors, 1, () => {
+    _ = tasks.sleep(0s)
+    format_error(word)
+  })
+}
+
+// The reply is sent after the turn, so a client that's slow to read holds up nobody else.
+fn in_turn<E>(lane: Lane, calls: Size, make_reply: fn() -> Text fails E) -> Text fails E {
+  turns.take_turn(lane, calls, make_reply) else format_error("unavailable")
+}
+
+fn execute(commands: [Command], steady_clock: SteadyClock) -> Text {
+  at = steady_clock.now()
+  call_model(commands.map(command => Call.execute(Event { command, at })))
+}
+
+// Returns the replies to the calls, in order. Don't wait between reading their time and this, since
+// the model has to get its calls in order of time.
 fn call_model(take calls: List<Call>) -> Text {
   replies = tasks.limit_waits(max_model_wait, () => state_machine.call_all(Oracle, calls))
   lines = replies.map(reply => match reply {

@@ -64,7 +64,9 @@ fn keep_asking(port: net.Port) {
       check_promptly(edit client, timed_requests[i])
       pause = 1s
     }
-  }) catch e { if not tasks.is_canceled() { panic("{e}") } }
+  }) catch e {
+    if not tasks.is_canceled() { panic("{e}") }
+  }
 }
 
 // It waits for its reply even if the flood ends meanwhile.
