@@ -637,6 +637,24 @@ test "a restart under a clock that's been set back undoes no draw" with scenario
   })
 }
 
+test "the monitor makes up for the hours that the clock stood still, and that outlasts a kill"
+    with scenarios {
+  in_outage(() => {
+    wait(10s)
+    power_loss()
+    wait(5h)
+    move_clock(-5h)
+    start([])
+    expect ask("monitor", "STAFF {token}\nMAINS lost 18013") == "OK\nOK"
+    expect seconds() == 17_986
+
+    kill()
+    wait(100s)
+    start([])
+    expect seconds("again") == 17_886
+  })
+}
+
 test "a clock that's set ahead recharges nothing, even through a kill" with scenarios {
   with_new_batteries("", () => {
     expect sample("a", 1000) == "OK" and as_staff("MAINS lost 18000") == "OK"

@@ -86,14 +86,21 @@ fn Bench.new(recharge_seconds: RechargeSeconds = 28_800) -> Bench {
 fn Bench.ask(edit self, line: Str) -> Text {
   at = Stamp { steady: @now, wall: @now }
   reply = match parse(line, at) {
-    :command(command) | :staff_command(command) => {
-      format_answer(@model.handle(Event { command, at }) catch _ { panic("{line} was refused") })
-    }
+    :command(command) | :staff_command(command) => @execute(Event { command, at })
     :query(query) => format_report(@model.look_up(query))
     :sign_in(_) | :bad_argument | :unknown => panic("{line} isn't for the model")
   }
 
   reply.trim_end()
+}
+
+fn Bench.execute(edit self, event: Event) -> Text {
+  {
+    @model.precheck(event)
+    format_answer(@model.handle(event))
+  } catch refusal {
+    if refusal is :unchanged { "OK" } else { format_error(refusal.name) }
+  }
 }
 
 fn Bench.tell(edit self, line: Str) { expect @ask(line) == "OK" }
@@ -139,6 +146,34 @@ test "an outage counts down, and the recharge shows as unheld until a new outage
     OK rows=2
     2027-01-15T05:33:00.000Z seconds=8826 charge=75 ended=1
     2027-01-15T08:00:06.000Z seconds=6 charge=75 ended=0
+    """
+}
+
+test "a repeat that's over a minute longer lengthens the outage, though not past the last one" {
+  var bench = Bench.new()
+  bench.sample(1000)
+  at_1000 = "load=1000 fitted_load=1000 silent=0"
+  bench.tell("MAINS lost")
+  bench.tell("MAINS lost 50")
+  expect bench.ask("RUNTIME") == "OK seconds=36000 {at_1000} mains=lost charge=100"
+  for ago in [17_820, 17_850, 17_880, 5] {
+    bench.tell("MAINS lost {ago}")
+    expect bench.ask("RUNTIME") == "OK seconds=18180 {at_1000} mains=lost charge=50"
+    expect bench.ask("OUTAGES")
+      == "OK rows=1\n2027-01-15T03:03:00.000Z seconds=17820 charge=50 ended=0"
+  }
+
+  // The extra seconds are drawn even from a reading.
+  expect bench.ask("CHARGE 40") == "OK charge=40"
+  bench.tell("MAINS lost {17_820 + 3420}")
+  expect bench.ask("RUNTIME") == "OK seconds=10980 {at_1000} mains=lost charge=30"
+
+  for line in ["MAINS back", "MAINS lost", "MAINS lost 9000"] { bench.tell(line) }
+
+  expect bench.ask("OUTAGES") == """
+    OK rows=2
+    2027-01-15T02:06:00.000Z seconds=21240 charge=30 ended=1
+    2027-01-15T08:00:00.000Z seconds=0 charge=30 ended=0
     """
 }
 
