@@ -223,9 +223,17 @@ fn PlainSupply.wait(edit self, seconds: Int, full_runtime: F64) {
 }
 
 fn PlainSupply.lose(edit self, ago: Int, full_runtime: F64) {
-  if @is_lost() { return }
   now = @second()
-  began = max(now - ago, @outages.last()?.ended else -1000)
+  began = max(now - ago, @outages.filter_map(outage => outage.ended).last() else -1000)
+  if @is_lost() {
+    edit outage = @outages[@outages.size - 1]
+    extra = outage.began - began
+    if extra <= 60 { return }
+    outage.began = began
+    @charges[now] = less_draw(@charge(), extra, full_runtime)
+    return
+  }
+
   @charges[now] = less_draw(@charges[max(began, 0)], now - began, full_runtime)
   if @reading is some(latest) and latest.second >= began {
     @charges[now] = less_draw(latest.charge, now - latest.second, full_runtime)
@@ -245,6 +253,11 @@ fn Model.full_runtime(self, load: Watts) -> F64 {
   F64(@battery.derated_capacity(load)) / F64(max(load, 1))
 }
 
+fn Model.refusal_of(self, event: Event) -> Refusal? {
+  @precheck(event) catch refusal { return refusal }
+  none
+}
+
 // The floats may be a little out either way.
 fn is_rounded_down(told: Int, exact: F64) -> Bool { exact - 1.000001 < F64(told) <= exact + 1e-6 }
 
@@ -257,6 +270,25 @@ fn small_batteries(recharge_seconds: RechargeSeconds) -> Settings {
 test "the charge, the runtime and the record agree with a plain version" (
   happenings: List<Happening>,
 ) {
+  compare_with_plain(happenings)
+}
+
+type Shortfall = Int where 58 <= it <= 63
+
+// Runs are seldom long enough to repeat the news by chance. This repeats it near the minute by
+// which the length may be short, and then by any amount.
+test "repeated news of an outage agrees with the plain version" (
+  earlier: List<Happening>,
+  pause: Pause,
+  shortfall: Shortfall,
+  later: List<Happening>,
+  ago: Ago,
+) {
+  outage: List<Happening> = [:sample(5), :back, :wait(40), :wait(pause), :lost(0), :wait(5)]
+  compare_with_plain(earlier + outage + [:lost(5 + shortfall)] + later + [:lost(ago)])
+}
+
+fn compare_with_plain(happenings: [Happening]) {
   var model = Model.new(small_batteries(60)), plain = PlainSupply {}
   var now = stamp(Moment.from_seconds(1_800_000_000)), load: Watts = 0, has_sample = false
   var steady_loads = List<Int>(), shortest = F64.infinity(), ends = List<F64>()
@@ -284,7 +316,9 @@ test "the charge, the runtime and the record agree with a plain version" (
       }
       :lost(ago) => {
         plain.lose(ago, model.full_runtime(load))
-        command = :lose_mains(ago)
+        if model.refusal_of(Event { command: :lose_mains(ago), at: now }) is none {
+          command = :lose_mains(ago)
+        }
       }
       :back => {
         if plain.is_lost() {
