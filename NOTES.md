@@ -59,7 +59,8 @@
   or reading. Before the first outage, it can reach back to before the server was first started.
 - A reading that was taken on mains stands, even if it raised the charge and `MAINS lost N` then
   dates an outage before it. Rule 12 counts from when the server takes that message.
-- A `MAINS` message that changes nothing gets `OK`, even on a full disk.
+- A `MAINS` message that changes nothing gets `OK`, even on a full disk. A repeat that would lengthen
+  the outage has to be saved, like any other change.
 - A reading is saved even if it agrees with the charge, since `MAINS lost N` draws only from then.
   So a full disk refuses every reading.
 - Setting the server's clock, either way, changes neither the charge nor an outage's length while

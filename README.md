@@ -19,8 +19,8 @@ can correct the charge from the UPS's own gauge.
 To upgrade, stop the old build with SIGTERM. If it was killed, the new one won't open its data until
 the old one has been started and stopped again, or `DATA_NEW_RULES=1` is set for one start. That
 setting measures any test from the last minutes before the kill afresh, by the new rules. Data from
-before outages were followed starts full and on mains. A build from before `CHARGE` can't read the
-data once this one has run.
+before outages were followed starts full and on mains. An earlier build may not be able to read
+the data once this one has run.
 
 ## The protocol
 A request is one line, and each gets a reply, in order. Collectors have to read theirs too. Numbers
@@ -38,7 +38,7 @@ are whole, and times are RFC 3339.
 | `STAFF token` | `OK`, which allows the rest of these on this connection |
 | `TEST watts seconds` | `OK capacity_wh=9000`. It records that the full batteries carried that load for that long |
 | `RETIRE name` | `OK`. It forgets a collector and its load |
-| `MAINS lost`, `MAINS lost N` | `OK`. An outage starts now, or began N seconds ago (up to 10,000,000), though never before the last one ended. In an outage, it changes nothing |
+| `MAINS lost`, `MAINS lost N` | `OK`. An outage starts now, or began N seconds ago (up to 10,000,000), though never before the last one ended. In an outage, it changes nothing unless it makes the outage over 60 seconds longer |
 | `MAINS back` | `OK`. It ends the outage, if there is one |
 | `CHARGE percent` | `OK charge=60`, with the charge that the server then has. It passes on a reading of the UPS's own gauge, from 0 to 100. In an outage, it can only lower the charge |
 
@@ -112,6 +112,20 @@ Between readings the charge is worked out, and not measured, so it has these lim
   second's draw if the clock went back about as long as the server was down, or the draw since a
   full or slow disk last took a write.
 
+## Correcting an outage's length
+The monitor's repeats make up for time that the server missed, as when its clock stood still while it
+was down. In an outage, N is cut short at the last outage's end. If it's then over 60 seconds more
+than the length so far, it becomes the length, and the row is dated that long ago. The extra seconds
+are drawn at the present `load`.
+- Until that repeat is saved, replies promise too much. A length that's up to a minute short stays so.
+- An outage is never shortened. So an N that's too large draws too much, and that stands until
+  `MAINS back`.
+- The extra seconds are drawn **even if a reading has already allowed for them,** and then count
+  twice. Any recharging that the server had counted in them isn't taken back, and nor is it known
+  what the load was then, so the charge may also be left too high.
+- The time since the last outage is as the server counted it, without any that it missed. So if that
+  one ended an hour before this one began, **at most an hour is made up.** Give a reading for the rest.
+
 ## Correcting the charge
 After a false alarm, or an outage that the server never heard of, staff can pass on what the gauge on
 the UPS's panel says. The server takes that exact share of full, and draws or recharges from there.
@@ -176,7 +190,7 @@ both the charge and `seconds` can rise (see "An outage").
 **Charge**
 - Once the server has been told of an outage, the charge never rises until it ends, whatever is sent.
   From then on it falls by at least the energy that the load uses, until it's empty. The draw for
-  the N seconds before `MAINS lost N` is only tested.
+  the N seconds before `MAINS lost N`, or for those that a repeat adds, is only tested.
 - In an outage at a constant load, the charge lasts for the `seconds` or `unheld` that was promised.
   What's proved is that time alone doesn't empty it sooner. That samples, other commands and the
   save each second take nothing extra is only tested.
@@ -228,8 +242,8 @@ tested:
   it's computed, and show only that it never rises with the load.
 - That the batteries age no faster than the line, and how a poor test steepens it.
 - That the charge falls no faster than it should, recharges at the right rate, and goes back to the
-  right figure for `MAINS lost N`, with or without a reading. These and `OUTAGES` are compared with
-  a plain version.
+  right figure for `MAINS lost N`, with or without a reading, and which repeats lengthen an outage.
+  These and `OUTAGES` are compared with a plain version.
 - That the model's time runs forward when the clock is set, and goes on after a restart.
 - Reading a request's words and numbers, the text of `COLLECTORS`, `HISTORY`, `OUTAGES` and errors,
   checking staff's tokens, denying their commands to others, and passing requests to the model and

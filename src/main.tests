@@ -679,11 +679,13 @@ test "the countdown goes on while the disk is full or slow, and scripts are told
   })
 }
 
-test "on a full disk the monitor can repeat itself, but not end the outage" with scenarios {
+test "on a full disk the monitor can repeat itself, but not lengthen or end the outage"
+    with scenarios {
   in_outage(() => {
     set_disk_fault(:full)
     expect write_bytes("ann", "MAINS back\n", 10s).bytes() == "ERR unavailable\n"
-    expect ask("ann", "MAINS lost 500") == "OK"
+    expect ask("ann", "MAINS lost 50") == "OK"
+    expect write_bytes("ann", "MAINS lost 500\n", 10s).bytes() == "ERR unavailable\n"
     before = seconds()
     kill()
     wait(100s)

@@ -456,6 +456,29 @@ test "a model in the third layout is read, and knows when its last outage ended"
   ])
 }
 
+// A model as it was saved before an outage could be lengthened. Its second outage has just begun,
+// five minutes after the first one ended, and the load is 100 W.
+const fourth_layout = "hmEROl6uy0vduu/k8YQ2A4Wg7r824WJEZWFzdIQAAARPw4Ug/QIeAICYKBdlBhhkHgCAmCgX"
+  + "ZQZgGGQAGGSBjg5iHgCAmCgXZQaE0CUNLJqv5ucYZBhkARhkg9AlDSzrfRhkGGQZdASGtjUwQwBUNHJxiAulgthc"
+  + "M4oeACN6OhdlBh4AI3o6F2UGwMKYGDyC52q744LYXDOKHgAjejoXZQYeACN6OhdlBmIaVPoCHwAAAKqKrhtkYKEE"
+  + "2WfnaqOPxbUBHgD5BCUXZQYYXxsAh5MDhJQlo4SRpYWo4IR5ELtIyYcsnxmQAQAawNQBglzit+YZ6AMZsAQawNQB"
+  + "YA=="
+
+test "a model in the fourth layout is read, and its outage is lengthened only to the last one" {
+  saved = codec.from_base64(fourth_layout) else panic("it isn't base64")
+  ended = Moment.from_seconds(1_800_000_000)
+  now = stamp(ended + 300s)
+  var model = bytes.try_decode<Model>(saved) else panic("it can't be read")
+  for _ in 0..2 {
+    _ = model.handle(Event { command: :lose_mains(9000), at: now })
+  }
+
+  expect model.look_up(:outages(now)) == :outages([
+    Outage { began: ended - 1m, length: 1m, percent: 95, has_ended: true },
+    Outage { began: ended, length: 300s, percent: 75, has_ended: false },
+  ])
+}
+
 test "a command that was logged without a time is read" {
   command = each(Command.retire("east"), Command.age(Date.from_day_number(9)))
   expect bytes.try_decode<Event>(bytes.encode(command))?.command == command

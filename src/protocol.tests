@@ -122,7 +122,7 @@ test "an outage counts down, and the recharge shows as unheld until a new outage
   expect bench.ask("OUTAGES")
     == "OK rows=1\n2027-01-15T05:33:00.000Z seconds=8820 charge=75 ended=0"
   bench.now += 3s
-  bench.tell("MAINS lost 20000")
+  bench.tell("MAINS lost 8883")
   expect bench.ask("RUNTIME") == "OK seconds=27177 {at_1000} mains=lost charge=75"
 
   bench.sample(500)

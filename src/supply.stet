@@ -16,6 +16,9 @@ pub const save_interval = 1s
 
 pub type SecondsAgo = Int where 0 <= it <= 10_000_000
 
+// A repeat of the news may make an outage out to be this much longer, and still change nothing.
+const max_news_drift = 60s
+
 // A stretch on mains at one rate. It starts at the end of an outage, at a reading of the UPS's own
 // gauge, or when the rate is changed.
 data Recharge is Bytes { since: Moment, charge: Charge, seconds: RechargeSeconds }
@@ -25,8 +28,9 @@ type Origin = outage | reading(last_ended: Moment?)
 
 pub Origin is Bytes
 
-// The outage that's going on. Its charge is as of the supply's `updated`.
-data Discharge is Bytes { began: Stamp, charge: Charge }
+// The outage that's going on. Its charge is as of the supply's `updated`, and `last_ended` is when
+// the one before it ended.
+data Discharge is Bytes { began: Stamp, charge: Charge, last_ended: Moment? = none }
 
 pub type WholePercent = Int where 0 <= it <= 100
 
@@ -168,9 +172,28 @@ pub fn Supply.resumes_at(self, wall: Moment) -> Moment {
 
 // ## The record
 
-// Returns when the last outage ended, while mains is on.
+// Returns when the last outage to end did so.
 fn Supply.last_ended(self) -> Moment? {
+  if @discharge is some(discharge) {
+    // An outage that an earlier build saved has only the record's dates to go by.
+    return discharge.last_ended else @ended.last().map(row => {
+      discharge.began.steady - max(discharge.began.wall - (row.began + row.length), 0s)
+    })
+  }
+
   if @origin is :reading(last_ended) { last_ended } else { @recharges.first()?.since }
+}
+
+// Returns the length that an outage is said to have, cut short at the end of the last one.
+fn Supply.reported_length(self, ago: SecondsAgo, now: Moment) -> Duration {
+  if @last_ended() is some(end) { min(1s * ago, max(now - end, 0s)) } else { 1s * ago }
+}
+
+// Says whether news of an outage would start one, or lengthen the one that's going on.
+pub fn Supply.is_news(self, ago: SecondsAgo, now: Moment) -> Bool {
+  discharge = @discharge else return true
+  time = max(now, @updated.steady)
+  @reported_length(ago, time) > time - discharge.began.steady + max_news_drift
 }
 
 fn Discharge.record(self, now: Moment, charge: Charge, has_ended: Bool) -> Outage {
@@ -201,26 +224,31 @@ pub fn Supply.advance(edit self, now: Stamp, load: Watts, battery: Battery) {
   if now.steady >= @updated.steady { @updated = now }
 }
 
-// Starts an outage, though never before the last one ended. It does nothing in an outage.
+// Starts an outage or lengthens the one that's going on, though never to before the last one ended.
 pub fn Supply.lose(edit self, ago: SecondsAgo, load: Watts, battery: Battery) {
   claim @is_lost() and @updated == old @updated
-  claim if (old self).is_lost() { identical(self, old self) }
+  claim if not (old self).is_news(ago, @updated.steady) { identical(self, old self) }
 
   // However late the news is, it never adds to the charge.
   claim @charge_at(@updated.steady, load, battery)
     <= (old self).charge_at(@updated.steady, load, battery)
 
-  if @is_lost() { return }
   now = @updated.steady
-  length = if @last_ended() is some(end) { min(1s * ago, max(now - end, 0s)) } else { 1s * ago }
+  if not @is_news(ago, now) { return }
+  length = @reported_length(ago, now)
   began = now - length
+  (charge, undrawn) = if @discharge is some(discharge) {
+    (discharge.charge, discharge.began.steady - began)
+  } else {
+    // If there's been a reading since then, the gauge had already seen the draw until that reading.
+    drawn_from = max(began, @recharges.first()?.since else began)
+    (@charge_in_the_past(drawn_from), now - drawn_from)
+  }
 
-  // If there's been a reading since then, the gauge had already seen the draw until that reading.
-  drawn_from = max(began, @recharges.first()?.since else began)
-  charge = @charge_in_the_past(drawn_from)
   @discharge = Discharge {
     began: Stamp { steady: began, wall: @updated.wall - length },
-    charge: drained(charge, now - drawn_from, load, battery.derated_capacity(load)),
+    charge: drained(charge, undrawn, load, battery.derated_capacity(load)),
+    last_ended: @last_ended(),
   }
 
   @recharges.clear()

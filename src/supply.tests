@@ -116,6 +116,16 @@ test "a repeated message changes nothing" {
   expect outage == lost(5) and mains == recharging()
 }
 
+test "a lengthened outage is dated by the clock as it is now, and drawn at the present load" {
+  var supply = recharging()
+  supply.advance(at(200), 1000, small)
+  supply.lose(0, 1000, small)
+  supply.advance(Stamp { steady: at(210).steady, wall: at(5000).wall }, 1000, small)
+  supply.lose(9000, 100, small)
+  expect supply.outages(at(210).steady, 100, small)[1]
+    == Outage { began: at(4790).wall, length: 210s, percent: 70, has_ended: false }
+}
+
 test "steady time goes on by as long as the clock says that the server was down" {
   var supply = recharging()
   supply.advance(Stamp { steady: at(10).steady, wall: at(-500).wall }, 1000, small)
