@@ -551,6 +551,20 @@ test "only staff tell of the mains, and full batteries on mains add nothing to a
   })
 }
 
+test "an outage that's reported before any sample is refused, and counts when it's repeated"
+    with scenarios {
+  with_new_batteries("", () => {
+    if each(true, false) { expect sample("b", 1000, age: -1h) == "ERR future" }
+    expect as_staff("MAINS lost 17820") == "ERR no_samples"
+    expect ask("ann", "MAINS lost") == "ERR no_samples"
+    expect ask("ann", "OUTAGES") == "OK rows=0"
+    expect ask("ann", "MAINS back") == "OK" and ask("ann", "OUTAGES") == "OK rows=0"
+
+    expect sample("a", 1000) == "OK" and ask("ann", "MAINS lost 17820") == "OK"
+    expect seconds() == 18_179 and status("charge") == 50
+  })
+}
+
 test "a load that was too much for the batteries leaves nothing, until they recharge"
     with scenarios {
   with_new_batteries("", () => {

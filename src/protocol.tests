@@ -177,6 +177,16 @@ test "a repeat that's over a minute longer lengthens the outage, though not past
     """
 }
 
+test "once every collector is retired, an outage can be repeated or ended but not lengthened" {
+  var bench = Bench.new()
+  bench.sample(1000)
+  for line in ["MAINS lost 9000", "RETIRE a", "MAINS lost 9060"] { bench.tell(line) }
+
+  expect bench.ask("MAINS lost 9061") == "ERR no_samples"
+  bench.tell("MAINS back")
+  expect bench.ask("OUTAGES").ends_with("Z seconds=9000 charge=75 ended=1")
+}
+
 test "the latest 1,000 outages are listed, counting one that's going on" {
   var bench = Bench.new()
   for _ in 0..=1000 {
