@@ -271,6 +271,7 @@ test "the charge, the runtime and the record agree with a plain version" (
   happenings: List<Happening>,
 ) {
   compare_with_plain(happenings)
+  compare_with_plain([Happening.sample(5)] + happenings)
 }
 
 type Shortfall = Int where 58 <= it <= 63
@@ -315,7 +316,8 @@ fn compare_with_plain(happenings: [Happening]) {
         command = :retire("east")
       }
       :lost(ago) => {
-        plain.lose(ago, model.full_runtime(load))
+        // Without a sample, nobody knows what the outage has drawn.
+        if has_sample { plain.lose(ago, model.full_runtime(load)) }
         if model.refusal_of(Event { command: :lose_mains(ago), at: now }) is none {
           command = :lose_mains(ago)
         }
