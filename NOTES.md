@@ -51,7 +51,7 @@
 - `COLLECTORS` needs no token, and lists every collector in byte order of name, with no paging. Its
   times always have three decimals, as those of `HISTORY` do, so anything finer is dropped.
 - The runtime at no load is that at one watt. So an outage draws one watt while there's no load, or
-  no sample.
+  once every collector has been retired.
 - An outage draws the charge at the `load`, and not at the `fitted_load`. If the batteries have no
   capacity at that load, they're empty at once, and stay so if the load falls or a test is put right.
 - Tests, aging and new battery figures leave the charge's share of full as it is.
@@ -59,8 +59,8 @@
   or reading. Before the first outage, it can reach back to before the server was first started.
 - A reading that was taken on mains stands, even if it raised the charge and `MAINS lost N` then
   dates an outage before it. Rule 12 counts from when the server takes that message.
-- A `MAINS` message that changes nothing gets `OK`, even on a full disk. A repeat that would lengthen
-  the outage has to be saved, like any other change.
+- A `MAINS` message that would change nothing gets `OK`, even on a full disk or with no sample. A
+  repeat that would lengthen the outage has to be saved, like any other change.
 - A reading is saved even if it agrees with the charge, since `MAINS lost N` draws only from then.
   So a full disk refuses every reading.
 - Setting the server's clock, either way, changes neither the charge nor an outage's length while

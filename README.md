@@ -38,7 +38,7 @@ are whole, and times are RFC 3339.
 | `STAFF token` | `OK`, which allows the rest of these on this connection |
 | `TEST watts seconds` | `OK capacity_wh=9000`. It records that the full batteries carried that load for that long |
 | `RETIRE name` | `OK`. It forgets a collector and its load |
-| `MAINS lost`, `MAINS lost N` | `OK`. An outage starts now, or began N seconds ago (up to 10,000,000), though never before the last one ended. In an outage, it changes nothing unless it makes the outage over 60 seconds longer |
+| `MAINS lost`, `MAINS lost N` | `OK`. An outage starts now, or began N seconds ago (up to 10,000,000), though never before the last one ended. In an outage, it changes nothing unless it makes the outage over 60 seconds longer. While no collector has a sample, one that would start or lengthen an outage gets `ERR no_samples` |
 | `MAINS back` | `OK`. It ends the outage, if there is one |
 | `CHARGE percent` | `OK charge=60`, with the charge that the server then has. It passes on a reading of the UPS's own gauge, from 0 to 100. In an outage, it can only lower the charge |
 
@@ -98,6 +98,9 @@ Between readings the charge is worked out, and not measured, so it has these lim
   repeat the present state, with N.
 - A `MAINS` message that can't be saved, as on a full disk, gets `ERR unavailable`, and nothing
   counts down from it. **Replies then take no account of that outage until a repeat is saved.**
+- While no collector has a sample, `MAINS lost` gets `ERR no_samples` and changes nothing, so **the
+  monitor has to repeat it.** The N seconds are then drawn for only the units that have been heard
+  from by that time, and too little is drawn if others report later.
 - While no samples come, the disk is full or the server is down, it draws at the last known load.
   `MAINS lost N` draws all N seconds at the present load, whatever the load was then.
 - A reply has the figures for when its turn came, and a slow disk can delay it five seconds more.

@@ -164,7 +164,8 @@ pub fn Model.precheck(self, event: Event) {
     :configure(settings) => settings.datasheet == @battery.datasheet
       and settings.tolerance == @tolerance
       and settings.recharge_seconds == @supply.recharge_seconds
-    :lose_mains(ago) => @supply.is_lost() and not @supply.is_news(ago, event.at.steady)
+    :lose_mains(ago) => @collectors.latest.size == 0
+      or (@supply.is_lost() and not @supply.is_news(ago, event.at.steady))
     :restore_mains => not @supply.is_lost()
     :save_time => not @supply.is_lost() and @charge() == full
     else => false
@@ -179,6 +180,10 @@ pub fn Model.precheck(self, event: Event) {
   }
 
   if is_unchanged { fail Refusal.unchanged }
+
+  // There's no load yet to draw the outage at. This isn't left to `execute`, which has to accept
+  // the outages in an earlier build's log.
+  if event.command is :lose_mains(_) and @collectors.latest.is_empty() { fail Refusal.no_samples }
 }
 
 fn Model.settings(self) -> Settings {

@@ -189,6 +189,7 @@ test "once every collector is retired, an outage can be repeated or ended but no
 
 test "the latest 1,000 outages are listed, counting one that's going on" {
   var bench = Bench.new()
+  bench.sample(0)
   for _ in 0..=1000 {
     bench.tell("MAINS back")
     bench.tell("MAINS lost")
@@ -289,7 +290,11 @@ test "a reading needs no sample, and an outage can begin in the recharge after i
   expect bench.ask("RUNTIME 1000") == "OK seconds=9000 load=1000"
   expect bench.ask("STATUS").ends_with(" mains=back charge=25")
 
+  expect bench.ask("MAINS lost 3") == "ERR no_samples"
+  expect bench.ask("STATUS").ends_with(" mains=back charge=25")
+
   // It was at 10%, and one watt has been drawn for three seconds.
+  bench.sample(0)
   bench.tell("MAINS lost 3")
   expect bench.ask("RUNTIME 1000") == "OK seconds=3599 load=1000"
 }
