@@ -38,13 +38,16 @@ pub fn start(port: net.Port) -> exec.Child {
   start_with(port, "--nameplate-wh 100000000 --rated-watts 100000000000")
 }
 
-pub fn start_with(port: net.Port, figures: Str) -> exec.Child {
+pub fn command(arguments: Str) -> exec.Command {
   program = Env.get("PROGRAM") else panic("PROGRAM isn't set")
+  exec.any_program(program, arguments.words().map(word => copy word))
+}
+
+pub fn start_with(port: net.Port, figures: Str) -> exec.Child {
   battery = "{figures} --installed 2020-01-01"
   arguments = "--listen 127.0.0.1:{port} {battery} --yearly-fade 0"
-  command = exec.any_program(program, arguments.words().map(word => copy word))
   staff = exec.EnvVar { name: "STAFF_TOKENS", value: "ann:0123456789abcdef0123" }
-  :started(server) = exec.start(command, exec.Start {
+  :started(server) = exec.start(command(arguments), exec.Start {
     output: :pipe,
     error: :inherit,
     settings: [staff],

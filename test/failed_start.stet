@@ -1,0 +1,46 @@
+// Starts the built server with mistyped figures where it can't listen, which has to change no later
+// answer. A scene can't show this, since it won't run main on a port that's taken.
+import exec
+import net
+import settings
+import ./built_server { connect }
+
+const right_figures = "--nameplate-wh 10000 --rated-watts 1000"
+
+const wrong_figures: List<Text> = [
+  "--nameplate-wh 1000 --rated-watts 1000 --installed 2020-01-01 --yearly-fade 0",
+  "--nameplate-wh 10000 --rated-watts 100 --installed 2020-01-01 --yearly-fade 0",
+  "--nameplate-wh 10000 --rated-watts 1000 --installed 2007-01-01",
+]
+
+fn fail_to_start(address: Str, figures: Str) {
+  outcome = exec.run(built_server.command("--listen {address} {figures}"), timeout: 30s)
+  if outcome.code() != 1 or not outcome.error.contains("couldn't listen") {
+    panic("on {address}, it exited with {outcome.code()}: {outcome.error.utf8_lossy()}")
+  }
+}
+
+fn fail_to_start_on_taken_port(port: net.Port) {
+  _taken = net.listen("127.0.0.1", port)
+  for figures in wrong_figures { fail_to_start("127.0.0.1:{port}", figures) }
+}
+
+fn main() {
+  port = settings.port("PORT") else panic("PORT isn't set")
+  fail_to_start_on_taken_port(port)
+  var server = built_server.start_with(port, right_figures)
+  var client = connect(port)
+  client.check(
+    "STATUS",
+    "OK load=0 collectors=0 silent=0 ignored=0 capacity_wh=10000 nameplate_wh=10000",
+  )
+  client.check("SAMPLE a {Clock.now()} 1000", "OK")
+  if exec.stop(server, :term, 30s) is not :exited(0) { panic("it didn't stop cleanly") }
+
+  fail_to_start_on_taken_port(port)
+  server = built_server.start_with(port, right_figures)
+  client = connect(port)
+  client.check("STATUS", "OK load=1000 collectors=1 silent=0 ignored=0 capacity_wh=10000 ")
+  client.check("RUNTIME", "OK seconds=36000 load=1000 fitted_load=1000 silent=0")
+  if exec.stop(server, :term, 30s) is not :exited(0) { panic("it didn't stop cleanly") }
+}
