@@ -36,6 +36,7 @@
     from that test.
 16. On a healthy disk, nothing that collectors or dashboards send within the limits gets a script
     `unavailable`.
+17. A start that can't listen changes no later answer.
 
 ## Other rules
 - A sample with the same time as its collector's last isn't older, so it replaces it.
@@ -92,5 +93,6 @@
 - On a full disk, samples are refused, aging waits, and queries are answered from what was saved. A
   query waits five seconds for a slow disk, once it has its turn. No reply waits for a later request,
   though samples that arrive together are answered together.
+- The port is taken before the data is opened, so a client that connects during a start waits.
 - A line can have 256 bytes. A connection is closed after ten idle minutes, or 30 seconds of silence
   inside a line.

@@ -166,7 +166,8 @@ It needs no sample. With the same batteries and load:
 
 After replacing the batteries, restart with their figures, and then record a test. Until then, new
 figures can only lower the capacity. `seconds` rises only when the next step starts, and until then
-the new runtime is in `unheld`.
+the new runtime is in `unheld`. So check the flags: a mistyped figure costs capacity until the next
+test, unless that start exits with `couldn't listen`, which leaves the data as it was.
 
 ## What's proved
 These hold for the model's commands and queries, in src/model.stet and what it imports, from a new
@@ -252,7 +253,8 @@ tested:
   checking staff's tokens, denying their commands to others, and passing requests to the model and
   its replies back.
 - That scripts and staff are answered promptly in a flood, and that every sample and list is served.
-- That `main` passes on the flags, and ages the batteries every ten minutes.
+- That `main` passes on the flags, ages the batteries every ten minutes, and changes nothing if it
+  can't listen.
 - That the model is read back as it was saved, and that what was confirmed outlasts a crash or a
   power failure. So the rules above rely on tests to hold across a restart.
 

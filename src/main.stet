@@ -99,6 +99,19 @@ fn read_staff_tokens() -> config.Tokens {
   }
 }
 
+// Opening the data saves this start's figures, so a start that can't listen has to end before that.
+fn reserve(address: net.Address) {
+  {
+    config.reserve_port(address.host, address.port)
+
+    // Port 0 can't be reserved, but its host may still be wrong.
+    if address.port == 0 { _ = net.listen(address.host, address.port) }
+  } catch e {
+    Log.line("{e}")
+    fail error.other("couldn't listen")
+  }
+}
+
 fn serve(address: net.Address, staff_tokens: config.Tokens, steady_clock: SteadyClock) {
   has_listened = listener.serve(
     address.host,
@@ -118,6 +131,7 @@ fn main() {
   system.private_file_modes()
   options = cli.read<Options>("oracle")
   staff_tokens = read_staff_tokens()
+  reserve(options.listen)
   folder: Path = options.data?.path() else "data"
   with Oracle = state_machine.new() {
     state_machine.run(
