@@ -1,11 +1,10 @@
 # Notes
 
 ## Open questions
-- `CHARGE` is to set the charge to the reading, but rule 12 says that it never rises in an outage,
-  whatever is sent. The ticket doesn't lift that rule, so it wins: in an outage, a reading that's
-  over the server's charge leaves it as it is, and the reply has that lower charge. So a reading
-  that was mistyped too low can't be put right until `MAINS back`. Should a reading be an exception
-  to rule 12?
+- Tests over the rated load are to stay as they were, but rule 15 holds at any load. Such a test is
+  converted by the curve's share, which is rounded to millionths, and now and then that would promise
+  a second too many, as `TEST 2000 9109` would at a rated 1,000 W. Rule 15 wins there, and the test
+  gets the law's exact figure. Should every test get it? Most would lose about a millionth.
 
 ## Rules that must always hold
 1. While my load stays within the tolerance, the `seconds` of `RUNTIME` never rises, even after a
@@ -26,9 +25,11 @@
     moment.
 11. `unheld` is there just when it's longer than `seconds`, and never promises more time than the
     charge that's left would carry the present load.
-12. During an outage the charge never rises, whatever is sent, even through a restart. The one limit
-    is a draw that was never saved, which a restart under a clock that's been set back can undo.
-    That's under a second's draw, unless the disk was full or slow, when scripts are still answered.
+12. During an outage the charge never rises, whatever is sent, even a reading, and even through a
+    restart. The one limit is a draw that was never saved, which a restart under a clock that's been
+    set back can undo. That's under a second's draw, unless the disk was full or slow. Scripts are
+    still answered on a full disk, but on a slow one they can get `unavailable` whenever a write is
+    waiting.
 13. Only staff can give a reading of the charge, and one that's confirmed outlasts a kill.
 14. A reading never changes the capacity, the state of the mains, or the row of an outage that has
     ended.
@@ -48,7 +49,8 @@
   have arrived over two minutes from now. If its samples are being ignored, `RETIRE` it.
 - A name is 1 to 64 letters, digits, `-`, `_` or `.`, and case matters. There can be 10,000
   collectors of up to 10 MW each. A retired one that sends again starts afresh.
-- Anyone who can connect may send any name, so a misspelled one counts twice until it's retired.
+- Anyone who can connect may send any name, so a misspelled one counts twice until it's retired. A
+  stranger's sample that's dated ahead can also hide a unit's load for up to five minutes.
 - `COLLECTORS` needs no token, and lists every collector in byte order of name, with no paging. Its
   times always have three decimals, as those of `HISTORY` do, so anything finer is dropped.
 - The runtime at no load is that at one watt. So an outage draws one watt while there's no load, or
@@ -82,8 +84,6 @@
 - A test is dated when it's recorded, and refused if that's before `--installed`. One that shows
   more than the nameplate counts as the nameplate, and one of 0 seconds leaves no capacity.
   Batteries under a year old are taken as a year old when the yearly loss is worked out.
-- A test over the rated load is converted by the curve's share, which is rounded to millionths, so
-  that its own runtime comes back. Where that would break rule 15, it gets the law's exact figure.
 - Aging follows the date in UTC, and is brought up to date at each start and every ten minutes.
 - The server's date is trusted, and aging is never undone, so a date that was too late costs
   capacity until the next test. A test that's recorded under that date stops the aging until the
@@ -91,8 +91,9 @@
 - Tests, readings, retirements and `MAINS` messages are logged with the staff member's name. Without
   `STAFF_TOKENS`, nobody is staff.
 - On a full disk, samples are refused, aging waits, and queries are answered from what was saved. A
-  query waits five seconds for a slow disk, once it has its turn. No reply waits for a later request,
-  though samples that arrive together are answered together.
+  query waits five seconds for a slow disk, once it has its turn. No reply waits for a later
+  request, though samples that arrive together are answered together.
+- If memory is short, a dashboard that leaves a long list unread for some seconds is cut off.
 - The port is taken before the data is opened, so a client that connects during a start waits.
 - A line can have 256 bytes. A connection is closed after ten idle minutes, or 30 seconds of silence
   inside a line.

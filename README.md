@@ -19,7 +19,7 @@ can correct the charge from the UPS's own gauge.
 To upgrade, stop the old build with SIGTERM. If it was killed, the new one won't open its data until
 the old one has been started and stopped again, or `DATA_NEW_RULES=1` is set for one start. That
 setting measures any test from the last minutes before the kill afresh, by the new rules. Data from
-before outages were followed starts full and on mains. An earlier build may not be able to read
+before outages were followed starts full and on mains. An earlier build can't always read
 the data once this one has run.
 
 ## The protocol
@@ -142,8 +142,9 @@ It needs no sample. With the same batteries and load:
     09:01  CHARGE 25        OK charge=25
 
 - **In an outage the charge never rises,** so a reading that's over the server's charge leaves it as
-  it is. Check the reply. After a false alarm, send `MAINS back` first, and then the reading. Take
-  care in a real outage, since a reading that's too low stands until `MAINS back`.
+  it is. Check the reply. After a false alarm, send `MAINS back` first, and then the reading.
+- To raise a charge that's too low in a real outage, send `MAINS back`, the reading and `MAINS lost`.
+  That splits the outage's row in two. The monitor's repeats then go back no further than the split.
 - `MAINS lost N` dates the outage as usual. But if there's been a reading since that date, the charge
   becomes the latest one, less what the present load would have drawn since it.
 - A higher reading lengthens `RUNTIME watts` at once. While the load is steady it shows in `unheld`,

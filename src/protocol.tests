@@ -308,6 +308,20 @@ test "a higher reading in an outage is answered with the charge that the server 
     == "OK seconds=27180 load=1000 fitted_load=1000 silent=0 mains=lost charge=75"
 }
 
+test "a charge that's too low is raised by ending the outage, and repeats don't undo that" {
+  var bench = Bench.new()
+  bench.sample(1000)
+  bench.tell("MAINS lost 7200")
+  expect bench.ask("CHARGE 8") == "OK charge=8"
+  bench.tell("MAINS back")
+  expect bench.ask("CHARGE 80") == "OK charge=80"
+  bench.tell("MAINS lost")
+  bench.now += 100s
+  bench.tell("MAINS lost 7300")
+  expect bench.ask("RUNTIME").ends_with(" unheld=28700 mains=lost charge=79")
+  expect bench.ask("OUTAGES").starts_with("OK rows=2\n")
+}
+
 test "the readings in README.md" {
   var bench = Bench.new()
   bench.sample(1000)
