@@ -105,7 +105,6 @@ pub proof fn less_is_allowed(curve: Curve, less: Joules, more: Joules, load: Int
   claim curve.allows(less, load, delivered)
 
   power_keeps_order(less, more, 1000)
-  power_keeps_order(0, curve.rated_watts, curve.exponent.units - 1000)
 }
 
 proof fn power_keeps_order(less: Int, more: Int, n: Size) {
