@@ -93,7 +93,7 @@
 - On a full disk, samples are refused, aging waits, and queries are answered from what was saved. A
   query waits five seconds for a slow disk, once it has its turn. No reply waits for a later
   request, though samples that arrive together are answered together.
-- If memory is short, a dashboard that leaves a long list unread for some seconds is cut off.
+- A client that leaves a long reply unread is cut off after a minute, or sooner if memory is short.
 - The port is taken before the data is opened, so a client that connects during a start waits.
 - A line can have 256 bytes. A connection is closed after ten idle minutes, or 30 seconds of silence
   inside a line.

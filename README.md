@@ -263,7 +263,7 @@ The scripts in test/ run the built server with 10,000 collectors, with 1,000 out
 reading and with 400 days of history, through a kill. Those days are made by running the model, since
 the server uses its own clock. Two scripts connect all 10,000 at once, so they need a limit of about
 14,000 open files. slow/floods.stet floods the server with every kind of request that needs no token.
-It takes about eight minutes, so run it by hand:
+It takes about seven minutes, so run it by hand:
 
     stet build && stet build slow/floods.stet -o tmp/floods
     (cd "$(mktemp -d)" && PROGRAM="$OLDPWD/tmp/main" PORT=7000 "$OLDPWD/tmp/floods")

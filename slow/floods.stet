@@ -1,7 +1,7 @@
 // Floods the built server with each kind of request that needs no token, in an outage and with the
 // longest lists. Each has to get its usual reply, while scripts and staff are answered promptly.
 //
-// It takes about eight minutes. README.md says how to run it.
+// It takes about seven minutes. README.md says how to run it.
 import exec
 import net
 import settings
@@ -57,7 +57,8 @@ fn main() {
       port,
       each.clients,
       _ => "{each.line}\n".repeat(each.times),
-      client => for _ in 0..each.times { check_reply(edit client, each.reply) },
+      replies: each.times,
+      client => check_reply(edit client, each.reply),
     )
   }
 

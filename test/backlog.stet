@@ -17,6 +17,12 @@ fn main() {
     panic("STATUS got {status}")
   }
 
-  flood.run(port, 2000, _ => "COLLECTORS\n", dashboard => flood.check_rows(edit dashboard, 10_000))
+  flood.run(
+    port,
+    2000,
+    _ => "COLLECTORS\n",
+    replies: 1,
+    dashboard => flood.check_rows(edit dashboard, 10_000),
+  )
   if exec.stop(server, :term, 30s) is not :exited(0) { panic("it didn't stop cleanly") }
 }

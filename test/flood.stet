@@ -29,7 +29,8 @@ pub fn send_backlogs(port: net.Port, seconds: Size, end: Moment) {
     port,
     10_000,
     i => times.map(taken => "SAMPLE {name(i)} {taken} 100\n").join(""),
-    client => for _ in 0..seconds { client.check_reply("OK") },
+    replies: seconds,
+    client => client.check_reply("OK"),
   )
 }
 
@@ -38,19 +39,23 @@ pub fn check_rows(edit client: Client, rows: Size) {
   for _ in 0..rows { _ = client.reply() }
 }
 
-// Each client sends its requests without waiting, and only then do they read their replies.
+// Each client sends its requests without waiting. They then read a reply each, round after round,
+// since the server cuts off one that reads nothing for a minute.
 pub fn run(
   port: net.Port,
   size: Size,
   requests: fn(Int) -> Text,
-  check_replies: fn(edit Client) fails error.Error,
+  replies: Size,
+  check_reply: fn(edit Client) fails error.Error,
 ) {
   var clients = List.filled_by(size, _ => connect(port))
   tasks.cancel_when(
     () => {
       for i, client in clients { client.socket.add(requests(i)) }
 
-      for edit client in clients { check_replies(edit client) }
+      for _ in 0..replies {
+        for edit client in clients { check_reply(edit client) }
+      }
     },
     () => keep_asking(port),
   )
