@@ -1,43 +1,34 @@
 # Notes
 
-## Open questions
-- Tests over the rated load are to stay as they were, but rule 15 holds at any load. Such a test is
-  converted by the curve's share, which is rounded to millionths, and now and then that would promise
-  a second too many, as `TEST 2000 9109` would at a rated 1,000 W. Rule 15 wins there, and the test
-  gets the law's exact figure. Should every test get it? Most would lose about a millionth.
-
 ## Rules that must always hold
 1. While my load stays within the tolerance, the `seconds` of `RUNTIME` never rises, even after a
    test, and through any outages and recharging. That's plus or minus the tolerance around any one
-   level, since the step began.
+   level, since the step began. It has the same limit as rule 9.
 2. The derated capacity is never over the nameplate, and at any one load, only a recorded capacity
    test raises it.
 3. A sample that's older than its collector's last one is counted, and changes nothing else.
 4. At any one moment, I'm never told that a higher hypothetical load would run for longer than a
    lower one.
-5. I'm never promised more time than the charge that's left would carry the load.
-6. What the server has confirmed is still there after a restart or a power failure.
-7. `STATUS` and `HISTORY` show what the server was sent, and only the oldest history is dropped.
-8. If `silent` is 0, every load in the total arrived within two minutes of the server's time.
-9. A collector whose samples have all been refused as `future` is counted as silent, if there was
-   room for it, until it's retired.
-10. The rows of `COLLECTORS` add up to the `load`, `collectors` and `silent` of `STATUS` at that
-    moment.
-11. `unheld` is there just when it's longer than `seconds`, and never promises more time than the
-    charge that's left would carry the present load.
-12. During an outage the charge never rises, whatever is sent, even a reading, and even through a
-    restart. The one limit is a draw that was never saved, which a restart under a clock that's been
-    set back can undo. That's under a second's draw, unless the disk was full or slow. Scripts are
-    still answered on a full disk, but on a slow one they can get `unavailable` whenever a write is
-    waiting.
-13. Only staff can give a reading of the charge, and one that's confirmed outlasts a kill.
-14. A reading never changes the capacity, the state of the mains, or the row of an outage that has
-    ended.
-15. No test, at any load, makes the server promise more at the rated load than Peukert's law gives
+5. I'm never promised more time than the charge that's left would carry the load, by `seconds` or by
+   `unheld`, which is there just when it's the longer.
+6. What the server has confirmed is still there after a restart, a kill or a power failure.
+7. `STATUS`, `COLLECTORS` and `HISTORY` show what the server was sent, and only the oldest history is
+   dropped. The rows of `COLLECTORS` add up to the `load`, `collectors` and `silent` of `STATUS` at
+   that moment.
+8. If `silent` is 0, every collector's load is in the total, and arrived within two minutes of the
+   server's time. So one whose samples have all been refused as `future` is silent until it's
+   retired, if there was room for it.
+9. During an outage the charge never rises, whatever is sent, even a reading, and even through a
+   restart. The one limit is a draw that was never saved, which a restart under a clock that's been
+   set back can undo. That's under a second's draw, unless the disk was full or slow.
+10. Only staff can give a reading of the charge. It never changes the capacity, the state of the
+    mains, or the row of an outage that has ended.
+11. No test, at any load, makes the server promise more at the rated load than Peukert's law gives
     from that test.
-16. On a healthy disk, nothing that collectors or dashboards send within the limits gets a script
-    `unavailable`.
-17. A start that can't listen changes no later answer.
+12. On a healthy disk, nothing that collectors or dashboards send within the limits gets a script
+    `unavailable`. Scripts are answered on a full disk too, but on a slow one they can get
+    `unavailable` whenever a write is waiting.
+13. A start that can't listen changes no later answer.
 
 ## Other rules
 - A sample with the same time as its collector's last isn't older, so it replaces it.
@@ -61,7 +52,7 @@
 - `MAINS lost N` goes back through each `--recharge-seconds` that has applied since the last outage
   or reading. Before the first outage, it can reach back to before the server was first started.
 - A reading that was taken on mains stands, even if it raised the charge and `MAINS lost N` then
-  dates an outage before it. Rule 12 counts from when the server takes that message.
+  dates an outage before it. Rule 9 counts from when the server takes that message.
 - A `MAINS` message that would change nothing gets `OK`, even on a full disk or with no sample. A
   repeat that would lengthen the outage has to be saved, like any other change.
 - A reading is saved even if it agrees with the charge, since `MAINS lost N` draws only from then.
@@ -81,6 +72,9 @@
   mean is over those samples, and not over time. A quarter of an hour with no samples has no row,
   and the latest 400 days' worth of rows are kept. A sample that's sent twice counts twice.
 - A network failure leaves a gap in the history, and the backlog's peak shows up in a later row.
+- A test under the rated load gets the exact figure of Peukert's law. Any other is converted by the
+  curve's share, which is rounded to millionths, as `TEST 2000 9000` is at a rated 1,000 W. It gets
+  the law's figure only where the share's would break rule 11, as for `TEST 2000 9109`.
 - A test is dated when it's recorded, and refused if that's before `--installed`. One that shows
   more than the nameplate counts as the nameplate, and one of 0 seconds leaves no capacity.
   Batteries under a year old are taken as a year old when the yearly loss is worked out.
