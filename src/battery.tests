@@ -1,21 +1,15 @@
+import ./fixtures { ten_kwh }
 import ./peukert { Exponent }
 import ./units { joules_per_watt_hour, max_joules }
 
-fn day(number: Int) -> Date { Date.from_day_number(20_000 + number) }
-
-// 10 kWh at 1 kW, installed on day 0.
-fn datasheet() -> Datasheet {
-  Datasheet {
-    nameplate: 10_000 * joules_per_watt_hour,
-    curve: Curve { rated_watts: 1000, exponent: 1.2 },
-    installed: day(0),
-    yearly_fade: 4,
-  }
+// The batteries are installed on day 0.
+fn day(number: Int) -> Date {
+  Date.from_day_number(ten_kwh.installed.day_number() + number)
 }
 
 fn Battery.watt_hours(self) -> Int { @capacity / joules_per_watt_hour }
 
-fn runtime_when_new(load: Watts) -> Seconds { Battery.new(datasheet()).runtime(load) }
+fn runtime_when_new(load: Watts) -> Seconds { Battery.new(ten_kwh).runtime(load) }
 
 // Above the rated load, these are the textbook's 10 h * (1000 W / load) ^ 1.2.
 test runtime_when_new {
@@ -28,7 +22,7 @@ test runtime_when_new {
 }
 
 test "a charge scales the unrounded runtime, and only the result is rounded" {
-  battery = Battery.new(datasheet())
+  battery = Battery.new(ten_kwh)
   expect battery.runtime(1000, full * 755 / 1000) == 27_180
   expect battery.runtime(1000, full - 1) == 35_999
   expect battery.runtime(0, 0) == 0
@@ -38,7 +32,7 @@ test "a charge scales the unrounded runtime, and only the result is rounded" {
 }
 
 fn watt_hours_at_age(days: Int) -> Int {
-  var battery = Battery.new(datasheet())
+  var battery = Battery.new(ten_kwh)
   battery.age(day(days))
   battery.watt_hours()
 }
@@ -54,7 +48,7 @@ test watt_hours_at_age {
 }
 
 test "setting the clock back doesn't restore capacity" {
-  var battery = Battery.new(datasheet())
+  var battery = Battery.new(ten_kwh)
   battery.age(day(365))
   battery.age(day(-20_000))
   expect battery.watt_hours() == 9600
@@ -64,7 +58,7 @@ test "setting the clock back doesn't restore capacity" {
 
 // Returns the watt-hours just after a test, and a year later.
 fn tested(days: Int, watts: TestWatts, seconds: TestSeconds) -> (Int, Int) {
-  var battery = Battery.new(datasheet())
+  var battery = Battery.new(ten_kwh)
   battery.age(day(days))
   battery.record_test(Test { date: day(days), watts, seconds })
   measured = battery.watt_hours()
@@ -93,7 +87,7 @@ test "a fast discharge is converted to the rated load" {
 // Returns the largest batteries after a test, and the joules that the law as it's usually written
 // gives them at the rated load.
 fn tested_and_lawful(curve: Curve, watts: TestWatts, seconds: TestSeconds) -> (Battery, F64) {
-  var battery = Battery.new(Datasheet { ..datasheet(), nameplate: max_joules, curve })
+  var battery = Battery.new(Datasheet { ..ten_kwh, nameplate: max_joules, curve })
   battery.record_test(Test { date: day(0), watts, seconds })
   ratio = F64(watts) / F64(curve.rated_watts)
   (battery, F64(watts * seconds) * ratio.pow(F64(curve.exponent.units - 1000) / 1000.0))
@@ -146,7 +140,7 @@ test "batteries that carried nothing have no capacity" { expect tested(10, 1000,
 
 test "carrying nothing isn't a pass, even at a load where the law expects nothing" {
   var battery =
-    Battery.new(Datasheet { ..datasheet(), curve: Curve { rated_watts: 1000, exponent: 2 } })
+    Battery.new(Datasheet { ..ten_kwh, curve: Curve { rated_watts: 1000, exponent: 2 } })
 
   battery.age(day(3650))
   battery.record_test(Test { date: day(3650), watts: 2_000_000_000, seconds: 0 })
@@ -156,7 +150,7 @@ test "carrying nothing isn't a pass, even at a load where the law expects nothin
 expect tested(-1, 1000, 36_000) fails :not_installed
 
 test "a better datasheet changes nothing until a test" {
-  var battery = Battery.new(datasheet())
+  var battery = Battery.new(ten_kwh)
   battery.age(day(365))
   before = battery.runtime(2000)
   battery.set_datasheet(Datasheet {
@@ -174,13 +168,13 @@ test "a better datasheet changes nothing until a test" {
 }
 
 test "a worse datasheet applies at once, and the aging goes on from it" {
-  var battery = Battery.new(datasheet())
+  var battery = Battery.new(ten_kwh)
   if each(true, false) {
     battery.record_test(Test { date: day(0), watts: 1000, seconds: 36_000 })
   }
 
   battery.set_datasheet(Datasheet {
-    ..datasheet(),
+    ..ten_kwh,
     nameplate: 5000 * joules_per_watt_hour,
     curve: Curve { rated_watts: 500, exponent: 2 },
   })

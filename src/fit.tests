@@ -1,23 +1,11 @@
-import time { Date }
-import ./battery { Datasheet }
-import ./peukert { Curve }
+import ./fixtures { ideal_battery }
 import ./units { full }
 
-// It holds a million joules at any load, so that runtimes are easy to check.
-fn ideal_battery() -> Battery {
-  Battery.new(Datasheet {
-    nameplate: 1_000_000,
-    curve: Curve { rated_watts: 1000, exponent: 1 },
-    installed: Date.from_day_number(0),
-    yearly_fade: 0,
-  })
-}
-
-// Returns the runtime after each load.
+// Returns the runtime after each load, for a battery of a million joules.
 fn runtimes(loads: [Watts], tolerance: Watts) -> List<Int> {
   var step: Step? = none, found = List<Int>()
   for load in loads {
-    next = next_step(step, load, tolerance, ideal_battery(), full)
+    next = next_step(step, load, tolerance, ideal_battery(1_000_000), full)
     found.push(next.runtime)
     step = next
   }

@@ -2,6 +2,7 @@
 import bytes
 import codec
 import ./battery { Percent, TestSeconds }
+import ./fixtures { eight_am, saved_and_read_back, stamp }
 import ./peukert { Curve, Exponent }
 
 // The ranges are small, so that times tie and loads often stay within the tolerance.
@@ -31,8 +32,6 @@ fn settings_for(scale: Scale, exponent: Exponent, yearly_fade: Percent) -> Setti
 
   Settings { datasheet, tolerance }
 }
-
-fn stamp(now: Moment) -> Stamp { Stamp { steady: now, wall: now } }
 
 fn Model.hypothetical_runtimes(self) -> List<Int> {
   hypothetical_loads.map(load => {
@@ -79,7 +78,7 @@ test "the rules hold after any commands" (actions: List<Action>) {
         _ = model.execute(:record_test(Test { date: today, watts: 500 * scale, seconds }))
       }
       :restart(scale, exponent, fade) => {
-        model = bytes.try_decode<Model>(bytes.encode(model)) else panic("it can't be read back")
+        model = saved_and_read_back(model)
         _ = model.execute(:configure(settings_for(scale, exponent, fade)))
       }
     }
@@ -139,7 +138,7 @@ type ClockEvent =
 test "a unit is silent unless its load is in the total and recent, whatever the clocks say" (
   events: List<ClockEvent>,
 ) {
-  var model = Model.new(settings_for(2, 1.2, 4)), now = Moment.from_seconds(1_800_000_000)
+  var model = Model.new(settings_for(2, 1.2, 4)), now = eight_am
   var senders = Set<Unit>(), trusted = Map<Unit, (Moment, Moment)>()
   for event in events {
     match event {
@@ -155,9 +154,7 @@ test "a unit is silent unless its load is in the total and recent, whatever the 
         trusted.swap_remove(unit)
         _ = model.execute(:retire(unit.name))
       }
-      :restart => {
-        model = bytes.try_decode<Model>(bytes.encode(model)) else panic("it can't be read back")
-      }
+      :restart => model = saved_and_read_back(model)
     }
 
     silent =
@@ -291,7 +288,7 @@ test "repeated news of an outage agrees with the plain version" (
 
 fn compare_with_plain(happenings: [Happening]) {
   var model = Model.new(small_batteries(60)), plain = PlainSupply {}
-  var now = stamp(Moment.from_seconds(1_800_000_000)), load: Watts = 0, has_sample = false
+  var now = stamp(eight_am), load: Watts = 0, has_sample = false
   var steady_loads = List<Int>(), shortest = F64.infinity(), ends = List<F64>()
   for happening in happenings {
     (was_lost, earlier_charge) = (plain.is_lost(), model.charge_at(now))
@@ -343,7 +340,7 @@ fn compare_with_plain(happenings: [Happening]) {
         command = :save_time
       }
       :restart(scale, _) => {
-        model = bytes.try_decode<Model>(bytes.encode(model)) else panic("it can't be read back")
+        model = saved_and_read_back(model)
         now.steady = model.supply.resumes_at(now.wall)
         plain.recharge_seconds = 30 * scale
         command = :configure(small_batteries(30 * scale))
@@ -397,7 +394,7 @@ const first_layout = "hWEROl6uy0vd5PGDNgPuvzbhZERlYXN0ggRPw4UeAPkEJRdlBhn0AUR3ZX
 
 test "a model in the first layout is read, and its samples arrived when they were taken" {
   saved = codec.from_base64(first_layout) else panic("it isn't base64")
-  now = Moment.from_seconds(1_800_000_000)
+  now = eight_am
   model = bytes.try_decode<Model>(saved) else panic("it can't be read")
   expect model.collectors.latest == Map.of_pairs([
     ("east", Latest { taken: now - 1m, watts: 500, arrived: now - 1m }),
@@ -421,7 +418,7 @@ const second_layout = "hWEROl6uy0vd5PGDNgPuvzbhYkRlYXN0hAAABE/DhSD9Ah4ABywsF2UGG
 
 test "a model in the second layout is read, and all of its collectors have a sample" {
   saved = codec.from_base64(second_layout) else panic("it isn't base64")
-  now = Moment.from_seconds(1_800_000_000)
+  now = eight_am
   model = bytes.try_decode<Model>(saved) else panic("it can't be read")
   expect model.collectors.latest
     == Map.of_pairs([("east", Latest { taken: now + 1m, watts: 500, arrived: now })])
@@ -446,7 +443,7 @@ const third_layout = "hmEROl6uy0vduu/k8YQ2A4Wg7r824WJEZWFzdIQAAARPw4Ug/QIeAPkEJR
 
 test "a model in the third layout is read, and knows when its last outage ended" {
   saved = codec.from_base64(third_layout) else panic("it isn't base64")
-  ended = Moment.from_seconds(1_800_000_000)
+  ended = eight_am
   now = stamp(ended + 12s)
   var model = bytes.try_decode<Model>(saved) else panic("it can't be read")
   expect model.status(now).gauge == Gauge { is_lost: false, percent: 65 }
@@ -468,7 +465,7 @@ const fourth_layout = "hmEROl6uy0vduu/k8YQ2A4Wg7r824WJEZWFzdIQAAARPw4Ug/QIeAICYK
 
 test "a model in the fourth layout is read, and its outage is lengthened only to the last one" {
   saved = codec.from_base64(fourth_layout) else panic("it isn't base64")
-  ended = Moment.from_seconds(1_800_000_000)
+  ended = eight_am
   now = stamp(ended + 300s)
   var model = bytes.try_decode<Model>(saved) else panic("it can't be read")
   for _ in 0..2 {

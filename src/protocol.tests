@@ -1,16 +1,13 @@
-import bytes
-import ./battery { Datasheet }
+import ./fixtures { eight_am, saved_and_read_back, stamp, ten_kwh }
 import ./model { Event, Model, Settings }
-import ./peukert { Curve }
 import ./supply { RechargeSeconds }
 
-const noon = Moment.from_seconds(1_800_000_000)  // 2027-01-15T08:00:00Z
-const at_noon = Stamp { steady: noon + 48h, wall: noon }
+const at_eight = Stamp { steady: eight_am + 48h, wall: eight_am }
 
 test "a sample's time may have any offset" {
   taken = each("2027-01-15T08:00:00Z", "2027-01-15T09:00:00.000+01:00")
-  expect parse("SAMPLE pdu-1 {taken} 450", at_noon)
-    == :command(:sample("pdu-1", Sample { taken: noon, watts: 450 }, noon))
+  expect parse("SAMPLE pdu-1 {taken} 450", at_eight)
+    == :command(:sample("pdu-1", Sample { taken: eight_am, watts: 450 }, eight_am))
 }
 
 test "a request with a wrong argument is told so" {
@@ -51,17 +48,19 @@ test "a request with a wrong argument is told so" {
     "TEST 1000 10000001",
     "SAMPLE a=b 2027-01-15T08:00:00Z 450",
   )
-  expect parse(line, at_noon) == :bad_argument
+  expect parse(line, at_eight) == :bad_argument
 }
 
-expect parse("MAINS lost 10000000", at_noon) == :staff_command(:lose_mains(10_000_000))
-expect parse("", at_noon) == :unknown
-expect parse("GET / HTTP/1.1", at_noon) == :unknown
-expect parse([0xff], at_noon) == :unknown
-expect format_history(Page { rows: [], next: noon }) == "OK rows=0 next=2027-01-15T08:00:00.000Z\n"
+expect parse("MAINS lost 10000000", at_eight) == :staff_command(:lose_mains(10_000_000))
+expect parse("", at_eight) == :unknown
+expect parse("GET / HTTP/1.1", at_eight) == :unknown
+expect parse([0xff], at_eight) == :unknown
+
+expect format_history(Page { rows: [], next: eight_am })
+  == "OK rows=0 next=2027-01-15T08:00:00.000Z\n"
 
 test "a collector's time has three decimals, as a time in the history does" {
-  row = Row { name: "a", watts: 5, taken: noon + each(123_000us, 123_999us), is_silent: false }
+  row = Row { name: "a", watts: 5, taken: eight_am + each(123_000us, 123_999us), is_silent: false }
   expect format_collectors([row])
     == "OK rows=1\na watts=5 taken=2027-01-15T08:00:00.123Z silent=0\n"
 }
@@ -69,22 +68,15 @@ test "a collector's time has three decimals, as a time in the history does" {
 // ## Outages
 // A bench answers lines with no delay, which a scene can't, so that the figures are exact.
 
-type Bench { model: Model, now: Moment = noon }
+type Bench { model: Model, now: Moment = eight_am }
 
 // It has new batteries of 10 kWh at 1 kW.
 fn Bench.new(recharge_seconds: RechargeSeconds = 28_800) -> Bench {
-  datasheet = Datasheet {
-    nameplate: 36_000_000,
-    curve: Curve { rated_watts: 1000, exponent: 1.2 },
-    installed: time.date(noon),
-    yearly_fade: 4,
-  }
-
-  Bench { model: Model.new(Settings { datasheet, tolerance: 100, recharge_seconds }) }
+  Bench { model: Model.new(Settings { datasheet: ten_kwh, tolerance: 100, recharge_seconds }) }
 }
 
 fn Bench.ask(edit self, line: Str) -> Text {
-  at = Stamp { steady: @now, wall: @now }
+  at = stamp(@now)
   reply = match parse(line, at) {
     :command(command) | :staff_command(command) => @execute(Event { command, at })
     :query(query) => format_report(@model.look_up(query))
@@ -128,7 +120,7 @@ test "an outage counts down, and the recharge shows as unheld until a new outage
   bench.sample(500)
   at_500 = "load=500 fitted_load=500 silent=0"
   expect bench.ask("RUNTIME") == "OK seconds=54354 {at_500} mains=lost charge=75"
-  bench.model = bytes.try_decode<Model>(bytes.encode(bench.model)) else panic("it can't be read")
+  bench.model = saved_and_read_back(bench.model)
   bench.now += 3s
   expect bench.ask("RUNTIME") == "OK seconds=54351 {at_500} mains=lost charge=75"
 
@@ -262,7 +254,7 @@ test "readings correct the charge before, during and after an outage" {
   expect bench.ask("STATUS").ends_with(" capacity_wh=10000 nameplate_wh=10000 mains=back charge=60")
   expect bench.ask("OUTAGES") == "OK rows=0"
 
-  bench.model = bytes.try_decode<Model>(bytes.encode(bench.model)) else panic("it can't be read")
+  bench.model = saved_and_read_back(bench.model)
   bench.now += 5s
   bench.tell("MAINS lost 9000")
   expect bench.ask("RUNTIME") == "OK seconds=21595 {at_1000} mains=lost charge=59"

@@ -1,25 +1,10 @@
-import time { Date }
-import ./battery { Datasheet }
-import ./peukert { Curve }
+import ./fixtures { eight_am, ideal_battery, stamp }
 import ./units { max_joules, max_watts }
 
-// It delivers its whole capacity at any load, so that draws are easy to check.
-fn ideal(capacity: Joules) -> Battery {
-  Battery.new(Datasheet {
-    nameplate: capacity,
-    curve: Curve { rated_watts: 1000, exponent: 1 },
-    installed: Date.from_day_number(0),
-    yearly_fade: 0,
-  })
-}
-
 // At 1,000 W, each second draws one percent.
-const small = ideal(100_000)
+const small = ideal_battery(100_000)
 
-fn at(seconds: Int) -> Stamp {
-  moment = Moment.from_seconds(1_800_000_000) + 1s * seconds
-  Stamp { steady: moment, wall: moment }
-}
+fn at(seconds: Int) -> Stamp { stamp(eight_am + 1s * seconds) }
 
 fn percent(share: Int) -> i128 { full / 100 * share }
 
@@ -62,13 +47,13 @@ test "a command that's stamped earlier than the last undoes nothing" {
 
 test "batteries with no capacity empty at once, and stay empty" {
   var supply = lost(0)
-  expect supply.charge_at(at(0).steady, 1000, ideal(0)) == 0
-  supply.advance(at(0), 1000, ideal(0))
+  expect supply.charge_at(at(0).steady, 1000, ideal_battery(0)) == 0
+  supply.advance(at(0), 1000, ideal_battery(0))
   expect supply.at_1000_watts(0) == 0
 }
 
 test "draws round against the runtime, and frequent ones cost even the longest nothing" {
-  largest = ideal(max_joules)
+  largest = ideal_battery(max_joules)
   var supply = lost(0)
   for i in 1..=10_000 {
     supply.advance(Stamp { ..at(0), steady: at(0).steady + 1us * i }, 1, largest)

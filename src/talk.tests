@@ -2,30 +2,20 @@
 import fake_net
 import system { FakeDisk }
 import test_peers { Client, Step, send, with_peers }
-import time { Date }
-import ./battery { Datasheet }
+import ./fixtures { ten_kwh }
 import ./model { Model, Settings }
-import ./peukert { Curve }
 
 with fake_net, Fs, Disk, FileInfo, FileControl = FakeDisk.new()
 
 const server_port = 7000
 
-// 10 kWh at 1 kW, with a tolerance of 100 W.
 fn run_server() {
-  datasheet = Datasheet {
-    nameplate: 36_000_000,
-    curve: Curve { rated_watts: 1000, exponent: 1.2 },
-    installed: Date.from_day_number(0),
-    yearly_fade: 0,
-  }
-
   steady_clock = SteadyClock { origin: Clock.now(), started: Clock.monotonic() }
   with Oracle = state_machine.new() {
     state_machine.run(
       Oracle,
       "data",
-      () => Model.new(Settings { datasheet, tolerance: 100 }),
+      () => Model.new(Settings { datasheet: ten_kwh, tolerance: 100 }),
       execute: Model.handle,
       look_up: Model.look_up,
       serve: () => {
