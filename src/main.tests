@@ -11,9 +11,40 @@ const flags =
 const token = "0123456789abcdef0123"
 const staff_setting = "STAFF_TOKENS=ann:0123456789abcdef0123"
 
-fn with_server(scene: fn()) {
-  scenarios.run(main, settings: flags.words().list() + [staff_setting], scene)
+fn run_scene(all_flags: Str, scene: fn()) {
+  scenarios.run(main, settings: all_flags.words().list() + [staff_setting], scene)
 }
+
+fn with_server(scene: fn()) { run_scene(flags, scene) }
+
+fn with_new_batteries(more_flags: Str, scene: fn()) {
+  run_scene("{flags.replace("2026-03-01", "2027-03-01")} {more_flags}", scene)
+}
+
+// Mains has just been lost, with ten hours left.
+fn in_outage(scene: fn()) {
+  with_new_batteries("", () => {
+    expect sample("a", 1000) == "OK" and as_staff("MAINS lost") == "OK"
+    scene()
+  })
+}
+
+type Ending = stop | kill | power_failure
+
+fn end_by(ending: Ending) {
+  match ending {
+    :stop => send_sigterm()
+    :kill => kill()
+    :power_failure => power_loss()
+  }
+}
+
+fn restart_after(ending: Ending) {
+  end_by(ending)
+  start([])
+}
+
+fn restart_with(changed_flags: Str) { start(changed_flags.words().map(word => copy word)) }
 
 // Sends a line on the named connection, which stays open, and returns the reply.
 fn ask(connection: Str, line: Str) -> Text {
@@ -39,11 +70,12 @@ fn field(reply: Str, name: Str) -> Int {
 
 fn status(name: Str) -> Int { field(ask("dashboard", "STATUS"), name) }
 
+fn seconds(connection: Str = "script") -> Int { field(ask(connection, "RUNTIME"), "seconds") }
+
 test "a collector's last time outlasts a power failure" with scenarios {
   with_server(() => {
     expect sample("a", 500) == "OK"
-    power_loss()
-    start([])
+    restart_after(:power_failure)
     expect ask("again", "SAMPLE a {now() - 1h} 900") == "OK ignored"
     expect sample("b", 900, age: 1h) == "OK"
     expect sample("b", 900, age: -1h) == "ERR future"
@@ -52,7 +84,7 @@ test "a collector's last time outlasts a power failure" with scenarios {
 
 test "a bad argument keeps the connection, and any other bad line closes it" with scenarios {
   with_server(() => {
-    expect sample("a", -5) == "ERR bad_argument"
+    expect sample("a", -5) == "ERR bad_argument" and ask("a", "COLLECTORS b") == "ERR bad_argument"
     expect sample("a", 5) == "OK"
 
     unknown = write_bytes("a", "HELLO\nSAMPLE a {now()} 5\n", 1s)
@@ -91,8 +123,7 @@ test "STATUS gives every figure, even for worn-out batteries after a power failu
 
     expect sample("b", 9000, age: -1h) == "ERR future"
     expect as_staff("TEST 1000 3601") == "OK capacity_wh=1000"
-    power_loss()
-    start([])
+    restart_after(:power_failure)
     expect ask("script", "STATUS")
       == "OK load=570 collectors=2 silent=1 ignored=3 capacity_wh=1000 nameplate_wh=10000"
   })
@@ -111,9 +142,7 @@ test "a collector whose clock was fast is silent two minutes after its last samp
     with scenarios {
   with_server(() => {
     expect sample("a", 1000, age: -5m) == "OK" and status("silent") == 0
-    interruption = each("none", "restart", "power failure")
-    if interruption == "power failure" { power_loss() }
-    if interruption != "none" { start([]) }
+    if each(true, false) { restart_after(each(Ending.all)) }
     wait(2m)
     expect ask("b", "SAMPLE a {now()} 5000") == "OK ignored"
     expect ask("script", "RUNTIME") == "OK seconds=34560 load=1000 fitted_load=1000 silent=1"
@@ -134,9 +163,7 @@ test "a collector whose samples are all from the future counts as silent" with s
   with_server(() => {
     expect sample("a", 1000) == "OK"
     expect sample("b", 4000, age: -1h) == "ERR future"
-    interruption = each("none", "restart", "power failure")
-    if interruption == "power failure" { power_loss() }
-    if interruption != "none" { start([]) }
+    if each(true, false) { restart_after(each(Ending.all)) }
     expect ask("script", "RUNTIME") == "OK seconds=34560 load=1000 fitted_load=1000 silent=1"
   })
 }
@@ -277,8 +304,7 @@ test "batteries age with no traffic, and stay aged when the clock is set back" w
     expect status("capacity_wh") == 9200
 
     move_clock(-24h * 730)
-    power_loss()
-    start([])
+    restart_after(:power_failure)
     expect field(ask("a", "STATUS"), "capacity_wh") == 9200
   })
 }
@@ -295,8 +321,7 @@ test "a steady load's runtime doesn't rise after a restart, or as its collector 
     with scenarios {
   with_server(() => {
     expect sample("a", 1000) == "OK" and sample("a", 900) == "OK"
-    if each(true, false) { power_loss() }
-    start([])
+    restart_after(each(Ending.all))
     expect ask("b", "SAMPLE a {now()} 850") == "OK"
     wait(3m)
     expect ask("script", "RUNTIME") == "OK seconds=34560 load=850 fitted_load=1000 silent=1"
@@ -329,15 +354,15 @@ test "a poor test shortens the runtime at once, and a good one waits for the loa
   with_server(() => {
     expect sample("a", 1000) == "OK"
     expect as_staff("TEST 1000 28800") == "OK capacity_wh=8000"
-    expect field(ask("script", "RUNTIME"), "seconds") == 28_800
+    expect seconds() == 28_800
 
     expect as_staff("TEST 1000 36000") == "OK capacity_wh=10000"
     expect sample("a", 900) == "OK"
-    expect field(ask("script", "RUNTIME"), "seconds") == 28_800
+    expect seconds() == 28_800
     expect field(ask("script", "RUNTIME 1000"), "seconds") == 36_000
 
     expect sample("a", 500) == "OK"
-    expect field(ask("script", "RUNTIME"), "seconds") == 72_000
+    expect seconds() == 72_000
   })
 }
 
@@ -347,8 +372,7 @@ test "a good test shows as unheld, until the batteries no longer do better than 
     expect sample("a", 1000) == "OK"
     expect as_staff("TEST 1000 0") == "OK capacity_wh=0"
     expect as_staff("TEST 1000 36000") == "OK capacity_wh=10000"
-    if each(true, false) { power_loss() }
-    start([])
+    restart_after(each(Ending.all))
     expect ask("script", "RUNTIME")
       == "OK seconds=0 load=1000 fitted_load=1000 silent=0 unheld=36000"
 
@@ -358,8 +382,6 @@ test "a good test shows as unheld, until the batteries no longer do better than 
     expect ask("script", "RUNTIME") == "OK seconds=0 load=1000 fitted_load=1000 silent=0"
   })
 }
-
-fn restart_with(changed_flags: Str) { start(changed_flags.words().map(word => copy word)) }
 
 test "new batteries count once they've been tested" with scenarios {
   with_server(() => {
@@ -392,19 +414,19 @@ test "a smaller nameplate and a new tolerance apply at the restart" with scenari
   with_server(() => {
     expect sample("a", 1000) == "OK"
     restart_with("{flags.replace("10000", "5000")} --tolerance 0")
-    expect field(ask("script", "RUNTIME"), "seconds") == 17_280
+    expect seconds() == 17_280
     expect ask("b", "SAMPLE a {now()} 960") == "OK"
-    expect field(ask("script", "RUNTIME"), "seconds") == 18_000
+    expect seconds() == 18_000
   })
 }
 
 test "a restart on a full disk still answers queries" with scenarios {
   with_server(() => {
     expect sample("a", 1000) == "OK"
-    power_loss()
+    end_by(:power_failure)
     set_disk_fault(:full)
     start([])
-    expect field(ask("script", "RUNTIME"), "seconds") == 34_560
+    expect seconds() == 34_560
     set_disk_fault(:ok)
   })
 }
@@ -428,8 +450,7 @@ test "months of history outlast a restart, and hold no ignored sample" with scen
     expect sample("a", 9000, age: 1h) == "OK ignored"
     move_clock(24h * 184)
     expect sample("a", 2000) == "OK"
-    if each(true, false) { power_loss() }
-    start([])
+    restart_after(each(Ending.all))
 
     expect ask("dashboard", "HISTORY 2027-01-01T00:00:00Z 2028-01-01T00:00:00Z") == """
       OK rows=2
@@ -439,53 +460,74 @@ test "months of history outlast a restart, and hold no ignored sample" with scen
   })
 }
 
-test "staff put a test right, and find and mend a collector whose clock is fast" with scenarios {
-  new_batteries = flags.replace("2026-03-01", "2027-03-01")
-  scenarios.run(main, settings: new_batteries.words().list() + [staff_setting], () => {
-    t = now().round_down(1s)
-    expect ask("ann", "SAMPLE a {t} 1000") == "OK"
+test "a test that's put right shows as unheld, which follows the step's peak until the next step"
+    with scenarios {
+  with_new_batteries("", () => {
+    expect sample("a", 1000) == "OK"
     expect as_staff("TEST 1000 3400") == "OK capacity_wh=944"
     expect ask("ann", "RUNTIME") == "OK seconds=3400 load=1000 fitted_load=1000 silent=0"
     expect ask("ann", "TEST 1000 34000") == "OK capacity_wh=9444"
     expect ask("ann", "RUNTIME")
       == "OK seconds=3400 load=1000 fitted_load=1000 silent=0 unheld=34000"
 
-    // `unheld` follows the step's peak, and goes when the next step starts.
-    expect ask("ann", "SAMPLE a {t} 1100") == "OK" and ask("ann", "SAMPLE a {t} 950") == "OK"
+    expect sample("a", 1100) == "OK" and sample("a", 950) == "OK"
     expect ask("ann", "RUNTIME")
       == "OK seconds=3400 load=950 fitted_load=1100 silent=0 unheld=30325"
     expect ask("ann", "RUNTIME 1100") == "OK seconds=30325 load=1100"
-    expect ask("ann", "SAMPLE a {t} 800") == "OK"
+    expect sample("a", 800) == "OK"
     expect ask("ann", "RUNTIME") == "OK seconds=42500 load=800 fitted_load=800 silent=0"
+  })
+}
 
-    expect ask("ann", "SAMPLE b {t + 1h} 4000") == "ERR future"
-    row_a = "a watts=800 taken={t} silent=0"
-    for connection in ["ann", "after the kill"] {
-      expect ask(connection, "RUNTIME") == "OK seconds=42500 load=800 fitted_load=800 silent=1"
-      expect ask(connection, "STATUS")
-        == "OK load=800 collectors=2 silent=1 ignored=0 capacity_wh=9444 nameplate_wh=10000"
-      expect ask(connection, "COLLECTORS") == "OK rows=2\n{row_a}\nb watts=0 taken=never silent=1"
-      expect ask(connection, "HISTORY {t - 1h} {t + 2h}")
-        == "OK rows=1\n2027-03-01T09:00:00.000Z low=800 mean=962 peak=1100 samples=4"
-      kill()
-      start([])
-    }
+// The batteries have been tested, a's load has come to 800 W, and b's only sample was from the
+// future. The scene gets the time of a's samples.
+fn with_a_fast_collector(scene: fn(Moment)) {
+  with_new_batteries("", () => {
+    t = now().round_down(1s)
+    expect as_staff("TEST 1000 34000") == "OK capacity_wh=9444"
+    for watts in [1000, 1100, 950, 800] { expect ask("a", "SAMPLE a {t} {watts}") == "OK" }
 
-    // Once b has a sample, a refusal leaves it as it is.
+    expect ask("b", "SAMPLE b {t + 1h} 4000") == "ERR future"
+    if each(true, false) { restart_after(:kill) }
+    scene(t)
+  })
+}
+
+test "every reply shows a collector whose clock is fast as silent, with no load" with scenarios {
+  with_a_fast_collector(t => {
+    expect ask("bob", "RUNTIME") == "OK seconds=42500 load=800 fitted_load=800 silent=1"
+    expect ask("bob", "STATUS")
+      == "OK load=800 collectors=2 silent=1 ignored=0 capacity_wh=9444 nameplate_wh=10000"
+    expect ask("bob", "COLLECTORS")
+      == "OK rows=2\na watts=800 taken={t} silent=0\nb watts=0 taken=never silent=1"
+    expect ask("bob", "HISTORY {t - 1h} {t + 2h}")
+      == "OK rows=1\n2027-03-01T09:00:00.000Z low=800 mean=962 peak=1100 samples=4"
+  })
+}
+
+test "once its clock is mended a collector counts, and a later refusal leaves it as it is"
+    with scenarios {
+  with_a_fast_collector(t => {
     expect ask("bob", "SAMPLE b {t} 4000") == "OK"
     expect ask("bob", "RUNTIME") == "OK seconds=5175 load=4800 fitted_load=4800 silent=0"
     expect ask("bob", "SAMPLE b {t + 1h} 9000") == "ERR future"
-    rows = "{row_a}\nb watts=4000 taken={t} silent=0"
-    expect ask("bob", "COLLECTORS") == "OK rows=2\n{rows}"
+    expect ask("bob", "COLLECTORS")
+      == "OK rows=2\na watts=800 taken={t} silent=0\nb watts=4000 taken={t} silent=0"
+  })
+}
 
-    // A first sample is taken, however old it is.
-    expect ask("bob", "SAMPLE B {t + 1h} 7") == "ERR future"
-    expect ask("bob", "SAMPLE B {t - 10m} 0") == "OK"
-    expect ask("bob", "COLLECTORS") == "OK rows=3\nB watts=0 taken={t - 10m} silent=1\n{rows}"
+test "a first sample is taken however old it is, and its collector is silent until it's retired"
+    with scenarios {
+  with_server(() => {
+    t = now()
+    expect ask("b", "SAMPLE b {t} 4000") == "OK"
+    expect ask("B", "SAMPLE B {t + 1h} 7") == "ERR future"
+    expect ask("B", "SAMPLE B {t - 10m} 0") == "OK"
+    expect ask("dashboard", "COLLECTORS")
+      == "OK rows=2\nB watts=0 taken={t - 10m} silent=1\nb watts=4000 taken={t} silent=0"
 
-    expect ask("bob", "STAFF {token}") == "OK" and ask("bob", "RETIRE B") == "OK"
-    expect status("collectors") == 2 and status("silent") == 0
-    expect ask("bob", "COLLECTORS b") == "ERR bad_argument"
+    expect as_staff("RETIRE B") == "OK"
+    expect status("collectors") == 1 and status("silent") == 0
   })
 }
 
@@ -500,8 +542,7 @@ test "whatever fails, a collector that was told its clock is fast is listed" wit
       )
     )
 
-    power_loss()
-    start([])
+    restart_after(:power_failure)
     list = ask("script", "COLLECTORS")
     if fast == "ERR future" { expect list.count("\na watts=") == 1 }
     if corrected == "OK" { expect list.contains("\na watts=500 taken={t} ") }
@@ -523,8 +564,7 @@ test "whatever fails, what was confirmed is kept and a steady runtime doesn't ri
     )
 
     expect ask("b", "SAMPLE a {now()} 950") == "OK"
-    power_loss()
-    start([])
+    restart_after(:power_failure)
     after = ask("c", "RUNTIME")
     expect field(after, "load") == 950
     if higher == "OK" { expect field(after, "fitted_load") == 1050 }
@@ -535,11 +575,6 @@ test "whatever fails, what was confirmed is kept and a steady runtime doesn't ri
 
 // ## Outages
 // A reply takes a tenth of a second in a scene, and each figure has fallen by that much too.
-
-fn with_new_batteries(more_flags: Str, scene: fn()) {
-  new_flags = "{flags.replace("2026-03-01", "2027-03-01")} {more_flags}"
-  scenarios.run(main, settings: new_flags.words().list() + [staff_setting], scene)
-}
 
 test "only staff tell of the mains, and full batteries on mains add nothing to a reply"
     with scenarios {
@@ -584,7 +619,7 @@ test "a new recharge time counts from the start that brings it" with scenarios {
   with_new_batteries("--recharge-seconds 1000", () => {
     expect sample("a", 1000) == "OK" and as_staff("MAINS lost 36000") == "OK"
     expect ask("ann", "MAINS back") == "OK"
-    kill()
+    end_by(:kill)
     wait(100s)
     restart_with("{flags} --recharge-seconds 100")
     wait(10s)
@@ -595,25 +630,10 @@ test "a new recharge time counts from the start that brings it" with scenarios {
   })
 }
 
-// Mains has just been lost, with ten hours left.
-fn in_outage(scene: fn()) {
-  with_new_batteries("", () => {
-    expect sample("a", 1000) == "OK" and as_staff("MAINS lost") == "OK"
-    scene()
-  })
-}
-
-fn seconds(connection: Str = "script") -> Int { field(ask(connection, "RUNTIME"), "seconds") }
-
 test "the countdown goes on while the server is down" with scenarios {
   in_outage(() => {
     wait(10s)
-    match each("stop", "kill", "power failure") {
-      "stop" => send_sigterm()
-      "kill" => kill()
-      else => power_loss()
-    }
-
+    end_by(each(Ending.all))
     wait(100s)
     start([])
     expect ask("script", "RUNTIME")
@@ -630,7 +650,7 @@ test "setting the clock neither undoes a draw nor stops the countdown" with scen
     wait(10s)
     expect seconds() == 35_979
 
-    kill()
+    end_by(:kill)
     wait(10s)
     start([])
     expect seconds("again") == 35_969
@@ -641,7 +661,7 @@ test "a restart under a clock that's been set back undoes no draw" with scenario
   in_outage(() => {
     wait(60s + 100ms * each(0..10))
     told = field(ask("script", "RUNTIME 1"), "seconds")
-    if each(true, false) { kill() } else { power_loss() }
+    end_by(each(Ending.all))
     move_clock(-1h)
     start([])
     expect told - 3000 <= field(ask("again", "RUNTIME 1"), "seconds") <= told
@@ -655,14 +675,14 @@ test "the monitor makes up for the hours that the clock stood still, and that ou
     with scenarios {
   in_outage(() => {
     wait(10s)
-    power_loss()
+    end_by(:power_failure)
     wait(5h)
     move_clock(-5h)
     start([])
     expect ask("monitor", "STAFF {token}\nMAINS lost 18013") == "OK\nOK"
     expect seconds() == 17_986
 
-    kill()
+    end_by(:kill)
     wait(100s)
     start([])
     expect seconds("again") == 17_886
@@ -675,8 +695,7 @@ test "a clock that's set ahead recharges nothing, even through a kill" with scen
     expect ask("ann", "MAINS back") == "OK"
     move_clock(24h)
     wait(5s)
-    kill()
-    start([])
+    restart_after(:kill)
     expect status("charge") == 50
   })
 }
@@ -701,7 +720,7 @@ test "on a full disk the monitor can repeat itself, but not lengthen or end the 
     expect ask("ann", "MAINS lost 50") == "OK"
     expect write_bytes("ann", "MAINS lost 500\n", 10s).bytes() == "ERR unavailable\n"
     before = seconds()
-    kill()
+    end_by(:kill)
     wait(100s)
     start([])
     expect before - 101 <= seconds("again") <= before - 100
@@ -734,7 +753,7 @@ test "anyone can list the outages, which outlast a kill and are dated by the ser
     expect ask("ann", "MAINS back") == "OK"
     wait(1m)
     expect ask("ann", "MAINS lost 20") == "OK"
-    if each(true, false) { kill() } else { power_loss() }
+    end_by(each(Ending.all))
     wait(10m)
     start([])
     reply = ask("dashboard", "OUTAGES")
@@ -760,8 +779,7 @@ test "whatever fails as the monitor, a collector and a script race, nothing told
       )
     )
 
-    power_loss()
-    start([])
+    restart_after(:power_failure)
     after = ask("again", "RUNTIME")
     expect field(after, "seconds") < 27_000
     if during.starts_with("OK") { expect field(after, "seconds") <= field(during, "seconds") }
@@ -794,13 +812,7 @@ test "only staff give a reading, the log says who, and one that's refused change
 test "a reading and its time outlast a restart, and the clock being set" with scenarios {
   with_new_batteries("--recharge-seconds 10000000", () => {
     expect sample("a", 1000) == "OK" and as_staff("CHARGE 60") == "OK charge=60"
-    match each("stop", "kill", "power failure") {
-      "stop" => send_sigterm()
-      "kill" => kill()
-      else => power_loss()
-    }
-
-    start([])
+    restart_after(each(Ending.all))
     expect ask("script", "RUNTIME")
       == "OK seconds=21600 load=1000 fitted_load=1000 silent=0 mains=back charge=60"
     move_clock(each(0s, -24h, 24h))
@@ -847,8 +859,7 @@ test "whatever fails as two readings, late news and a script race, a confirmed r
       )
     )
 
-    power_loss()
-    start([])
+    restart_after(:power_failure)
     after = ask("again", "STATUS")
     expect field(after, "capacity_wh") == 10_000
     if lost == "OK" { expect after.contains("mains=lost") }
