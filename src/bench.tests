@@ -36,7 +36,43 @@ fn Bench.tell(edit self, line: Str) { expect @ask(line) == "OK" }
 
 fn Bench.sample(edit self, watts: Int) { @tell("SAMPLE a {@now} {watts}") }
 
+// ## Samples
+
+test "a slow fall raises the runtime at the watt that's over twice the tolerance below the peak" {
+  var bench = Bench.new()
+  for watts in [1000, 801, 800] { bench.sample(watts) }
+
+  expect bench.ask("RUNTIME") == "OK seconds=36000 load=800 fitted_load=1000 silent=0"
+  expect bench.ask("RUNTIME 900") == "OK seconds=40000 load=900"
+  bench.sample(799)
+  expect bench.ask("RUNTIME") == "OK seconds=45056 load=799 fitted_load=799 silent=0"
+}
+
+test "a sample that's sent twice counts twice, and a retired collector starts afresh" {
+  var bench = Bench.new()
+  for _ in 0..2 { bench.sample(1000) }
+
+  bench.tell("SAMPLE b {eight_am} 500")
+  bench.tell("RETIRE a")
+  bench.tell("SAMPLE a {eight_am - 1h} 200")
+  expect bench.ask("STATUS")
+    == "OK load=700 collectors=2 silent=1 ignored=0 capacity_wh=10000 nameplate_wh=10000"
+  expect bench.ask("HISTORY {eight_am - 24h} {eight_am + 24h}")
+    == "OK rows=1\n2027-01-15T08:00:00.000Z low=700 mean=1050 peak=1500 samples=4"
+}
+
 // ## Capacity tests
+
+test "a test over the rated load gets the share's figure, unless that promises too much" {
+  var bench = Bench.new()
+  expect bench.ask("TEST 2000 9000") == "OK capacity_wh=5743"
+  expect bench.ask("RUNTIME 2000") == "OK seconds=8999 load=2000"
+  expect bench.ask("RUNTIME 1") == "OK seconds=20676583 load=1"
+
+  expect bench.ask("TEST 2000 9109") == "OK capacity_wh=5813"
+  expect bench.ask("RUNTIME 1000") == "OK seconds=20926 load=1000"
+  expect bench.ask("RUNTIME 1") == "OK seconds=20926986 load=1"
+}
 
 test "a test under the rated load is converted to that load" {
   var bench = Bench.new()
@@ -142,6 +178,33 @@ test "once every collector is retired, an outage can be repeated or ended but no
   expect bench.ask("MAINS lost 9061") == "ERR no_samples"
   bench.tell("MAINS back")
   expect bench.ask("OUTAGES").ends_with("Z seconds=9000 charge=75 ended=1")
+}
+
+test "once every collector is retired, an outage draws one watt" {
+  var bench = Bench.new()
+  bench.sample(1000)
+  for line in ["MAINS lost 17820", "RETIRE a"] { bench.tell(line) }
+
+  bench.now += 3s
+  expect bench.ask("RUNTIME") == "ERR no_samples"
+  expect bench.ask("RUNTIME 1000") == "OK seconds=18179 load=1000"
+  expect bench.ask("STATUS")
+    == "OK load=0 collectors=0 silent=0 ignored=0 capacity_wh=10000 nameplate_wh=10000"
+      + " mains=lost charge=50"
+  expect bench.ask("OUTAGES").ends_with("Z seconds=17823 charge=50 ended=0")
+}
+
+test "the seconds that a repeat adds are drawn at the present load" {
+  var bench = Bench.new()
+  bench.sample(1000)
+  bench.tell("MAINS lost 8820")
+  bench.sample(2000)
+  bench.tell("MAINS lost 12000")
+  expect bench.ask("RUNTIME")
+    == "OK seconds=8650 load=2000 fitted_load=2000 silent=0 mains=lost charge=55"
+  expect bench.ask("RUNTIME 1000") == "OK seconds=19874 load=1000"
+  expect bench.ask("OUTAGES")
+    == "OK rows=1\n2027-01-15T04:40:00.000Z seconds=12000 charge=55 ended=0"
 }
 
 test "the latest 1,000 outages are listed, counting one that's going on" {

@@ -11,7 +11,7 @@ pub const flags =
 pub const token = "0123456789abcdef0123"
 const staff_setting = "STAFF_TOKENS=ann:0123456789abcdef0123"
 
-fn run_scene(all_flags: Str, scene: fn()) {
+pub fn run_scene(all_flags: Str, scene: fn()) {
   scenarios.run(main, settings: all_flags.words().list() + [staff_setting], scene)
 }
 
@@ -75,6 +75,17 @@ test "a bad argument keeps the connection, and any other bad line closes it" wit
     expect unknown.bytes() == "ERR unknown_request\n" and unknown.is_closed()
     long = write_bytes("b", "SAMPLE {"x".repeat(300)}\n", 1s)
     expect long.bytes() == "ERR too_long\n" and long.is_closed()
+  })
+}
+
+test "a line may have extra spaces and leading zeros, up to 256 bytes, but its verb is in capitals"
+    with scenarios {
+  with_new_batteries("", () => {
+    expect ask("a", "  RUNTIME   0500  ") == "OK seconds=72000 load=500"
+    expect ask("a", "RUNTIME 500".pad_end(256)) == "OK seconds=72000 load=500"
+    long = write_bytes("a", "{"RUNTIME 500".pad_end(257)}\n", 1s)
+    expect long.bytes() == "ERR too_long\n" and long.is_closed()
+    expect ask("b", "runtime") == "ERR unknown_request"
   })
 }
 

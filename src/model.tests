@@ -387,15 +387,19 @@ fn compare_with_plain(happenings: [Happening]) {
 
 // ## Saved data
 
+fn read_model(base64: Str) -> Model {
+  saved = codec.from_base64(base64) else panic("it isn't base64")
+  bytes.try_decode<Model>(saved) else panic("it can't be read")
+}
+
 // A model with two collectors, as it was saved before their arrival times were kept.
 const first_layout = "hWEROl6uy0vd5PGDNgPuvzbhZERlYXN0ggRPw4UeAPkEJRdlBhn0AUR3ZXN0ggRPw4UeAICY"
   + "KBdlBhmQARmEAwAYZIGODmIeAICYKBdlBoTQJQ0smq/m5xn0ARmEAwIZeAWD0CUNLOt9GYQD"
   + "GYQDGUAfhJQlo4SRpYWo4IR5ELtIyYcsnxmQAQAaAN1tglzit+YZ6AMZsAQaAN1tYA=="
 
 test "a model in the first layout is read, and its samples arrived when they were taken" {
-  saved = codec.from_base64(first_layout) else panic("it isn't base64")
   now = eight_am
-  model = bytes.try_decode<Model>(saved) else panic("it can't be read")
+  model = read_model(first_layout)
   expect model.collectors.latest == Map.of_pairs([
     ("east", Latest { taken: now - 1m, watts: 500, arrived: now - 1m }),
     ("west", Latest { taken: now, watts: 400, arrived: now }),
@@ -417,9 +421,8 @@ const second_layout = "hWEROl6uy0vd5PGDNgPuvzbhYkRlYXN0hAAABE/DhSD9Ah4ABywsF2UGG
   + "pQAa4DIpGiCqRIR5ELtIyYcsnxmQAQAaAN1tglzit+YZ6AMZsAQaIKpEYA=="
 
 test "a model in the second layout is read, and all of its collectors have a sample" {
-  saved = codec.from_base64(second_layout) else panic("it isn't base64")
   now = eight_am
-  model = bytes.try_decode<Model>(saved) else panic("it can't be read")
+  model = read_model(second_layout)
   expect model.collectors.latest
     == Map.of_pairs([("east", Latest { taken: now + 1m, watts: 500, arrived: now })])
   expect model.collectors.unsampled.is_empty()
@@ -442,10 +445,9 @@ const third_layout = "hmEROl6uy0vduu/k8YQ2A4Wg7r824WJEZWFzdIQAAARPw4Ug/QIeAPkEJR
   + "1AGCXOK35hnoAxmwBBrA1AFg"
 
 test "a model in the third layout is read, and knows when its last outage ended" {
-  saved = codec.from_base64(third_layout) else panic("it isn't base64")
   ended = eight_am
   now = stamp(ended + 12s)
-  var model = bytes.try_decode<Model>(saved) else panic("it can't be read")
+  var model = read_model(third_layout)
   expect model.status(now).gauge == Gauge { is_lost: false, percent: 65 }
 
   _ = model.handle(Event { command: :lose_mains(9000), at: now })
@@ -464,10 +466,9 @@ const fourth_layout = "hmEROl6uy0vduu/k8YQ2A4Wg7r824WJEZWFzdIQAAARPw4Ug/QIeAICYK
   + "YA=="
 
 test "a model in the fourth layout is read, and its outage is lengthened only to the last one" {
-  saved = codec.from_base64(fourth_layout) else panic("it isn't base64")
   ended = eight_am
   now = stamp(ended + 300s)
-  var model = bytes.try_decode<Model>(saved) else panic("it can't be read")
+  var model = read_model(fourth_layout)
   for _ in 0..2 {
     _ = model.handle(Event { command: :lose_mains(9000), at: now })
   }
@@ -476,6 +477,40 @@ test "a model in the fourth layout is read, and its outage is lengthened only to
     Outage { began: ended - 1m, length: 1m, percent: 95, has_ended: true },
     Outage { began: ended, length: 300s, percent: 75, has_ended: false },
   ])
+}
+
+// Three models in the fifth layout, each carrying 100 W. Each had a reading of 90% at 08:04:50. The
+// last two had an outage that ended at 08:00, and the third lost mains again at 08:05, with its
+// clock set to 09:00.
+const fifth_layout_after_a_reading =
+  "hmEROl6uy0vduu/k8YQ2A4Wg7r824WJEZWFzdIQAAARPw4Ug/QIeAICYKBdlBhhkHgCAmCgXZQZgGGQAGGSBjg5iHgCA"
+    + "mCgXZQaE0CUNLJqv5ucYZBhkARhkg9AlDSzrfRhkGGQZOASGtjUwQwBUNHJxiAulgthcM4oegIzhORdlBh6AjOE5F2UG"
+    + "wcV54Bg84KEDqxxcq7vjHoCM4TkXZQYYPGIaGK4CHwAAAJlJUH/AYISUJaOEkaWFqOCEeRC7SMmHLJ8ZkAEAGsDUAYJc"
+    + "4rfmGegDGbAEGsDUAWA="
+
+const fifth_layout_after_an_outage =
+  "hmEROl6uy0vduu/k8YQ2A4Wg7r824WJEZWFzdIQAAARPw4Ug/QIeAICYKBdlBhhkHgCAmCgXZQZgGGQAGGSBjg5iHgCA"
+    + "mCgXZQaE0CUNLJqv5ucYZBhkARhkg9AlDSzrfRhkGGQZOASGtjUwQwBUNHJxiAulgthcM4oegIzhORdlBh6AjOE5F2UG"
+    + "wcV5HgCAmCgXZQYYPOChA6scXKu74x6AjOE5F2UGGDxiGhiuAh8AAACZSVB/wKEE2WfnaqOPxbUBHgD5BCUXZQYYXxsA"
+    + "h5MDhJQlo4SRpYWo4IR5ELtIyYcsnxmQAQAawNQBglzit+YZ6AMZsAQawNQBYA=="
+
+const fifth_layout_in_an_outage =
+  "hmEROl6uy0vduu/k8YQ2A4Wg7r824WJEZWFzdIQAAARPw4Ug/QIeAICYKBdlBhhkHgCAmCgXZQZgGGQAGGSBjg5iHgCA"
+    + "mCgXZQaE0CUNLJqv5ucYZBhkARhkg9AlDSzrfRhkGGQZOASGtjUwQwBUNHJxiAulgthcM4oeACN6OhdlBh4AJCz/F2UG"
+    + "wcV5HgCAmCgXZQYYPIPnaunCu+OC2Fwzih4AI3o6F2UGHgAkLP8XZQYeAICYKBdlBmIaVPoCHwAAAKqKrhtkYKEE2Wfn"
+    + "aqOPxbUBHgD5BCUXZQYYXxsAh5MDhJQlo4SRpYWo4IR5ELtIyYcsnxmQAQAawNQBglzit+YZ6AMZsAQawNQBYA=="
+
+test "a model in the fifth layout is read, and knows whether and when its last outage ended" {
+  (saved, length, percent) = each(
+    (fifth_layout_after_a_reading, 9000s, 89),
+    (fifth_layout_after_an_outage, 300s, 89),
+    (fifth_layout_in_an_outage, 300s, 75),
+  )
+  now = Stamp { steady: eight_am + 5m, wall: eight_am + 1h }
+  var model = read_model(saved)
+  _ = model.handle(Event { command: :lose_mains(9000), at: now })
+  :outages(rows) = model.look_up(:outages(now)) else panic("no list")
+  expect rows.last() == Outage { began: now.wall - length, length, percent, has_ended: false }
 }
 
 test "a command that was logged without a time is read" {

@@ -2,8 +2,8 @@
 import tasks
 import server/scenarios { checkpoint, move_clock, wait, write_bytes }
 import /src/main {
-  Ending, as_staff, ask, field, flags, now, restart_after, restart_with, sample, seconds, status,
-  token, with_new_batteries, with_server,
+  Ending, as_staff, ask, field, flags, now, restart_after, restart_with, run_scene, sample, seconds,
+  status, token, with_new_batteries, with_server,
 }
 
 test "the runtime isn't guessed before the first sample" with scenarios {
@@ -81,6 +81,15 @@ test "only staff record a test, and the log says who" with scenarios {
     guess = write_bytes("a", "STAFF guess\nTEST 1000 36000\n", 1s)
     expect guess.bytes() == "ERR denied\n" and guess.is_closed()
     expect status("capacity_wh") == 8000
+  })
+}
+
+test "a test before the batteries are installed is refused, and keeps the connection"
+    with scenarios {
+  run_scene(flags.replace("2026-03-01", "2099-01-01"), () => {
+    expect ask("ann", "STAFF {token}") == "OK"
+    replies = write_bytes("ann", "TEST 1000 18000\nRUNTIME 1000\n", 1s)
+    expect replies.bytes() == "ERR not_installed\nOK seconds=36000 load=1000\n"
   })
 }
 
