@@ -1,5 +1,7 @@
 // Whether mains power is on, the batteries' charge, and the record of outages. Times are steady
 // ones unless they're said to be by the server's clock.
+part supply_v1
+
 import bytes { Bytes }
 import ./battery { Battery }
 import ./clock { Stamp }
@@ -23,18 +25,13 @@ const max_news_drift = 60s
 // gauge, or when the rate is changed.
 data Recharge is Bytes { since: Moment, charge: Charge, seconds: RechargeSeconds }
 
-// What the first stretch starts from. A reading keeps when the last outage ended, if there was one.
-type Origin = outage | reading(last_ended: Moment?)
-
-pub Origin is Bytes
-
-// The outage that's going on. Its charge is as of the supply's `updated`, and `last_ended` is when
-// the one before it ended.
-data Discharge is Bytes { began: Stamp, charge: Charge, last_ended: Moment? = none }
+// Its charge is as of the supply's `updated`.
+data OngoingOutage is Bytes { began: Stamp, charge: Charge }
 
 pub type WholePercent = Int where 0 <= it <= 100
 
-// It `began` by the server's clock. The other figures are as of its end, or else the present.
+// A row of the record. It `began` by the server's clock, and the other figures are as of its end,
+// or else the present.
 pub data Outage is Bytes { began: Moment, length: Duration, percent: WholePercent, has_ended: Bool }
 
 pub type Supply {
@@ -42,13 +39,15 @@ pub type Supply {
 
   // The time of the latest command. The load and the batteries have been as they are since then.
   pub readonly updated: Stamp = Stamp { steady: Moment.epoch(), wall: Moment.epoch() },
-  discharge: Discharge? = none,
+  ongoing: OngoingOutage? = none,  // There's none while mains is on.
 
   // The stretches since the last outage or reading, oldest first. They're all kept, since the next
   // outage can be said to have begun in any of them. Until there's been either, there are none.
   recharges: List<Recharge> = [],
-  origin: Origin = :outage,
   ended: List<Outage> = [],  // oldest first
+
+  // When the last of those ended, in steady time. No outage can be said to have begun before it.
+  last_ended: Moment? = none,
 }
   claim every each in @recharges { each.since <= @updated.steady }
 
@@ -57,11 +56,24 @@ pub type Supply {
     @recharges[i - 1].charge_at(@recharges[i].since) <= @recharges[@recharges.size - 1].charge
   }
 
-pub Supply is Bytes
+pub Supply is Bytes {
+  version = 2
+
+  fn upgrade(take old: SupplyV1) -> Supply {
+    Supply {
+      recharge_seconds: old.recharge_seconds,
+      updated: old.updated,
+      ongoing: old.discharge.map(each => OngoingOutage { began: each.began, charge: each.charge }),
+      recharges: old.recharges,
+      ended: old.ended,
+      last_ended: old.last_ended(),
+    }
+  }
+}
 
 pub fn Supply.new(recharge_seconds: RechargeSeconds) -> Supply { Supply { recharge_seconds } }
 
-pub fn Supply.is_lost(self) -> Bool { @discharge is not none }
+pub fn Supply.is_lost(self) -> Bool { @ongoing is not none }
 
 // ## The charge
 
@@ -96,8 +108,8 @@ fn Recharge.charge_at(self, now: Moment) -> Charge {
 // A time that's before the latest command's counts as that command's.
 pub fn Supply.charge_at(self, now: Moment, load: Watts, battery: Battery) -> Charge {
   time = max(now, @updated.steady)
-  discharge = @discharge else return (@recharges.last()?.charge_at(time) else full)
-  drained(discharge.charge, time - @updated.steady, load, battery.derated_capacity(load))
+  outage = @ongoing else return (@recharges.last()?.charge_at(time) else full)
+  drained(outage.charge, time - @updated.steady, load, battery.derated_capacity(load))
 }
 
 // While no command comes, the charge only falls in an outage, and only rises on mains.
@@ -131,7 +143,7 @@ pub proof fn charge_lasts(
     supply.charge_at(later, load, battery) > 0
   }
 
-  if supply.discharge is some(discharge) {
+  if supply.ongoing is not none {
     since = supply.updated.steady
     (first, second) = (max(now, since) - since, max(later, since) - since)
     prove (second.micros() - first.micros() + 1) * max(load, 1)
@@ -172,39 +184,27 @@ pub fn Supply.resumes_at(self, wall: Moment) -> Moment {
 
 // ## The record
 
-// Returns when the last outage to end did so.
-fn Supply.last_ended(self) -> Moment? {
-  if @discharge is some(discharge) {
-    // An outage that an earlier build saved has only the record's dates to go by.
-    return discharge.last_ended else @ended.last().map(row => {
-      discharge.began.steady - max(discharge.began.wall - (row.began + row.length), 0s)
-    })
-  }
-
-  if @origin is :reading(last_ended) { last_ended } else { @recharges.first()?.since }
-}
-
 // Returns the length that an outage is said to have, cut short at the end of the last one.
 fn Supply.reported_length(self, ago: SecondsAgo, now: Moment) -> Duration {
-  if @last_ended() is some(end) { min(1s * ago, max(now - end, 0s)) } else { 1s * ago }
+  if @last_ended is some(end) { min(1s * ago, max(now - end, 0s)) } else { 1s * ago }
 }
 
 // Says whether news of an outage would start one, or lengthen the one that's going on.
 pub fn Supply.is_news(self, ago: SecondsAgo, now: Moment) -> Bool {
-  discharge = @discharge else return true
+  outage = @ongoing else return true
   time = max(now, @updated.steady)
-  @reported_length(ago, time) > time - discharge.began.steady + max_news_drift
+  @reported_length(ago, time) > time - outage.began.steady + max_news_drift
 }
 
-fn Discharge.record(self, now: Moment, charge: Charge, has_ended: Bool) -> Outage {
+fn OngoingOutage.record(self, now: Moment, charge: Charge, has_ended: Bool) -> Outage {
   Outage { began: @began.wall, length: now - @began.steady, percent: percent_of(charge), has_ended }
 }
 
 // Returns the latest outages, oldest first.
 pub fn Supply.outages(self, now: Moment, load: Watts, battery: Battery) -> List<Outage> {
-  discharge = @discharge else return @ended
+  outage = @ongoing else return @ended
   charge = @charge_at(now, load, battery)
-  @ended + [discharge.record(max(now, @updated.steady), charge, has_ended: false)]
+  @ended + [outage.record(max(now, @updated.steady), charge, has_ended: false)]
 }
 
 // ## Changes
@@ -217,8 +217,8 @@ pub fn Supply.advance(edit self, now: Stamp, load: Watts, battery: Battery) {
   claim @charge_at(@updated.steady, load, battery)
     == (old self).charge_at(now.steady, load, battery)
 
-  if @discharge is some(discharge) {
-    @discharge = Discharge { ..discharge, charge: @charge_at(now.steady, load, battery) }
+  if @ongoing is some(outage) {
+    @ongoing = OngoingOutage { ..outage, charge: @charge_at(now.steady, load, battery) }
   }
 
   if now.steady >= @updated.steady { @updated = now }
@@ -237,18 +237,17 @@ pub fn Supply.lose(edit self, ago: SecondsAgo, load: Watts, battery: Battery) {
   if not @is_news(ago, now) { return }
   length = @reported_length(ago, now)
   began = now - length
-  (charge, undrawn) = if @discharge is some(discharge) {
-    (discharge.charge, discharge.began.steady - began)
+  (charge, undrawn) = if @ongoing is some(outage) {
+    (outage.charge, outage.began.steady - began)
   } else {
     // If there's been a reading since then, the gauge had already seen the draw until that reading.
     drawn_from = max(began, @recharges.first()?.since else began)
     (@charge_in_the_past(drawn_from), now - drawn_from)
   }
 
-  @discharge = Discharge {
+  @ongoing = OngoingOutage {
     began: Stamp { steady: began, wall: @updated.wall - length },
     charge: drained(charge, undrawn, load, battery.derated_capacity(load)),
-    last_ended: @last_ended(),
   }
 
   @recharges.clear()
@@ -276,12 +275,12 @@ pub fn Supply.restore(edit self) {
   claim not @is_lost() and @updated == old @updated
   claim if not (old self).is_lost() { identical(self, old self) }
 
-  discharge = @discharge else return
+  outage = @ongoing else return
   since = @updated.steady
-  @recharges = [Recharge { since, charge: discharge.charge, seconds: @recharge_seconds }]
-  @origin = :outage
-  @ended.push(discharge.record(since, discharge.charge, has_ended: true))
-  @discharge = none
+  @recharges = [Recharge { since, charge: outage.charge, seconds: @recharge_seconds }]
+  @ended.push(outage.record(since, outage.charge, has_ended: true))
+  @last_ended = since
+  @ongoing = none
 }
 
 // Takes what the UPS's own gauge says. In an outage the charge never rises, so a reading can then
@@ -291,12 +290,11 @@ pub fn Supply.take_reading(edit self, percent: WholePercent) {
   claim identical(@ended, old @ended)
 
   charge = full / 100 * percent
-  if @discharge is some(discharge) {
-    @discharge = Discharge { ..discharge, charge: min(charge, discharge.charge) }
+  if @ongoing is some(outage) {
+    @ongoing = OngoingOutage { ..outage, charge: min(charge, outage.charge) }
     return
   }
 
-  @origin = :reading(@last_ended())
   @recharges = [Recharge { since: @updated.steady, charge, seconds: @recharge_seconds }]
 }
 
