@@ -5,6 +5,10 @@ import bytes { Bytes }
 // One instant, in steady time and by the server's clock. The two agree until the clock is set.
 pub data Stamp is Bytes { steady: Moment, wall: Moment }
 
+pub fn Stamp.earlier_by(self, length: Duration) -> Stamp {
+  Stamp { steady: @steady - length, wall: @wall - length }
+}
+
 // It was `origin` when the monotonic clock read `started`.
 pub data SteadyClock { origin: Moment, started: MonotonicTime }
 

@@ -165,7 +165,7 @@ pub fn Model.precheck(self, event: Event) {
       and settings.tolerance == @tolerance
       and settings.recharge_seconds == @supply.recharge_seconds
     :lose_mains(ago) => @collectors.latest.size == 0
-      or (@supply.is_lost() and not @supply.is_news(ago, event.at.steady))
+      or (@supply.is_lost() and not @supply.would_lengthen_outage(ago, event.at.steady))
     :restore_mains => not @supply.is_lost()
     :save_time => not @supply.is_lost() and @charge() == full
     else => false
@@ -173,7 +173,8 @@ pub fn Model.precheck(self, event: Event) {
 
   is_unchanged = match event.command {
     :configure(settings) => settings == @settings()
-    :lose_mains(ago) => not @supply.is_news(ago, event.at.steady)
+    :lose_mains(ago) =>
+      @supply.is_lost() and not @supply.would_lengthen_outage(ago, event.at.steady)
     :restore_mains => not @supply.is_lost()
     :save_time => @supply.gauge(@charge()) is none
     :sample(_, _, _) | :retire(_) | :age(_) | :record_test(_) | :take_reading(_) => false

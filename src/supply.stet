@@ -18,8 +18,8 @@ pub const save_interval = 1s
 
 pub type SecondsAgo = Int where 0 <= it <= 10_000_000
 
-// A repeat of the news may make an outage out to be this much longer, and still change nothing.
-const max_news_drift = 60s
+// A repeated report may make an outage out to be this much longer, and still change nothing.
+const max_report_drift = 60s
 
 // A stretch on mains at one rate. It starts at the end of an outage, at a reading of the UPS's own
 // gauge, or when the rate is changed.
@@ -189,11 +189,11 @@ fn Supply.reported_length(self, ago: SecondsAgo, now: Moment) -> Duration {
   if @last_ended is some(end) { min(1s * ago, max(now - end, 0s)) } else { 1s * ago }
 }
 
-// Says whether news of an outage would start one, or lengthen the one that's going on.
-pub fn Supply.is_news(self, ago: SecondsAgo, now: Moment) -> Bool {
-  outage = @ongoing else return true
+// Says whether there's an outage that this report makes out to be over a minute longer than it is.
+pub fn Supply.would_lengthen_outage(self, ago: SecondsAgo, now: Moment) -> Bool {
+  outage = @ongoing else return false
   time = max(now, @updated.steady)
-  @reported_length(ago, time) > time - outage.began.steady + max_news_drift
+  @reported_length(ago, time) > time - outage.began.steady + max_report_drift
 }
 
 fn OngoingOutage.record(self, now: Moment, charge: Charge, has_ended: Bool) -> Outage {
@@ -224,34 +224,44 @@ pub fn Supply.advance(edit self, now: Stamp, load: Watts, battery: Battery) {
   if now.steady >= @updated.steady { @updated = now }
 }
 
-// Starts an outage or lengthens the one that's going on, though never to before the last one ended.
+// Takes a report that mains was lost some seconds ago, which may be a repeat.
 pub fn Supply.lose(edit self, ago: SecondsAgo, load: Watts, battery: Battery) {
   claim @is_lost() and @updated == old @updated
-  claim if not (old self).is_news(ago, @updated.steady) { identical(self, old self) }
+  claim if (old self).is_lost() and not (old self).would_lengthen_outage(ago, @updated.steady) {
+    identical(self, old self)
+  }
 
-  // However late the news is, it never adds to the charge.
+  // However late the report is, it never adds to the charge.
   claim @charge_at(@updated.steady, load, battery)
     <= (old self).charge_at(@updated.steady, load, battery)
 
-  now = @updated.steady
-  if not @is_news(ago, now) { return }
-  length = @reported_length(ago, now)
-  began = now - length
-  (charge, undrawn) = if @ongoing is some(outage) {
-    (outage.charge, outage.began.steady - began)
-  } else {
-    // If there's been a reading since then, the gauge had already seen the draw until that reading.
-    drawn_from = max(began, @recharges.first()?.since else began)
-    (@charge_in_the_past(drawn_from), now - drawn_from)
+  began = @updated.earlier_by(@reported_length(ago, @updated.steady))
+  capacity = battery.derated_capacity(load)
+  match @ongoing {
+    none => @start_outage(began, load, capacity)
+    some(outage) => if @would_lengthen_outage(ago, @updated.steady) {
+      @ongoing = outage.lengthened(began, load, capacity)
+    }
   }
+}
 
-  @ongoing = OngoingOutage {
-    began: Stamp { steady: began, wall: @updated.wall - length },
-    charge: drained(charge, undrawn, load, battery.derated_capacity(load)),
-  }
+// Goes back to the charge that there was when the outage began, and draws for the time since.
+fn Supply.start_outage(edit self, began: Stamp, load: Watts, capacity: Joules) {
+  require began.steady <= @updated.steady
 
+  // If there's been a reading since then, the gauge had already seen the draw until that reading.
+  drawn_from = max(began.steady, @recharges.first()?.since else began.steady)
+  charge = drained(@charge_in_the_past(drawn_from), @updated.steady - drawn_from, load, capacity)
+  @ongoing = OngoingOutage { began, charge }
   @recharges.clear()
   if @ended.size >= max_outages { @ended.remove(0) }
+}
+
+// Dates the outage earlier, and draws for the time that this adds.
+fn OngoingOutage.lengthened(self, began: Stamp, load: Watts, capacity: Joules) -> OngoingOutage {
+  require began.steady <= @began.steady
+
+  OngoingOutage { began, charge: drained(@charge, @began.steady - began.steady, load, capacity) }
 }
 
 // Returns what the charge was at a time since the last outage or reading.
