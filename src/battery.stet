@@ -168,68 +168,64 @@ fn Battery.projected_capacity(self, today: Date) -> Joules {
 
 // ## Capacity tests
 
-pub spec fn Battery.agrees_with(self, discharge: Test) -> Bool {
-  (curve, load) = (@datasheet.curve, discharge.watts)
+pub spec fn Battery.agrees_with(self, test: Test) -> Bool {
+  (curve, load) = (@datasheet.curve, test.watts)
   runtime = @runtime(load)
-  delivered = load * discharge.seconds
+  delivered = load * test.seconds
   is_by_law =
     curve.allows(@capacity, load, delivered) and not curve.allows(@capacity + 1, load, delivered)
 
   // At the test's own load, the batteries aren't promised to last longer than they just did. Nor
   // is it over a second less, unless their capacity is the nameplate or just what the law gives.
-  runtime <= discharge.seconds
-    and (runtime >= discharge.seconds - 1 or @capacity == @datasheet.nameplate or is_by_law)
+  runtime <= test.seconds
+    and (runtime >= test.seconds - 1 or @capacity == @datasheet.nameplate or is_by_law)
     // Batteries that carried nothing aren't promised for any load.
-    and (discharge.seconds > 0 or @capacity == 0)
+    and (test.seconds > 0 or @capacity == 0)
     // Whatever the test's load, no more is promised at the rated load than the law gives.
     and curve.allows(@runtime(curve.rated_watts) * curve.rated_watts, load, delivered)
 }
 
 // Sets the capacity to what the test measured, and the yearly loss to the average since the
 // batteries were new.
-pub fn Battery.record_test(edit self, discharge: Test) {
-  claim fails == (discharge.date < old @datasheet.installed)
+pub fn Battery.record_test(edit self, test: Test) {
+  claim fails == (test.date < old @datasheet.installed)
   claim if fails { identical(self, old self) }
 
   claim @datasheet == old @datasheet
   claim if succeeds {
-    @last_test is some(start) and start.date == discharge.date and start.capacity == @capacity
+    @last_test is some(start) and start.date == test.date and start.capacity == @capacity
   }
 
-  claim if succeeds { @agrees_with(discharge) }
+  claim if succeeds { @agrees_with(test) }
 
-  if discharge.date < @datasheet.installed { fail Refusal.not_installed }
-  capacity = @datasheet.measured_capacity(discharge)
+  if test.date < @datasheet.installed { fail Refusal.not_installed }
+  capacity = @datasheet.measured_capacity(test)
 
   // A young battery's shortfall is spread over a year, or one low reading would wear it out in
   // weeks.
-  days = max(time.days_between(@datasheet.installed, discharge.date), days_per_year)
+  days = max(time.days_between(@datasheet.installed, test.date), days_per_year)
   yearly_loss = ((@datasheet.nameplate - capacity) * days_per_year).ceil_div(days)
-  @last_test = Calibration { date: discharge.date, capacity, yearly_loss }
+  @last_test = Calibration { date: test.date, capacity, yearly_loss }
   @capacity = capacity
   @former_curves.clear()
 }
 
 // Returns what a test would have delivered at the rated load, up to the nameplate.
-fn Datasheet.measured_capacity(self, discharge: Test) -> Joules {
+fn Datasheet.measured_capacity(self, test: Test) -> Joules {
   claim every seconds: Seconds {
     if seconds * @curve.rated_watts <= result {
-      @curve.allows(
-        seconds * @curve.rated_watts,
-        discharge.watts,
-        discharge.watts * discharge.seconds,
-      )
+      @curve.allows(seconds * @curve.rated_watts, test.watts, test.watts * test.seconds)
     }
   }
 
-  delivered = discharge.watts * discharge.seconds
-  by_share = @capacity_by_share(discharge)
-  by_law = @curve.capacity_from(discharge.watts, delivered, limit: by_share)
+  delivered = test.watts * test.seconds
+  by_share = @capacity_by_share(test)
+  by_law = @curve.capacity_from(test.watts, delivered, limit: by_share)
   prove every less: Joules {
-    if less <= by_law { @curve.allows(less, discharge.watts, delivered) }
+    if less <= by_law { @curve.allows(less, test.watts, delivered) }
   } by {
     if less <= by_law {
-      peukert.less_is_allowed(@curve, less, by_law, discharge.watts, delivered)
+      peukert.less_is_allowed(@curve, less, by_law, test.watts, delivered)
     }
   }
 
@@ -237,14 +233,14 @@ fn Datasheet.measured_capacity(self, discharge: Test) -> Joules {
   // share's figure gives the test's own runtime back, though it's a few millionths too high. So it
   // stands unless that would add a second at the rated load.
   rated = @curve.rated_watts
-  if discharge.watts < rated or by_law / rated < by_share / rated { by_law } else { by_share }
+  if test.watts < rated or by_law / rated < by_share / rated { by_law } else { by_share }
 }
 
 // Returns the capacity whose share at the test's load is what it delivered, up to the nameplate.
-fn Datasheet.capacity_by_share(self, discharge: Test) -> Joules {
-  delivered = discharge.watts * discharge.seconds
+fn Datasheet.capacity_by_share(self, test: Test) -> Joules {
+  delivered = test.watts * test.seconds
   if delivered == 0 { return 0 }
-  share = @curve.share_at(discharge.watts)
+  share = @curve.share_at(test.watts)
   if delivered > @nameplate or delivered * whole >= @nameplate * share { return @nameplate }
   delivered * whole / share
 }

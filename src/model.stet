@@ -13,7 +13,7 @@ import ./fit { Step }
 import ./history { History, Page }
 import ./refusal { Refusal }
 import ./supply {
-  Gauge, Outage, RechargeSeconds, SecondsAgo, Supply, WholePercent, default_recharge_seconds,
+  PowerStatus, Outage, RechargeSeconds, SecondsAgo, Supply, WholePercent, default_recharge_seconds,
 }
 import ./units { Charge, Joules, Seconds, Watts, full }
 
@@ -176,7 +176,7 @@ pub fn Model.precheck(self, event: Event) {
     :lose_mains(ago) =>
       @supply.is_lost() and not @supply.would_lengthen_outage(ago, event.at.steady)
     :restore_mains => not @supply.is_lost()
-    :save_time => @supply.gauge(@charge()) is none
+    :save_time => @supply.power_status(@charge()) is none
     :sample(_, _, _) | :retire(_) | :age(_) | :record_test(_) | :take_reading(_) => false
   }
 
@@ -253,11 +253,11 @@ pub fn Model.execute(edit self, command: Command) -> Answer {
   }
 
   // A test is always taken, once the batteries are installed.
-  claim if command is :record_test(discharge) {
-    if discharge.date < old @battery.datasheet.installed {
+  claim if command is :record_test(test) {
+    if test.date < old @battery.datasheet.installed {
       fails
     } else {
-      succeeds and result == :tested(@battery.capacity) and @battery.agrees_with(discharge)
+      succeeds and result == :tested(@battery.capacity) and @battery.agrees_with(test)
     }
   }
 
@@ -303,7 +303,7 @@ pub fn Model.execute(edit self, command: Command) -> Answer {
     }
     :retire(name) => @collectors.retire(name)
     :age(today) => @battery.age(today)
-    :record_test(discharge) => @battery.record_test(discharge)
+    :record_test(test) => @battery.record_test(test)
     :configure(settings) => {
       @battery.set_datasheet(settings.datasheet)
       @tolerance = settings.tolerance
@@ -371,7 +371,7 @@ pub data Runtime {
   fitted_load: Watts,
   silent: Int,
   unheld: Seconds?,  // the runtime at the fitted load, if that has become the longer
-  gauge: Gauge?,
+  power: PowerStatus?,
 }
 
 pub data Status {
@@ -381,7 +381,7 @@ pub data Status {
   ignored: Int,
   capacity: Joules,
   nameplate: Joules,
-  gauge: Gauge?,
+  power: PowerStatus?,
 }
 
 pub fn Model.look_up(self, query: Query) -> Report {
@@ -391,7 +391,7 @@ pub fn Model.look_up(self, query: Query) -> Report {
         and runtime.seconds == min(step.runtime, @battery.runtime(step.peak, @charge_at(now)))
         and runtime.fitted_load == step.peak
         and runtime.load == @collectors.load
-        and runtime.gauge == @supply.gauge(@charge_at(now))
+        and runtime.power == @supply.power_status(@charge_at(now))
         and runtime.silent == @collectors.count_silent(now.wall)
     } else {
       result is :refused(:no_samples)
@@ -407,7 +407,7 @@ pub fn Model.look_up(self, query: Query) -> Report {
       and status.load == @collectors.latest.values().sum(sample => sample.watts)
       and status.collectors == @collectors.latest.size + @collectors.unsampled.size
       and status.silent == @collectors.count_silent(now.wall)
-      and status.gauge == @supply.gauge(@charge_at(now))
+      and status.power == @supply.power_status(@charge_at(now))
       and status.ignored == @collectors.ignored
       and status.capacity == @battery.capacity
       and status.nameplate == @battery.datasheet.nameplate
@@ -443,7 +443,7 @@ fn Model.runtime(self, now: Stamp) -> Runtime? {
     fitted_load: step.peak,
     silent: @collectors.count_silent(now.wall),
     unheld: if at_peak > step.runtime { at_peak } else { none },
-    gauge: @supply.gauge(charge),
+    power: @supply.power_status(charge),
   }
 }
 
@@ -455,6 +455,6 @@ fn Model.status(self, now: Stamp) -> Status {
     ignored: @collectors.ignored,
     capacity: @battery.capacity,
     nameplate: @battery.datasheet.nameplate,
-    gauge: @supply.gauge(@charge_at(now)),
+    power: @supply.power_status(@charge_at(now)),
   }
 }

@@ -16,7 +16,7 @@ type Action =
   | sample(Unit, Second, Hundreds)
   | retire(Unit)
   | set_date(Day)
-  | discharge(Scale, TestSeconds)
+  | record_test(Scale, TestSeconds)
   | restart(Scale, Exponent, Percent)
 
 const tolerance = 100
@@ -74,7 +74,7 @@ test "the rules hold after any commands" (actions: List<Action>) {
         today = Date.from_day_number(day)
         _ = model.execute(:age(today))
       }
-      :discharge(scale, seconds) => {
+      :record_test(scale, seconds) => {
         _ = model.execute(:record_test(Test { date: today, watts: 500 * scale, seconds }))
       }
       :restart(scale, exponent, fade) => {
@@ -90,7 +90,7 @@ test "the rules hold after any commands" (actions: List<Action>) {
 
     runtimes = model.hypothetical_runtimes()
     expect runtimes.reversed().is_sorted()
-    if action is not :discharge(_, _) {
+    if action is not :record_test(_, _) {
       expect status.capacity <= earlier_capacity
       for i, seconds in runtimes { expect seconds <= earlier_runtimes[i] }
     }
@@ -186,7 +186,7 @@ type Happening =
   | lost(Ago)
   | back
   | reading(WholePercent)
-  | discharge(Tens)
+  | record_test(Tens)
   | set_clock(Minutes)
   | restart(recharge: Scale, down: Pause)
 
@@ -332,7 +332,7 @@ fn compare_with_plain(happenings: [Happening]) {
         plain.read(percent)
         command = :take_reading(percent)
       }
-      :discharge(tens) => {
+      :record_test(tens) => {
         command = :record_test(Test { date: time.date(now.wall), watts: 1000, seconds: tens * 10 })
       }
       :set_clock(minutes) => {
@@ -354,9 +354,9 @@ fn compare_with_plain(happenings: [Happening]) {
     if plain.is_lost() and model.full_runtime(load) == 0.0 { plain.charges[plain.second()] = 0.0 }
     if was_lost { expect model.charge_at(now) <= earlier_charge }
 
-    gauge = model.status(now).gauge
-    expect (gauge?.is_lost else false) == plain.is_lost()
-    expect is_rounded_down(gauge?.percent else 100, plain.charge() * 100.0)
+    power = model.status(now).power
+    expect (power?.is_lost else false) == plain.is_lost()
+    expect is_rounded_down(power?.percent else 100, plain.charge() * 100.0)
     for watts in hypothetical_loads {
       :runtime_at(seconds, _) = model.look_up(:runtime_at(watts, now)) else panic("no runtime")
       expect is_rounded_down(seconds, plain.charge() * model.full_runtime(watts))
@@ -380,7 +380,7 @@ fn compare_with_plain(happenings: [Happening]) {
     at_peak = plain.charge() * model.full_runtime(steady_loads.max() else 0)
     shortest = min(shortest, at_peak)
     :runtime(runtime) = model.look_up(:runtime(now)) else continue
-    expect is_rounded_down(runtime.seconds, shortest) and runtime.gauge == gauge
+    expect is_rounded_down(runtime.seconds, shortest) and runtime.power == power
     expect is_rounded_down(runtime.unheld else runtime.seconds, at_peak)
   }
 }
@@ -410,7 +410,7 @@ test "a model in the first layout is read, and its samples arrived when they wer
     fitted_load: 900,
     silent: 1,
     unheld: none,
-    gauge: none,
+    power: none,
   })
 }
 
@@ -432,7 +432,7 @@ test "a model in the second layout is read, and all of its collectors have a sam
     fitted_load: 500,
     silent: 0,
     unheld: 9000,
-    gauge: none,
+    power: none,
   })
 }
 
@@ -448,7 +448,7 @@ test "a model in the third layout is read, and knows when its last outage ended"
   ended = eight_am
   now = stamp(ended + 12s)
   var model = read_model(third_layout)
-  expect model.status(now).gauge == Gauge { is_lost: false, percent: 65 }
+  expect model.status(now).power == PowerStatus { is_lost: false, percent: 65 }
 
   _ = model.handle(Event { command: :lose_mains(9000), at: now })
   expect model.look_up(:outages(now)) == :outages([

@@ -5,7 +5,7 @@ import ./clock { Stamp }
 import ./collectors { Name, Row, Sample }
 import ./history { Page }
 import ./model { Answer, Command, Query, Report, Runtime, Status }
-import ./supply { Gauge, Outage, SecondsAgo, WholePercent }
+import ./supply { PowerStatus, Outage, SecondsAgo, WholePercent }
 import ./units { CollectorWatts, Watts, joules_per_watt_hour }
 
 pub type Request =
@@ -22,9 +22,7 @@ pub fn parse(line: [u8], now: Stamp) -> Request {
     command is :sample(_, _, received) and received == now.wall
   }
 
-  claim if result is :staff_command(:record_test(discharge)) {
-    discharge.date == time.date(now.wall)
-  }
+  claim if result is :staff_command(:record_test(test)) { test.date == time.date(now.wall) }
 
   text = line.utf8() else return :unknown
   words = text.words().list()
@@ -70,13 +68,13 @@ fn parse_history(arguments: [Str]) -> Request? {
 
 fn parse_test(arguments: [Str], now: Moment) -> Request? {
   [watts, seconds] = arguments else return none
-  discharge = Test {
+  test = Test {
     date: time.date(now),
     watts: try TestWatts.of(try watts.parse_digits(10)),
     seconds: try TestSeconds.of(try seconds.parse_digits(10)),
   }
 
-  :staff_command(:record_test(discharge))
+  :staff_command(:record_test(test))
 }
 
 fn parse_mains(arguments: [Str]) -> Request? {
@@ -113,7 +111,7 @@ pub fn format_report(report: Report) -> Text {
       == "OK seconds={runtime.seconds} load={runtime.load}"
         + " fitted_load={runtime.fitted_load} silent={runtime.silent}"
         + (if runtime.unheld is some(longer) { " unheld={longer}" } else { "" })
-        + "{format_gauge(runtime.gauge)}\n"
+        + "{format_power(runtime.power)}\n"
   }
 
   claim if report is :runtime_at(seconds, load) { result == "OK seconds={seconds} load={load}\n" }
@@ -121,13 +119,13 @@ pub fn format_report(report: Report) -> Text {
     result
       == "OK load={status.load} collectors={status.collectors} silent={status.silent}"
         + " ignored={status.ignored} capacity_wh={status.capacity / 3600}"
-        + " nameplate_wh={status.nameplate / 3600}{format_gauge(status.gauge)}\n"
+        + " nameplate_wh={status.nameplate / 3600}{format_power(status.power)}\n"
   }
 
   match report {
-    :runtime(Runtime { seconds, load, fitted_load, silent, unheld, gauge }) => {
+    :runtime(Runtime { seconds, load, fitted_load, silent, unheld, power }) => {
       longer = if unheld is some(time_left) { " unheld={time_left}" } else { "" }
-      ending = "{longer}{format_gauge(gauge)}\n"
+      ending = "{longer}{format_power(power)}\n"
       "OK seconds={seconds} load={load} fitted_load={fitted_load} silent={silent}{ending}"
     }
     :runtime_at(seconds, load) => "OK seconds={seconds} load={load}\n"
@@ -150,17 +148,17 @@ fn format_status(status: Status) -> Text {
     "nameplate_wh={status.nameplate / joules_per_watt_hour}",
   ]
 
-  "OK {fields.join(" ")}{format_gauge(status.gauge)}\n"
+  "OK {fields.join(" ")}{format_power(status.power)}\n"
 }
 
-fn format_gauge(gauge: Gauge?) -> Text {
-  claim result == match gauge {
-    some(Gauge { is_lost: true, percent }) => " mains=lost charge={percent}"
-    some(Gauge { is_lost: false, percent }) => " mains=back charge={percent}"
+fn format_power(power: PowerStatus?) -> Text {
+  claim result == match power {
+    some(PowerStatus { is_lost: true, percent }) => " mains=lost charge={percent}"
+    some(PowerStatus { is_lost: false, percent }) => " mains=back charge={percent}"
     none => ""
   }
 
-  shown = gauge else return ""
+  shown = power else return ""
   " mains={if shown.is_lost { "lost" } else { "back" }} charge={shown.percent}"
 }
 

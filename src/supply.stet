@@ -158,19 +158,19 @@ pub fn percent_of(charge: Charge) -> WholePercent {
 }
 
 // What clients are told of the supply.
-pub data Gauge { is_lost: Bool, percent: WholePercent }
+pub data PowerStatus { is_lost: Bool, percent: WholePercent }
 
 // There's nothing to tell while the batteries are full and on mains.
-pub fn Supply.gauge(self, charge: Charge) -> Gauge? {
+pub fn Supply.power_status(self, charge: Charge) -> PowerStatus? {
   claim match result {
-    some(gauge) => gauge.is_lost == @is_lost() and gauge.percent == percent_of(charge)
+    some(power) => power.is_lost == @is_lost() and power.percent == percent_of(charge)
     none => true
   }
 
   claim (result is none) == (not @is_lost() and charge == full)
 
   if charge == full and not @is_lost() { return none }
-  Gauge { is_lost: @is_lost(), percent: percent_of(charge) }
+  PowerStatus { is_lost: @is_lost(), percent: percent_of(charge) }
 }
 
 // Returns the steady time at a start. Only the server's clock can say how long it was down.

@@ -49,7 +49,7 @@ test "whatever fails, what was confirmed is kept and a steady runtime doesn't ri
   with_server(() => {
     expect sample("a", 1000) == "OK"
     expect ask("ann", "STAFF {token}") == "OK"
-    (higher, discharge, during) = simulate(
+    (higher, tested, during) = simulate(
       () => tasks.all(
         () => sample("a", 1050),
         () => ask("ann", "TEST 1000 28800"),
@@ -62,7 +62,7 @@ test "whatever fails, what was confirmed is kept and a steady runtime doesn't ri
     after = ask("c", "RUNTIME")
     expect field(after, "load") == 950
     if higher == "OK" { expect field(after, "fitted_load") == 1050 }
-    if discharge.starts_with("OK") { expect status("capacity_wh") == 8000 }
+    if tested.starts_with("OK") { expect status("capacity_wh") == 8000 }
     if during.starts_with("OK") { expect field(after, "seconds") <= field(during, "seconds") }
   })
 }
