@@ -14,9 +14,9 @@ fn Bench.new(recharge_seconds: RechargeSeconds = 28_800) -> Bench {
 
 fn Bench.ask(edit self, line: Str) -> Text {
   at = stamp(@now)
-  reply = match parse(line, at) {
+  reply = match parse(line, @now) {
     :command(command) | :staff_command(command) => @execute(Event { command, at })
-    :query(query) => format_report(@model.look_up(query))
+    :query(query) => format_report(@model.look_up(query, at))
     :sign_in(_) | :bad_argument | :unknown => panic("{line} isn't for the model")
   }
 

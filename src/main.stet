@@ -56,7 +56,7 @@ fn Options.model_settings(self) -> Settings {
 fn resume_clock() -> SteadyClock {
   started = Clock.monotonic()
   :steady_time(origin) = state_machine.look_up(Oracle, :steady_time(Clock.now()))
-    else panic("each query has its own kind of report")
+    else panic("each lookup has its own kind of finding")
   SteadyClock { origin, started }
 }
 
@@ -139,7 +139,7 @@ fn main() {
       folder,
       () => Model.new(options.model_settings()),
       execute: Model.handle,
-      look_up: Model.look_up,
+      look_up: Model.find,
       precheck: Model.precheck,
       keys: model.keys,
       serve: () => {

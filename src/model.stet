@@ -17,7 +17,7 @@ import ./supply {
 }
 import ./units { Charge, Joules, Seconds, Watts, full }
 
-pub shared port Oracle = state_machine.Machine<Model, Event, Query, Answer, Refusal, Report>
+pub shared port Oracle = state_machine.Machine<Model, Event, Lookup, Answer, Refusal, Finding>
 
 pub data Settings is Bytes {
   datasheet: Datasheet,
@@ -124,13 +124,13 @@ pub type Answer = done | ignored | tested(capacity: Joules) | charge(WholePercen
 
 // A query waits for the disk behind every command but `save_time`, which changes no answer. So a
 // slow disk doesn't keep a shutdown script waiting just because there's an outage.
-pub const keys = state_machine.Keys<Query, Answer> { changed_by, read_by }
+pub const keys = state_machine.Keys<Lookup, Answer> { changed_by, read_by }
 
 fn changed_by(answer: Answer) -> List<Text> {
   if answer is :time_saved { [] } else { ["model"] }
 }
 
-fn read_by(_query: Query) -> Text? { "model" }
+fn read_by(_lookup: Lookup) -> Text? { "model" }
 
 // A sample replaces its own collector's and a retirement removes it. The others' stay as they were.
 spec fn changes_latest(command: Command, before: Collectors, after: Collectors) -> Bool {
@@ -333,27 +333,29 @@ fn Model.refit(edit self) {
 
 // ## Queries
 
-pub type Query =
-  | runtime(now: Stamp)
-  | runtime_at(load: Watts, now: Stamp)
-  | status(now: Stamp)
-  | collectors(now: Moment)
-  | history(from: Moment, to: Moment)
-  | outages(now: Stamp)
-  | steady_time(wall: Moment)  // It's asked once, at a start.
+// What the engine is asked: a client's query, or at a start, where steady time goes on from.
+pub type Lookup = query(query: Query, now: Stamp) | steady_time(wall: Moment)
+pub type Finding = report(Report) | steady_time(Moment)
 
-// Returns the same query, asked at another time.
-pub fn Query.at(self, now: Stamp) -> Query {
-  match self {
-    :runtime(_) => :runtime(now)
-    :runtime_at(load, _) => :runtime_at(load, now)
-    :status(_) => :status(now)
-    :collectors(_) => :collectors(now.wall)
-    :history(from, to) => :history(from, to)
-    :outages(_) => :outages(now)
-    :steady_time(_) => :steady_time(now.wall)
+pub fn Model.find(self, lookup: Lookup) -> Finding {
+  claim if lookup is :query(query, now) {
+    result is :report(report) and identical(report, @look_up(query, now))
+  }
+
+  match lookup {
+    :query(query, now) => :report(@look_up(query, now))
+    :steady_time(wall) => :steady_time(@supply.resumes_at(wall))
   }
 }
+
+// What a client can ask. Its time is added when it gets its turn (src/talk.stet).
+pub type Query =
+  | runtime
+  | runtime_at(load: Watts)
+  | status
+  | collectors
+  | history(from: Moment, to: Moment)
+  | outages
 
 pub type Report =
   | runtime(Runtime)
@@ -362,7 +364,6 @@ pub type Report =
   | collectors(List<Row>)
   | history(Page)
   | outages(List<Outage>)
-  | steady_time(Moment)
   | refused(Refusal)
 
 pub data Runtime {
@@ -384,8 +385,8 @@ pub data Status {
   power: PowerStatus?,
 }
 
-pub fn Model.look_up(self, query: Query) -> Report {
-  claim if query is :runtime(now) {
+pub fn Model.look_up(self, query: Query, now: Stamp) -> Report {
+  claim if query is :runtime {
     if @collectors.latest.size > 0 and @step is some(step) {
       result is :runtime(runtime)
         and runtime.seconds == min(step.runtime, @battery.runtime(step.peak, @charge_at(now)))
@@ -398,11 +399,11 @@ pub fn Model.look_up(self, query: Query) -> Report {
     }
   }
 
-  claim if query is :runtime_at(load, now) {
+  claim if query is :runtime_at(load) {
     result == :runtime_at(@battery.runtime(load, @charge_at(now)), load)
   }
 
-  claim if query is :status(now) {
+  claim if query is :status {
     result is :status(status)
       and status.load == @collectors.latest.values().sum(sample => sample.watts)
       and status.collectors == @collectors.latest.size + @collectors.unsampled.size
@@ -413,8 +414,8 @@ pub fn Model.look_up(self, query: Query) -> Report {
       and status.nameplate == @battery.datasheet.nameplate
   }
 
-  claim if query is :collectors(now) {
-    result is :collectors(rows) and @collectors.is_listed_by(rows, now)
+  claim if query is :collectors {
+    result is :collectors(rows) and @collectors.is_listed_by(rows, now.wall)
   }
 
   claim if query is :history(from, to) and @history.is_sound() {
@@ -422,13 +423,12 @@ pub fn Model.look_up(self, query: Query) -> Report {
   }
 
   match query {
-    :runtime(now) => :runtime(@runtime(now) else return :refused(:no_samples))
-    :runtime_at(load, now) => :runtime_at(@battery.runtime(load, @charge_at(now)), load)
-    :status(now) => :status(@status(now))
-    :collectors(now) => :collectors(@collectors.rows(now))
+    :runtime => :runtime(@runtime(now) else return :refused(:no_samples))
+    :runtime_at(load) => :runtime_at(@battery.runtime(load, @charge_at(now)), load)
+    :status => :status(@status(now))
+    :collectors => :collectors(@collectors.rows(now.wall))
     :history(from, to) => :history(@history.page(from, to))
-    :outages(now) => :outages(@supply.outages(now.steady, @collectors.load, @battery))
-    :steady_time(wall) => :steady_time(@supply.resumes_at(wall))
+    :outages => :outages(@supply.outages(now.steady, @collectors.load, @battery))
   }
 }
 

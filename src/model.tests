@@ -35,7 +35,7 @@ fn settings_for(scale: Scale, exponent: Exponent, yearly_fade: Percent) -> Setti
 
 fn Model.hypothetical_runtimes(self) -> List<Int> {
   hypothetical_loads.map(load => {
-    :runtime_at(seconds, _) = @look_up(:runtime_at(load, @supply.updated)) else panic("no runtime")
+    :runtime_at(seconds, _) = @look_up(:runtime_at(load), @supply.updated) else panic("no runtime")
     Int(seconds)
   })
 }
@@ -103,17 +103,17 @@ test "the rules hold after any commands" (actions: List<Action>) {
       told = none
     }
 
-    report = model.look_up(:runtime(stamp(now)))
+    report = model.look_up(:runtime, stamp(now))
     expect (report is :runtime(_)) == not received.is_empty()
     :runtime(runtime) = report else continue
     expect runtime.seconds * load <= status.capacity
     if told is some(seconds) { expect runtime.seconds <= seconds }
     if has_moved {
-      expect model.look_up(:runtime_at(load, stamp(now))) == :runtime_at(runtime.seconds, load)
+      expect model.look_up(:runtime_at(load), stamp(now)) == :runtime_at(runtime.seconds, load)
     }
 
     :runtime_at(at_peak, _) =
-      model.look_up(:runtime_at(steady_loads.max() else 0, stamp(now))) else panic("no runtime")
+      model.look_up(:runtime_at(steady_loads.max() else 0), stamp(now)) else panic("no runtime")
     expect (runtime.unheld is not none) == (at_peak > runtime.seconds)
     if runtime.unheld is some(longer) {
       expect longer == at_peak and longer * load <= status.capacity
@@ -163,11 +163,11 @@ test "a unit is silent unless its load is in the total and recent, whatever the 
     expect status.silent == silent and status.collectors == senders.size
     expect status.load == 500 * trusted.size
 
-    :collectors(rows) = model.look_up(:collectors(now)) else panic("no list")
+    :collectors(rows) = model.look_up(:collectors, stamp(now)) else panic("no list")
     expect rows.map(row => row.name) == senders.map(unit => copy unit.name).sorted()
     expect rows.sum(row => row.watts) == status.load and rows.count(row => row.is_silent) == silent
 
-    report = model.look_up(:runtime(stamp(now)))
+    report = model.look_up(:runtime, stamp(now))
     expect (report is :refused(:no_samples)) == trusted.is_empty()
     if report is :runtime(runtime) { expect runtime.silent == silent }
   }
@@ -358,11 +358,11 @@ fn compare_with_plain(happenings: [Happening]) {
     expect (power?.is_lost else false) == plain.is_lost()
     expect is_rounded_down(power?.percent else 100, plain.charge() * 100.0)
     for watts in hypothetical_loads {
-      :runtime_at(seconds, _) = model.look_up(:runtime_at(watts, now)) else panic("no runtime")
+      :runtime_at(seconds, _) = model.look_up(:runtime_at(watts), now) else panic("no runtime")
       expect is_rounded_down(seconds, plain.charge() * model.full_runtime(watts))
     }
 
-    :outages(rows) = model.look_up(:outages(now)) else panic("no list")
+    :outages(rows) = model.look_up(:outages, now) else panic("no list")
     expect rows.size == plain.outages.size
     for i, outage in plain.outages {
       expect rows[i].length == 1s * ((outage.ended else plain.second()) - outage.began)
@@ -379,7 +379,7 @@ fn compare_with_plain(happenings: [Happening]) {
 
     at_peak = plain.charge() * model.full_runtime(steady_loads.max() else 0)
     shortest = min(shortest, at_peak)
-    :runtime(runtime) = model.look_up(:runtime(now)) else continue
+    :runtime(runtime) = model.look_up(:runtime, now) else continue
     expect is_rounded_down(runtime.seconds, shortest) and runtime.power == power
     expect is_rounded_down(runtime.unheld else runtime.seconds, at_peak)
   }
@@ -404,7 +404,7 @@ test "a model in the first layout is read, and its samples arrived when they wer
     ("east", Latest { taken: now - 1m, watts: 500, arrived: now - 1m }),
     ("west", Latest { taken: now, watts: 400, arrived: now }),
   ])
-  expect model.look_up(:runtime(stamp(now + 90s))) == :runtime(Runtime {
+  expect model.look_up(:runtime, stamp(now + 90s)) == :runtime(Runtime {
     seconds: 8000,
     load: 900,
     fitted_load: 900,
@@ -426,7 +426,7 @@ test "a model in the second layout is read, and all of its collectors have a sam
   expect model.collectors.latest
     == Map.of_pairs([("east", Latest { taken: now + 1m, watts: 500, arrived: now })])
   expect model.collectors.unsampled.is_empty()
-  expect model.look_up(:runtime(stamp(now))) == :runtime(Runtime {
+  expect model.look_up(:runtime, stamp(now)) == :runtime(Runtime {
     seconds: 100,
     load: 500,
     fitted_load: 500,
@@ -451,7 +451,7 @@ test "a model in the third layout is read, and knows when its last outage ended"
   expect model.status(now).power == PowerStatus { is_lost: false, percent: 65 }
 
   _ = model.handle(Event { command: :lose_mains(9000), at: now })
-  expect model.look_up(:outages(now)) == :outages([
+  expect model.look_up(:outages, now) == :outages([
     Outage { began: ended - 1m, length: 1m, percent: 50, has_ended: true },
     Outage { began: ended, length: 12s, percent: 40, has_ended: false },
   ])
@@ -473,7 +473,7 @@ test "a model in the fourth layout is read, and its outage is lengthened only to
     _ = model.handle(Event { command: :lose_mains(9000), at: now })
   }
 
-  expect model.look_up(:outages(now)) == :outages([
+  expect model.look_up(:outages, now) == :outages([
     Outage { began: ended - 1m, length: 1m, percent: 95, has_ended: true },
     Outage { began: ended, length: 300s, percent: 75, has_ended: false },
   ])
@@ -509,7 +509,7 @@ test "a model in the fifth layout is read, and knows whether and when its last o
   now = Stamp { steady: eight_am + 5m, wall: eight_am + 1h }
   var model = read_model(saved)
   _ = model.handle(Event { command: :lose_mains(9000), at: now })
-  :outages(rows) = model.look_up(:outages(now)) else panic("no list")
+  :outages(rows) = model.look_up(:outages, now) else panic("no list")
   expect rows.last() == Outage { began: now.wall - length, length, percent, has_ended: false }
 }
 

@@ -26,8 +26,8 @@ pub proof fn where_steps_start(before: Model, event: Event, after: Model) {
     after.is_at_start_of_step()
   }
 
-  claim if before.look_up(:runtime(now)) is :runtime(earlier)
-      and after.look_up(:runtime(now)) is :runtime(later)
+  claim if before.look_up(:runtime, now) is :runtime(earlier)
+      and after.look_up(:runtime, now) is :runtime(later)
       and later.seconds > earlier.seconds {
     after.is_at_start_of_step()
   }
@@ -64,8 +64,8 @@ pub proof fn steady_runtime_never_rises(
   later: (Size, Stamp),
 ) {
   require is_run(models, events), is_steady(models, level), is_in_order(events, earlier, later)
-  claim if models[earlier.0].look_up(:runtime(earlier.1)) is :runtime(first)
-      and models[later.0].look_up(:runtime(later.1)) is :runtime(second) {
+  claim if models[earlier.0].look_up(:runtime, earlier.1) is :runtime(first)
+      and models[later.0].look_up(:runtime, later.1) is :runtime(second) {
     second.seconds <= first.seconds
   }
 
@@ -172,7 +172,7 @@ pub proof fn outage_draws_what_the_load_uses(model: Model, now: Stamp) {
 // changes.
 pub proof fn charge_outlasts_the_promise(model: Model, now: Stamp, later: Stamp) {
   require model.is_fitted(), model.supply.is_lost(), now.steady <= later.steady
-  claim if model.look_up(:runtime(now)) is :runtime(runtime)
+  claim if model.look_up(:runtime, now) is :runtime(runtime)
       and (later.steady - now.steady).micros() < (runtime.unheld else runtime.seconds) * 1_000_000 {
     model.charge_at(later) > 0
   }
@@ -226,8 +226,8 @@ pub proof fn reading_changes_nothing_else(before: Model, event: Event, after: Mo
   require identical(before.after(event), some(after)), event.command is :take_reading(_)
   claim identical(after.battery, before.battery)
   claim after.supply.is_lost() == before.supply.is_lost()
-  claim if before.look_up(:outages(now)) returns first
-      and after.look_up(:outages(now)) returns second {
+  claim if before.look_up(:outages, now) returns first
+      and after.look_up(:outages, now) returns second {
     first is :outages(earlier)
       and second is :outages(later)
       and later.size == earlier.size
@@ -246,8 +246,8 @@ pub proof fn what_raises_a_runtime(before: Model, event: Event, after: Model, lo
 
   spec now = event.at
   claim after.battery.derated_capacity(load) <= before.battery.derated_capacity(load)
-  claim before.look_up(:runtime_at(load, now)) is :runtime_at(earlier, _)
-    and after.look_up(:runtime_at(load, now)) is :runtime_at(later, _)
+  claim before.look_up(:runtime_at(load), now) is :runtime_at(earlier, _)
+    and after.look_up(:runtime_at(load), now) is :runtime_at(later, _)
     and (later <= earlier or is_reading_on_mains(before, event))
 
   only_a_reading_adds_charge(before, event, after)
@@ -258,8 +258,8 @@ pub proof fn what_raises_a_runtime(before: Model, event: Event, after: Model, lo
 
 pub proof fn higher_load_is_told_no_longer(model: Model, lower: Watts, higher: Watts, now: Stamp) {
   require lower <= higher
-  claim model.look_up(:runtime_at(lower, now)) is :runtime_at(longer, _)
-    and model.look_up(:runtime_at(higher, now)) is :runtime_at(shorter, _)
+  claim model.look_up(:runtime_at(lower), now) is :runtime_at(longer, _)
+    and model.look_up(:runtime_at(higher), now) is :runtime_at(shorter, _)
     and shorter <= longer
 
   battery.higher_load_runs_no_longer(model.battery, lower, higher, model.charge_at(now))
@@ -270,7 +270,7 @@ pub proof fn runtime_has_the_energy(model: Model, now: Stamp) {
   require model.is_fitted()
 
   spec load = model.collectors.load
-  claim if model.look_up(:runtime(now)) is :runtime(runtime) {
+  claim if model.look_up(:runtime, now) is :runtime(runtime) {
     runtime.seconds * load * full <= model.battery.derated_capacity(load) * model.charge_at(now)
   }
 
@@ -285,8 +285,8 @@ pub proof fn unheld_is_longer_and_has_the_energy(model: Model, now: Stamp) {
   require model.is_fitted()
 
   spec load = model.collectors.load
-  claim if model.look_up(:runtime(now)) is :runtime(runtime) {
-    model.look_up(:runtime_at(runtime.fitted_load, now)) is :runtime_at(at_peak, _)
+  claim if model.look_up(:runtime, now) is :runtime(runtime) {
+    model.look_up(:runtime_at(runtime.fitted_load), now) is :runtime_at(at_peak, _)
       and match runtime.unheld {
         some(longer) => longer == at_peak
           and longer > runtime.seconds
@@ -310,8 +310,8 @@ pub proof fn status_shows_the_capacity(
   load: Watts,
 ) {
   require identical(before.after(event), some(after))
-  claim before.look_up(:status(now)) is :status(earlier)
-    and after.look_up(:status(now)) is :status(later)
+  claim before.look_up(:status, now) is :status(earlier)
+    and after.look_up(:status, now) is :status(later)
     and after.battery.derated_capacity(load) <= later.capacity <= later.nameplate
     and (event.command is :record_test(_) or later.capacity <= earlier.capacity)
 }
@@ -324,7 +324,7 @@ pub proof fn no_sender_is_left_out(models: [Model], events: [Event], name: Text,
   require is_run(models, events), is_kept(name, models, events)
 
   spec last = models[events.size]
-  claim last.look_up(:status(now)) is :status(status)
+  claim last.look_up(:status, now) is :status(status)
     and (last.collectors.latest.has(name)
       or (last.collectors.unsampled.has(name) and status.silent > 0))
 
@@ -352,8 +352,8 @@ proof fn sender_stays_known(models: [Model], events: [Event], name: Text, at: In
 }
 
 pub proof fn rows_add_up_to_the_status(model: Model, now: Stamp) {
-  claim model.look_up(:collectors(now.wall)) is :collectors(rows)
-    and model.look_up(:status(now)) is :status(status)
+  claim model.look_up(:collectors, now) is :collectors(rows)
+    and model.look_up(:status, now) is :status(status)
     and rows.sum(row => row.watts) == status.load
     and rows.size == status.collectors
     and rows.count(row => row.is_silent) == status.silent

@@ -1,7 +1,6 @@
 // Reads request lines and writes replies. README.md describes the protocol.
 import time
 import ./battery { Test, TestSeconds, TestWatts }
-import ./clock { Stamp }
 import ./collectors { Name, Row, Sample }
 import ./history { Page }
 import ./model { Answer, Command, Query, Report, Runtime, Status }
@@ -16,26 +15,25 @@ pub type Request =
   | bad_argument  // It begins as a request does, and the rest is wrong.
   | unknown       // The client may be speaking some other protocol.
 
-pub fn parse(line: [u8], now: Stamp) -> Request {
+// `now` is when the line arrived, by the server's clock. It dates a sample or a capacity test.
+pub fn parse(line: [u8], now: Moment) -> Request {
   // A sample is the only command that doesn't need staff, and it's judged by the server's clock.
-  claim if result is :command(command) {
-    command is :sample(_, _, received) and received == now.wall
-  }
+  claim if result is :command(command) { command is :sample(_, _, received) and received == now }
 
-  claim if result is :staff_command(:record_test(test)) { test.date == time.date(now.wall) }
+  claim if result is :staff_command(:record_test(test)) { test.date == time.date(now) }
 
   text = line.utf8() else return :unknown
   words = text.words().list()
   request: Request? = match words {
-    ["SAMPLE", ..] => parse_sample(words[1..], now.wall)
-    ["RUNTIME"] => :query(:runtime(now))
-    ["RUNTIME", ..] => parse_runtime_at(words[1..], now)
-    ["STATUS"] => :query(:status(now))
-    ["COLLECTORS"] => :query(:collectors(now.wall))
+    ["SAMPLE", ..] => parse_sample(words[1..], now)
+    ["RUNTIME"] => :query(:runtime)
+    ["RUNTIME", ..] => parse_runtime_at(words[1..])
+    ["STATUS"] => :query(:status)
+    ["COLLECTORS"] => :query(:collectors)
     ["HISTORY", ..] => parse_history(words[1..])
-    ["OUTAGES"] => :query(:outages(now))
+    ["OUTAGES"] => :query(:outages)
     ["STAFF", token] => :sign_in(token)
-    ["TEST", ..] => parse_test(words[1..], now.wall)
+    ["TEST", ..] => parse_test(words[1..], now)
     ["MAINS", ..] => parse_mains(words[1..])
     ["CHARGE", ..] => parse_charge(words[1..])
     ["RETIRE", name] => Name.of(name).map(valid => Request.staff_command(:retire(valid)))
@@ -56,9 +54,9 @@ fn parse_sample(arguments: [Str], now: Moment) -> Request? {
   :command(:sample(try Name.of(name), sample, now))
 }
 
-fn parse_runtime_at(arguments: [Str], now: Stamp) -> Request? {
+fn parse_runtime_at(arguments: [Str]) -> Request? {
   [watts] = arguments else return none
-  :query(:runtime_at(try Watts.of(try watts.parse_digits(10)), now))
+  :query(:runtime_at(try Watts.of(try watts.parse_digits(10))))
 }
 
 fn parse_history(arguments: [Str]) -> Request? {
@@ -133,7 +131,6 @@ pub fn format_report(report: Report) -> Text {
     :collectors(rows) => format_collectors(rows)
     :history(page) => format_history(page)
     :outages(outages) => format_outages(outages)
-    :steady_time(_) => panic("no request asks for it")
     :refused(refusal) => format_error(refusal.name)
   }
 }

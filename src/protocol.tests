@@ -1,10 +1,8 @@
 import ./fixtures { eight_am }
 
-const at_eight = Stamp { steady: eight_am + 48h, wall: eight_am }
-
 test "a sample's time may have any offset" {
   taken = each("2027-01-15T08:00:00Z", "2027-01-15T09:00:00.000+01:00")
-  expect parse("SAMPLE pdu-1 {taken} 450", at_eight)
+  expect parse("SAMPLE pdu-1 {taken} 450", eight_am)
     == :command(:sample("pdu-1", Sample { taken: eight_am, watts: 450 }, eight_am))
 }
 
@@ -46,13 +44,13 @@ test "a request with a wrong argument is told so" {
     "TEST 1000 10000001",
     "SAMPLE a=b 2027-01-15T08:00:00Z 450",
   )
-  expect parse(line, at_eight) == :bad_argument
+  expect parse(line, eight_am) == :bad_argument
 }
 
-expect parse("MAINS lost 10000000", at_eight) == :staff_command(:lose_mains(10_000_000))
-expect parse("", at_eight) == :unknown
-expect parse("GET / HTTP/1.1", at_eight) == :unknown
-expect parse([0xff], at_eight) == :unknown
+expect parse("MAINS lost 10000000", eight_am) == :staff_command(:lose_mains(10_000_000))
+expect parse("", eight_am) == :unknown
+expect parse("GET / HTTP/1.1", eight_am) == :unknown
+expect parse([0xff], eight_am) == :unknown
 
 expect format_history(Page { rows: [], next: eight_am })
   == "OK rows=0 next=2027-01-15T08:00:00.000Z\n"

@@ -5,8 +5,8 @@ import server/auth_throttle
 import server/config
 import server/listener
 import server/state_machine
-import ./clock { Stamp, SteadyClock }
-import ./model { Command, Event, Oracle, Query }
+import ./clock { SteadyClock }
+import ./model { Command, Event, Lookup, Oracle, Query }
 import ./protocol { format_error }
 import ./turns { Lane }
 
@@ -33,7 +33,7 @@ pub const options: listener.Options = listener.Options {
   queues_new_callers: false,
 }
 
-type Call = state_machine.Call<Event, Query>
+type Call = state_machine.Call<Event, Lookup>
 
 pub fn handle_connection(
   edit connection: listener.Connection,
@@ -45,7 +45,7 @@ pub fn handle_connection(
     connection.mark_idle()
     line = connection.read_line(max_line_size)
 
-    arrived = steady_clock.now()
+    arrived = Clock.now()
     reply = match protocol.parse(line, arrived) {
       :command(command) => execute_batch(edit connection, command, arrived, steady_clock)
       :staff_command(command) => execute_for(staff_member, command, line, steady_clock)
@@ -85,7 +85,7 @@ fn execute_for(
 fn execute_batch(
   edit connection: listener.Connection,
   first: Command,
-  arrived: Stamp,
+  arrived: Moment,
   steady_clock: SteadyClock,
 ) -> Text {
   waiting_lines = min(connection.buffered().count(byte => byte == '\n'), max_batch_size)
@@ -95,7 +95,7 @@ fn execute_batch(
 }
 
 // Consumes the commands that have already arrived, up to the first line that's anything else.
-fn take_waiting_commands(edit connection: listener.Connection, arrived: Stamp) -> List<Command> {
+fn take_waiting_commands(edit connection: listener.Connection, arrived: Moment) -> List<Command> {
   var commands = List<Command>()
   while commands.size < max_batch_size {
     size = connection.buffered().find('\n') else break
@@ -108,15 +108,16 @@ fn take_waiting_commands(edit connection: listener.Connection, arrived: Stamp) -
   commands
 }
 
+// A query is answered for the time at which it gets its turn.
 fn look_up(edit connection: listener.Connection, query: Query, steady_clock: SteadyClock) -> Text {
   lane: Lane = match query {
-    :collectors(_) | :history(_, _) | :outages(_) => :lists
-    :runtime(_) | :runtime_at(_, _) | :status(_) | :steady_time(_) => :figures
+    :collectors | :history(_, _) | :outages => :lists
+    :runtime | :runtime_at(_) | :status => :figures
   }
 
   in_turn(lane, 1, () => {
-    if query is :collectors(_) { connection.reserve_memory(max_list_memory) }
-    call_model([:look_up(query.at(steady_clock.now()))])
+    if query is :collectors { connection.reserve_memory(max_list_memory) }
+    call_model([:look_up(:query(query, steady_clock.now()))])
   })
 }
 
@@ -145,7 +146,8 @@ fn call_model(take calls: List<Call>) -> Text {
   replies = tasks.limit_waits(max_model_wait, () => state_machine.call_all(Oracle, calls))
   lines = replies.map(reply => match reply {
     :answered(answer) => protocol.format_answer(answer)
-    :looked_up(report) => protocol.format_report(report)
+    :looked_up(:report(report)) => protocol.format_report(report)
+    :looked_up(:steady_time(_)) => panic("each lookup has its own kind of finding")
     :refused(:unchanged) => protocol.format_answer(:done)
     :refused(refusal) => format_error(refusal.name)
     :failed(_) => format_error("unavailable")

@@ -17,7 +17,7 @@ fn run_server() {
       "data",
       () => Model.new(Settings { datasheet: ten_kwh, tolerance: 100 }),
       execute: Model.handle,
-      look_up: Model.look_up,
+      look_up: Model.find,
       serve: () => {
         expect listener.serve(
           "127.0.0.1",

@@ -62,7 +62,7 @@ pub fn save_400_days(first: Moment) {
       "data",
       () => model_after_400_days(first),
       execute: Model.handle,
-      look_up: Model.look_up,
+      look_up: Model.find,
       serve: () => {},
     )
   }
