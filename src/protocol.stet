@@ -121,11 +121,7 @@ pub fn format_report(report: Report) -> Text {
   }
 
   match report {
-    :runtime(Runtime { seconds, load, fitted_load, silent, unheld, power }) => {
-      longer = if unheld is some(time_left) { " unheld={time_left}" } else { "" }
-      ending = "{longer}{format_power(power)}\n"
-      "OK seconds={seconds} load={load} fitted_load={fitted_load} silent={silent}{ending}"
-    }
+    :runtime(runtime) => format_runtime(runtime)
     :runtime_at(seconds, load) => "OK seconds={seconds} load={load}\n"
     :status(status) => format_status(status)
     :collectors(rows) => format_collectors(rows)
@@ -135,17 +131,21 @@ pub fn format_report(report: Report) -> Text {
   }
 }
 
-fn format_status(status: Status) -> Text {
-  fields: List<Text> = [
-    "load={status.load}",
-    "collectors={status.collectors}",
-    "silent={status.silent}",
-    "ignored={status.ignored}",
-    "capacity_wh={status.capacity / joules_per_watt_hour}",
-    "nameplate_wh={status.nameplate / joules_per_watt_hour}",
-  ]
+fn format_runtime(runtime: Runtime) -> Text {
+  var reply = "OK seconds={runtime.seconds} load={runtime.load}"
+  reply.add(" fitted_load={runtime.fitted_load} silent={runtime.silent}")
+  if runtime.unheld is some(longer) { reply.add(" unheld={longer}") }
+  reply.add("{format_power(runtime.power)}\n")
+  reply
+}
 
-  "OK {fields.join(" ")}{format_power(status.power)}\n"
+fn format_status(status: Status) -> Text {
+  var reply = "OK load={status.load} collectors={status.collectors}"
+  reply.add(" silent={status.silent} ignored={status.ignored}")
+  reply.add(" capacity_wh={status.capacity / joules_per_watt_hour}")
+  reply.add(" nameplate_wh={status.nameplate / joules_per_watt_hour}")
+  reply.add("{format_power(status.power)}\n")
+  reply
 }
 
 fn format_power(power: PowerStatus?) -> Text {

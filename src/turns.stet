@@ -29,6 +29,9 @@ pub fn take_turn<R, E>(lane: Lane, calls: Size, work: fn() -> R fails E) -> R? f
   })
 }
 
+// Every task has to agree on when a period starts, and a monotonic time can't be rounded down to
+// one, so this goes by the clock that can be set. That only shifts the periods, since a rest comes
+// from one reading and is never over `rest_length`. A wait takes two readings, so it's monotonic.
 fn sit_out_any_rest() {
   now = Clock.now()
   left = now.round_down(rest_period) + rest_length - now
