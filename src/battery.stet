@@ -168,21 +168,34 @@ fn Battery.projected_capacity(self, today: Date) -> Joules {
 
 // ## Capacity tests
 
+// These hold just after a test.
 pub spec fn Battery.agrees_with(self, test: Test) -> Bool {
-  (curve, load) = (@datasheet.curve, test.watts)
-  runtime = @runtime(load)
-  delivered = load * test.seconds
+  @promises_no_longer_than(test)
+    and @promises_nearly_as_long_as(test)
+    and @is_spent_if_nothing_was_carried(test)
+    and @keeps_to_the_law_at_the_rated_load(test)
+}
+
+spec fn Battery.promises_no_longer_than(self, test: Test) -> Bool {
+  @runtime(test.watts) <= test.seconds
+}
+
+// At the test's own load, the runtime is at most a second short, unless the capacity is the
+// nameplate or just what the law gives.
+spec fn Battery.promises_nearly_as_long_as(self, test: Test) -> Bool {
+  (curve, load, delivered) = (@datasheet.curve, test.watts, test.watts * test.seconds)
   is_by_law =
     curve.allows(@capacity, load, delivered) and not curve.allows(@capacity + 1, load, delivered)
+  @runtime(load) >= test.seconds - 1 or @capacity == @datasheet.nameplate or is_by_law
+}
 
-  // At the test's own load, the batteries aren't promised to last longer than they just did. Nor
-  // is it over a second less, unless their capacity is the nameplate or just what the law gives.
-  runtime <= test.seconds
-    and (runtime >= test.seconds - 1 or @capacity == @datasheet.nameplate or is_by_law)
-    // Batteries that carried nothing aren't promised for any load.
-    and (test.seconds > 0 or @capacity == 0)
-    // Whatever the test's load, no more is promised at the rated load than the law gives.
-    and curve.allows(@runtime(curve.rated_watts) * curve.rated_watts, load, delivered)
+spec fn Battery.is_spent_if_nothing_was_carried(self, test: Test) -> Bool {
+  test.seconds > 0 or @capacity == 0
+}
+
+spec fn Battery.keeps_to_the_law_at_the_rated_load(self, test: Test) -> Bool {
+  rated = @datasheet.curve.rated_watts
+  @datasheet.curve.allows(@runtime(rated) * rated, test.watts, test.watts * test.seconds)
 }
 
 // Sets the capacity to what the test measured, and the yearly loss to the average since the
@@ -212,33 +225,34 @@ pub fn Battery.record_test(edit self, test: Test) {
 
 // Returns what a test would have delivered at the rated load, up to the nameplate.
 fn Datasheet.measured_capacity(self, test: Test) -> Joules {
+  claim result * @curve.share_at(test.watts) / whole <= test.watts * test.seconds
   claim every seconds: Seconds {
     if seconds * @curve.rated_watts <= result {
       @curve.allows(seconds * @curve.rated_watts, test.watts, test.watts * test.seconds)
     }
   }
 
-  delivered = test.watts * test.seconds
-  by_share = @capacity_by_share(test)
-  by_law = @curve.capacity_from(test.watts, delivered, limit: by_share)
-  prove every less: Joules {
-    if less <= by_law { @curve.allows(less, test.watts, delivered) }
-  } by {
-    if less <= by_law {
-      peukert.less_is_allowed(@curve, less, by_law, test.watts, delivered)
-    }
-  }
+  // Under the rated load, the test had a gain that the curve's share leaves out.
+  if test.watts < @curve.rated_watts { return @capacity_by_law(test) }
 
-  // Runtimes leave out the gain under the rated load, but the test had it. Over that load, the
-  // share's figure gives the test's own runtime back, though it's a few millionths too high. So it
-  // stands unless that would add a second at the rated load.
-  rated = @curve.rated_watts
-  if test.watts < rated or by_law / rated < by_share / rated { by_law } else { by_share }
+  // At any other load, the share's figure gives the test's own runtime back. But it can be a few
+  // millionths too high, and now and then that would promise a second too many at the rated load.
+  by_share = @capacity_by_share(test)
+  promised = by_share / @curve.rated_watts * @curve.rated_watts
+  if @curve.is_within_law(promised, test.watts, test.delivered()) { return by_share }
+  @capacity_by_law(test)
+}
+
+fn Test.delivered(self) -> Int { @watts * @seconds }
+
+// Returns the exact figure of Peukert's law, rounded down, up to the nameplate.
+fn Datasheet.capacity_by_law(self, test: Test) -> Joules {
+  @curve.capacity_from(test.watts, test.delivered(), limit: @nameplate)
 }
 
 // Returns the capacity whose share at the test's load is what it delivered, up to the nameplate.
 fn Datasheet.capacity_by_share(self, test: Test) -> Joules {
-  delivered = test.watts * test.seconds
+  delivered = test.delivered()
   if delivered == 0 { return 0 }
   share = @curve.share_at(test.watts)
   if delivered > @nameplate or delivered * whole >= @nameplate * share { return @nameplate }

@@ -75,42 +75,114 @@ pub spec fn Curve.allows(self, capacity: Int, load: Int, delivered: Int) -> Bool
       <= power(delivered, 1000) * power(load, excess)
 }
 
-// Returns the capacity at the rated load of batteries that delivered some joules at another load,
-// rounded down, up to a limit. It's exact, since floats could round a whole figure either way.
+// The law's limit on a capacity, in whole numbers, since floats could round a figure either way.
+type Bound { scale: Integer, most: Integer }
+
+fn Curve.bound_from(self, load: Watts, delivered: Int) -> Bound {
+  excess = @exponent.units - 1000
+  Bound {
+    scale: Integer.from_int(@rated_watts).pow(excess),
+    most: Integer.from_int(delivered).pow(1000).mul(Integer.from_int(load).pow(excess)),
+  }
+}
+
+fn Bound.admits(self, capacity: Joules) -> Bool {
+  Integer.from_int(capacity).pow(1000).mul(@scale).compare(@most) <= 0
+}
+
+// Says whether batteries that delivered some joules at a load may have this capacity at the rated
+// load.
+pub fn Curve.is_within_law(self, capacity: Joules, load: Watts, delivered: Int) -> Bool {
+  require delivered >= 0
+  claim result == @allows(capacity, load, delivered)
+  claim if result { @allows_up_to(capacity, load, delivered) } by {
+    less_is_allowed(self, capacity, load, delivered)
+  }
+
+  @bound_from(load, delivered).admits(capacity)
+}
+
+// Returns the greatest capacity that's within the law, up to a limit.
 pub fn Curve.capacity_from(self, load: Watts, delivered: Int, limit: Joules) -> Joules {
-  claim result <= limit and @allows(result, load, delivered)
+  require delivered >= 0
+  claim result <= limit and @allows_up_to(result, load, delivered) by {
+    less_is_allowed(self, result, load, delivered)
+  }
+
   claim result == limit or not @allows(result + 1, load, delivered)
 
-  excess = @exponent.units - 1000
-  scale = Integer.from_int(@rated_watts).pow(excess)
-  most = Integer.from_int(delivered).pow(1000).mul(Integer.from_int(load).pow(excess))
-  var low: Joules = 0, high = limit
+  // The exponent is at most 2, so the law never gives more than this.
+  ceiling = i128(delivered) * (load / @rated_watts + 1)
+  proof law_has_a_ceiling(self, load, delivered, load / @rated_watts + 1)
+
+  bound = @bound_from(load, delivered)
+  var low: Joules = 0, high = Joules(min(ceiling, limit))
   while low < high {
-    invariant low <= high <= limit and @allows(low, load, delivered)
+    invariant low <= high <= min(ceiling, limit) and @allows(low, load, delivered)
     invariant high == limit or not @allows(high + 1, load, delivered)
 
     middle = (low + high + 1) / 2
-    if Integer.from_int(middle).pow(1000).mul(scale).compare(most) <= 0 {
-      low = middle
-    } else {
-      high = middle - 1
-    }
+    if bound.admits(middle) { low = middle } else { high = middle - 1 }
   }
 
   low
 }
 
-pub proof fn less_is_allowed(curve: Curve, less: Joules, more: Joules, load: Int, delivered: Int) {
-  require less <= more, curve.allows(more, load, delivered)
-  claim curve.allows(less, load, delivered)
+pub spec fn Curve.allows_up_to(self, capacity: Int, load: Int, delivered: Int) -> Bool {
+  every less: Joules {
+    if less <= capacity { @allows(less, load, delivered) }
+  }
+}
 
-  power_keeps_order(less, more, 1000)
+proof fn less_is_allowed(curve: Curve, more: Joules, load: Int, delivered: Int) {
+  require curve.allows(more, load, delivered)
+  claim curve.allows_up_to(more, load, delivered)
+
+  prove every less: Joules {
+    if less <= more { curve.allows(less, load, delivered) }
+  } by {
+    if less <= more { power_keeps_order(less, more, 1000) }
+  }
+}
+
+proof fn law_has_a_ceiling(curve: Curve, load: Watts, delivered: Int, times: Int) {
+  require delivered >= 0, times >= 1, load <= times * curve.rated_watts
+  claim not curve.allows(delivered * times + 1, load, delivered)
+
+  (rated, excess) = (curve.rated_watts, curve.exponent.units - 1000)
+  prove power(load, excess) <= power(times, 1000) * power(rated, excess) by {
+    power_keeps_order(load, times * rated, excess)
+    power_splits(times, rated, excess)
+    power_grows(times, excess, 1000)
+  }
+
+  prove 0 <= power(delivered, 1000) by { power_keeps_order(delivered, delivered, 1000) }
+  prove power(delivered, 1000) * power(times, 1000) < power(delivered * times + 1, 1000) by {
+    power_keeps_order(delivered * times, delivered * times + 1, 1000)
+    power_splits(delivered, times, 1000)
+  }
 }
 
 proof fn power_keeps_order(less: Int, more: Int, n: Size) {
   require 0 <= less <= more
   claim 0 <= power(less, n) <= power(more, n)
+  claim if less < more and n > 0 { power(less, n) < power(more, n) }
   decreases n
 
   if n > 0 { power_keeps_order(less, more, n - 1) }
+}
+
+proof fn power_splits(a: Int, b: Int, n: Size) {
+  claim power(a * b, n) == power(a, n) * power(b, n)
+  decreases n
+
+  if n > 0 { power_splits(a, b, n - 1) }
+}
+
+proof fn power_grows(base: Int, low: Size, high: Size) {
+  require base >= 1, low <= high
+  claim power(base, low) <= power(base, high)
+  decreases high
+
+  if low < high { power_grows(base, low, high - 1) }
 }
