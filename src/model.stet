@@ -1,7 +1,7 @@
 // All that the server knows, and the commands that change it. One task owns the Model, and logs
 // each command before it's answered. Commands are run again after a crash, so each carries its own
 // time.
-part promises
+part command_rules, promises
 
 import bytes { Bytes }
 import time { Date }
@@ -65,33 +65,6 @@ spec fn Model.is_fitted(self) -> Bool {
     and step.runtime <= @battery.runtime(step.peak, @charge())
 }
 
-// If the new load and those of the step so far are all within the tolerance of a level, the step
-// goes on and its runtime doesn't rise. So the same holds for any number of commands in a row.
-spec fn holds_runtime(before: Model, after: Model) -> Bool {
-  step = before.step else return true
-  next = after.step else return false
-  tolerance = after.tolerance
-  every level: Int {
-    if step.is_around(level, tolerance) and (after.collectors.load - level).abs() <= tolerance {
-      next.is_around(level, tolerance) and next.runtime <= step.runtime
-    }
-  }
-}
-
-// The first step starts at the first sample, and from then on the steps follow the load.
-spec fn follows_load(before: Model, after: Model) -> Bool {
-  if before.step is none and after.collectors.latest.size == 0 { return after.step is none }
-  after.step is some(next)
-    and fit.follows(
-      before.step,
-      next,
-      after.collectors.load,
-      after.tolerance,
-      after.battery,
-      after.charge(),
-    )
-}
-
 // ## Commands
 
 pub type Command =
@@ -131,31 +104,6 @@ fn changed_by(answer: Answer) -> List<Text> {
 }
 
 fn read_by(_lookup: Lookup) -> Text? { "model" }
-
-// A sample replaces its own collector's and a retirement removes it. The others' stay as they were.
-spec fn changes_latest(command: Command, before: Collectors, after: Collectors) -> Bool {
-  every name: Text {
-    match command {
-      :sample(sender, sample, now) if sender == name => {
-        after.latest.get(name) == Latest.new(sample, now)
-      }
-      :retire(retired) if retired == name => not after.latest.has(name)
-      else => after.latest.get(name) == before.latest.get(name)
-    }
-  }
-}
-
-// A sample makes its sender a collector if there's room, whatever it's answered. Only a retirement
-// ends that.
-spec fn changes_names(command: Command, before: Collectors, after: Collectors) -> Bool {
-  every name: Text {
-    match command {
-      :sample(sender, _, _) if sender == name => after.knows(name) == before.has_room_for(name)
-      :retire(retired) if retired == name => not after.knows(name)
-      else => after.knows(name) == before.knows(name)
-    }
-  }
-}
 
 // A command that's refused here isn't written, so a restart on a full disk can still answer
 // queries, and the monitor can repeat itself at no cost.
@@ -220,82 +168,36 @@ fn Model.advance(edit self, now: Stamp) {
   if @supply.is_lost() { @refit() }
 }
 
+// src/command_rules.stet spells out the rules that this claims.
 pub fn Model.execute(edit self, command: Command) -> Answer {
+  spec answer = if succeeds { some(result) } else { none }
+  spec is_taken = succeeds and not command.is_older_sample(old @collectors)
+
+  // Runtime
   claim holds_runtime(old self, self)
   claim if (old self).is_fitted() { @is_fitted() and follows_load(old self, self) }
-  claim @tolerance
-    == if command is :configure(settings) { settings.tolerance } else { old @tolerance }
-  claim command is :record_test(_) or battery.has_not_risen(old @battery, @battery)
 
-  // A refusal changes nothing, except that it may add a collector that has no sample.
-  spec is_newcomer = command is :sample(name, _, _)
-    and not (old @collectors).knows(name)
-    and (old @collectors).has_room_for(name)
-  claim if fails and not is_newcomer { identical(self, old self) }
-  claim if fails {
-    identical(@collectors.latest, old @collectors.latest)
-      and identical(self, Model { ..old self, collectors: @collectors })
-  }
+  // Settings and capacity
+  claim keeps_settings(command, old self, self)
+  claim keeps_capacity(command, old @battery, @battery)
+  claim ages_batteries(command, answer, @battery)
+  claim takes_test(command, answer, old @battery, @battery)
 
-  claim if command is :age(today) { succeeds and @battery.has_aged_to(today) }
-  claim if command is :sample(_, _, _) | :retire(_) | :take_reading(_) {
-    identical(@battery, old @battery)
-  }
+  // Mains and the charge
+  claim follows_mains(command, old @supply, @supply)
+  claim answers_reading(command, answer, @charge())
 
-  claim @battery.datasheet
-    == if command is :configure(settings) { settings.datasheet } else { old @battery.datasheet }
-
-  // Only the monitor changes the state of the mains.
-  claim @supply.is_lost() == match command {
-    :lose_mains(_) => true
-    :restore_mains => false
-    else => (old @supply).is_lost()
-  }
-
-  // A test is always taken, once the batteries are installed.
-  claim if command is :record_test(test) {
-    if test.date < old @battery.datasheet.installed {
-      fails
-    } else {
-      succeeds and result == :tested(@battery.capacity) and @battery.agrees_with(test)
-    }
-  }
-
-  // A reading is always answered with the charge that it leaves, in whole percent, rounded down.
-  claim if command is :take_reading(_) {
-    succeeds and result is :charge(told) and told * full <= @charge() * 100 < (told + 1) * full
-  }
-
-  // A sample that's older than its collector's last one changes only the count, and nothing else
-  // is counted or answered as ignored.
-  spec is_older = command is :sample(name, sample, _)
-    and (old @collectors).latest.get(name) is some(last)
-    and sample.taken < last.taken
-  claim is_older == (succeeds and result == :ignored)
-  claim @collectors.ignored == old @collectors.ignored + if is_older { 1 } else { 0 }
-  claim if is_older {
-    identical(@collectors.latest, old @collectors.latest)
-      and identical(self, Model { ..old self, collectors: @collectors })
-  }
-
-  // Any other is taken, if its clock is near enough and there's room for its collector.
-  claim if command is :sample(name, sample, now) and not is_older {
-    fails == (sample.taken > now + 5m or not (old @collectors).has_room_for(name))
-  }
-
-  claim if succeeds and not is_older { changes_latest(command, old @collectors, @collectors) }
+  // Samples and collectors
+  claim ignores_older_sample(command, answer, old self, self)
+  claim takes_other_sample(command, answer, old @collectors)
+  claim if is_taken { changes_latest(command, old @collectors, @collectors) }
   claim changes_names(command, old @collectors, @collectors)
+  claim if (old @history).is_sound() { keeps_history(command, is_taken, old self, self) }
 
-  // The history gets the new total load for each sample that's taken, and nothing else changes it.
-  claim if (old @history).is_sound() {
-    @history.is_sound()
-      and if succeeds and not is_older and command is :sample(_, _, now) {
-        history.records(old @history, @history, now, @collectors.load)
-      } else {
-        identical(@history, old @history)
-      }
-  }
+  // Refusals
+  claim if fails { is_harmless_refusal(command, old self, self) }
 
+  var reply = Answer.done
   match command {
     :sample(name, sample, now) => {
       if @collectors.add(name, sample, now) is :ignored { return :ignored }
@@ -303,7 +205,10 @@ pub fn Model.execute(edit self, command: Command) -> Answer {
     }
     :retire(name) => @collectors.retire(name)
     :age(today) => @battery.age(today)
-    :record_test(test) => @battery.record_test(test)
+    :record_test(test) => {
+      @battery.record_test(test)
+      reply = :tested(@battery.capacity)
+    }
     :configure(settings) => {
       @battery.set_datasheet(settings.datasheet)
       @tolerance = settings.tolerance
@@ -312,15 +217,14 @@ pub fn Model.execute(edit self, command: Command) -> Answer {
     :lose_mains(ago) => @supply.lose(ago, @collectors.load, @battery)
     :restore_mains => @supply.restore()
     :save_time => return :time_saved
-    :take_reading(percent) => @supply.take_reading(percent)
+    :take_reading(percent) => {
+      @supply.take_reading(percent)
+      reply = :charge(supply.percent_of(@charge()))
+    }
   }
 
   @refit()
-  match command {
-    :record_test(_) => :tested(@battery.capacity)
-    :take_reading(_) => :charge(supply.percent_of(@charge()))
-    else => :done
-  }
+  reply
 }
 
 fn Model.refit(edit self) {
