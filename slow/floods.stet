@@ -2,9 +2,6 @@
 // longest lists. Each has to get its usual reply, while scripts and staff are answered promptly.
 //
 // It takes about seven minutes. README.md says how to run it.
-import exec
-import net
-import settings
 import /test/built_server { Client, sign_in }
 import /test/flood
 import /test/full_history
@@ -35,8 +32,8 @@ fn check_reply(edit client: Client, start: Str) {
   for _ in 0..rows { _ = client.reply() }
 }
 
-fn fill_record_of_outages(port: net.Port) {
-  var staff = sign_in(port)
+fn fill_record_of_outages() {
+  var staff = sign_in()
   for _ in 0..1000 {
     staff.check("MAINS back", "OK")
     staff.check("MAINS lost", "OK")
@@ -44,17 +41,15 @@ fn fill_record_of_outages(port: net.Port) {
 }
 
 fn main() {
-  port = settings.port("PORT") else panic("PORT isn't set")
   full_history.save_400_days(first: Clock.now().round_down(15m) - 24h * 401)
-  server = flood.start_in_outage(port)
-  fill_record_of_outages(port)
+  server = flood.start_in_outage()
+  fill_record_of_outages()
 
   Console.print("a quarter of an hour's samples")
-  flood.send_backlogs(port, 900, end: Clock.now())
+  flood.send_backlogs(900, end: Clock.now())
   for each in floods(Clock.now()) {
     Console.print(each.line)
     flood.run(
-      port,
       each.clients,
       _ => "{each.line}\n".repeat(each.times),
       replies: each.times,
@@ -62,5 +57,5 @@ fn main() {
     )
   }
 
-  if exec.stop(server, :term, 30s) is not :exited(0) { panic("it didn't stop cleanly") }
+  server.stop()
 }

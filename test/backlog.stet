@@ -1,15 +1,12 @@
 // In an outage, every collector sends a minute's backlog, and then 2,000 dashboards ask for the
 // list. All of them are served, and scripts and staff are answered promptly throughout.
-import exec
-import settings
 import ./built_server { connect }
 import ./flood
 
 fn main() {
-  port = settings.port("PORT") else panic("PORT isn't set")
-  server = flood.start_in_outage(port)
-  flood.send_backlogs(port, 60, end: Clock.now())
-  var client = connect(port)
+  server = flood.start_in_outage()
+  flood.send_backlogs(60, end: Clock.now())
+  var client = connect()
   client.socket.add("STATUS\n")
   status = client.reply()
   if not (status.starts_with("OK load=1000000 collectors=10000 ")
@@ -18,11 +15,10 @@ fn main() {
   }
 
   flood.run(
-    port,
     2000,
     _ => "COLLECTORS\n",
     replies: 1,
     dashboard => flood.check_rows(edit dashboard, 10_000),
   )
-  if exec.stop(server, :term, 30s) is not :exited(0) { panic("it didn't stop cleanly") }
+  server.stop()
 }

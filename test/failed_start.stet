@@ -3,10 +3,7 @@
 import exec
 import io
 import net
-import settings
-import ./built_server { connect }
-
-const right_figures = "--nameplate-wh 10000 --rated-watts 1000"
+import ./built_server { connect, ten_kwh }
 
 const wrong_figures: List<Text> = [
   "--nameplate-wh 1000 --rated-watts 1000 --installed 2020-01-01 --yearly-fade 0",
@@ -31,7 +28,8 @@ fn fail_to_start(address: Str, figures: Str) {
 }
 
 // The port is taken, or the host is another machine's, or it's a name. Port 0 stands for any.
-fn fail_to_start_in_every_way(port: net.Port) {
+fn fail_to_start_in_every_way() {
+  port = built_server.port()
   _taken = net.listen("127.0.0.1", port)
   addresses: List<Text> = [
     "127.0.0.1:{port}",
@@ -46,21 +44,20 @@ fn fail_to_start_in_every_way(port: net.Port) {
 }
 
 fn main() {
-  port = settings.port("PORT") else panic("PORT isn't set")
-  fail_to_start_in_every_way(port)
-  var server = built_server.start_with(port, right_figures)
-  var client = connect(port)
+  fail_to_start_in_every_way()
+  var server = built_server.start(ten_kwh)
+  var client = connect()
   client.check(
     "STATUS",
     "OK load=0 collectors=0 silent=0 ignored=0 capacity_wh=10000 nameplate_wh=10000",
   )
   client.check("SAMPLE a {Clock.now()} 1000", "OK")
-  if exec.stop(server, :term, 30s) is not :exited(0) { panic("it didn't stop cleanly") }
+  server.stop()
 
-  fail_to_start_in_every_way(port)
-  server = built_server.start_with(port, right_figures)
-  client = connect(port)
+  fail_to_start_in_every_way()
+  server = built_server.start(ten_kwh)
+  client = connect()
   client.check("STATUS", "OK load=1000 collectors=1 silent=0 ignored=0 capacity_wh=10000 ")
   client.check("RUNTIME", "OK seconds=36000 load=1000 fitted_load=1000 silent=0")
-  if exec.stop(server, :term, 30s) is not :exited(0) { panic("it didn't stop cleanly") }
+  server.stop()
 }

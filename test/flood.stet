@@ -1,10 +1,8 @@
 // Floods the built server from many connections, while shutdown scripts and staff time their
 // replies. A scene can't show this, since work takes no time there.
 import error
-import exec
-import net
 import tasks
-import ./built_server { Client, connect, sign_in }
+import ./built_server { Client, Server, connect, sign_in }
 
 // Each has its own connection, and is sent again a second after its reply.
 const timed_requests: List<Text> = List.filled(10, "RUNTIME") + ["STATUS", "CHARGE 100"]
@@ -14,19 +12,18 @@ const max_wait = 2s
 pub fn name(number: Int) -> Text { number.zero_pad(64) }
 
 // Starts the server in an outage, with batteries for 10,000 collectors of 100 W.
-pub fn start_in_outage(port: net.Port) -> exec.Child {
-  server = built_server.start_with(port, "--nameplate-wh 10000000 --rated-watts 1000000")
-  var staff = sign_in(port)
+pub fn start_in_outage() -> Server {
+  server = built_server.start("--nameplate-wh 10000000 --rated-watts 1000000")
+  var staff = sign_in()
   staff.check("SAMPLE {name(0)} {Clock.now() - 1h} 100", "OK")
   staff.check("MAINS lost", "OK")
   server
 }
 
 // Every collector sends a sample of 100 W for each of the seconds before `end`, and gets OK for it.
-pub fn send_backlogs(port: net.Port, seconds: Size, end: Moment) {
+pub fn send_backlogs(seconds: Size, end: Moment) {
   times = List.filled_by(seconds, i => "{end - 1s * (seconds - i)}")
   run(
-    port,
     10_000,
     i => times.map(taken => "SAMPLE {name(i)} {taken} 100\n").join(""),
     replies: seconds,
@@ -42,13 +39,12 @@ pub fn check_rows(edit client: Client, rows: Size) {
 // Each client sends its requests without waiting. They then read a reply each, round after round,
 // since the server cuts off one that reads nothing for a minute.
 pub fn run(
-  port: net.Port,
   size: Size,
   requests: fn(Int) -> Text,
   replies: Size,
   check_reply: fn(edit Client) fails error.Error,
 ) {
-  var clients = List.filled_by(size, _ => connect(port))
+  var clients = List.filled_by(size, _ => connect())
   tasks.cancel_when(
     () => {
       for i, client in clients { client.socket.add(requests(i)) }
@@ -57,13 +53,13 @@ pub fn run(
         for edit client in clients { check_reply(edit client) }
       }
     },
-    () => keep_asking(port),
+    () => keep_asking(),
   )
 }
 
-fn keep_asking(port: net.Port) {
+fn keep_asking() {
   tasks.each_index(timed_requests.size, i => {
-    var client = sign_in(port)
+    var client = sign_in()
     var pause = 1s * i / timed_requests.size
     while tasks.sleep(pause) is :woke {
       check_promptly(edit client, timed_requests[i])

@@ -3,9 +3,6 @@
 //
 // The server files samples by its own clock. So this script makes the 400 days by running the model
 // itself, and saves them where the server will find them.
-import exec
-import net
-import settings
 import time { Date }
 import server/state_machine
 import /src/battery { Datasheet }
@@ -13,7 +10,7 @@ import /src/collectors { Name, Sample }
 import /src/model { Model, Oracle, Settings }
 import /src/peukert { Curve }
 import /src/units { max_joules, max_watts }
-import ./built_server { connect }
+import ./built_server { connect, largest_batteries }
 
 const quarters = 400 * 96
 const page_size = 1000
@@ -76,13 +73,13 @@ fn saved_row(first: Moment, i: Int) -> Row {
 }
 
 // Several dashboards each ask for all the pages at once, and only then begin to read.
-fn check_history(port: net.Port, rows: [Row]) {
+fn check_history(rows: [Row]) {
   requests = rows.chunks(page_size).map(page => "HISTORY {page[0].start} {end_of_time}\n")
-  var clients = List.filled_by(dashboards, _ => connect(port))
+  var clients = List.filled_by(dashboards, _ => connect())
   for client in clients { client.socket.add(requests.join("")) }
 
   // That holds up no shutdown script, and there's nothing from before the first row.
-  var script = connect(port)
+  var script = connect()
   script.check("RUNTIME", "OK seconds=3 ")
   script.check("HISTORY 0000-01-01T00:00:00Z {rows[0].start}", "OK rows=0")
 
@@ -97,8 +94,8 @@ fn check_history(port: net.Port, rows: [Row]) {
 }
 
 // Sends a sample, and returns the row that it should have made.
-fn send_sample(port: net.Port) -> Row {
-  var client = connect(port)
+fn send_sample() -> Row {
+  var client = connect()
   sent = Clock.now()
   client.check("SAMPLE {name(0)} {sent} 7", "OK")
 
@@ -111,28 +108,17 @@ fn send_sample(port: net.Port) -> Row {
 }
 
 fn main() {
-  port = settings.port("PORT") else panic("PORT isn't set")
   first = Clock.now().round_down(15m) - 15m * quarters
   save_400_days(first)
   var rows = List.filled_by(quarters, i => saved_row(first, i))
-  var server = built_server.start(port)
-  check_history(port, rows)
+  var server = built_server.start(largest_batteries)
+  check_history(rows)
 
   // The new row takes the place of the oldest.
-  rows.push(send_sample(port))
+  rows.push(send_sample())
   rows.remove(0)
-  check_history(port, rows)
-
-  // After a kill, the server runs that sample again from its log.
-  _ = exec.stop(server, :kill, 10s)
-  server = built_server.start(port)
-  check_history(port, rows)
-
-  // After a clean stop, it reads a snapshot that it wrote itself.
-  if exec.stop(server, :term, 30s) is not :exited(0) { panic("it didn't stop cleanly") }
-  server = built_server.start(port)
-  check_history(port, rows)
-  var client = connect(port)
+  server.check_through_restarts(() => check_history(rows))
+  var client = connect()
   client.check("STATUS", "OK load={other_watts + 7} collectors=10000 ")
-  if exec.stop(server, :term, 30s) is not :exited(0) { panic("it didn't stop cleanly") }
+  server.stop()
 }

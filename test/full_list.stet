@@ -1,9 +1,6 @@
 // Lists the collectors of the built server when there are as many as there can be, with the longest
 // rows, for several dashboards at once and through a kill and a clean restart. One has no sample.
-import exec
-import net
-import settings
-import ./built_server { Client, connect }
+import ./built_server { Client, connect, largest_batteries }
 
 const dashboards = 20
 
@@ -23,12 +20,12 @@ fn send_samples(edit client: Client, names: [Text], now: Moment) {
 }
 
 // The dashboards all ask, and only then begin to read.
-fn check_list(port: net.Port, rows: [Text]) {
-  var clients = List.filled_by(dashboards, _ => connect(port))
+fn check_list(rows: [Text]) {
+  var clients = List.filled_by(dashboards, _ => connect())
   for client in clients { client.socket.add("COLLECTORS\nCOLLECTORS\n") }
 
   // That holds up no shutdown script.
-  var script = connect(port)
+  var script = connect()
   script.check("RUNTIME", "OK seconds=3 ")
 
   for edit client in clients {
@@ -40,9 +37,8 @@ fn check_list(port: net.Port, rows: [Text]) {
 }
 
 fn main() {
-  port = settings.port("PORT") else panic("PORT isn't set")
-  var server = built_server.start(port)
-  var client = connect(port)
+  var server = built_server.start(largest_batteries)
+  var client = connect()
   now = Clock.now().round_down(1s)
 
   // They're sent out of order.
@@ -52,20 +48,12 @@ fn main() {
   client.check("SAMPLE z {now} 5", "ERR too_many_collectors")
   var rows = List.filled_by(9999, i => "{name(i)} watts=10000000 taken={now} silent=0")
   rows.push("y watts=0 taken=never silent=1")
-  check_list(port, rows)
+  server.check_through_restarts(() => check_list(rows))
 
-  _ = exec.stop(server, :kill, 10s)
-  server = built_server.start(port)
-  check_list(port, rows)
-
-  if exec.stop(server, :term, 30s) is not :exited(0) { panic("it didn't stop cleanly") }
-  server = built_server.start(port)
-  check_list(port, rows)
-
-  client = connect(port)
+  client = connect()
   client.check("STATUS", "OK load=99990000000 collectors=10000 silent=1 ")
   client.socket.add("SAMPLE y {now} 5\n")
   client.check_reply("OK")
   client.check("STATUS", "OK load=99990000005 collectors=10000 silent=0 ")
-  if exec.stop(server, :term, 30s) is not :exited(0) { panic("it didn't stop cleanly") }
+  server.stop()
 }

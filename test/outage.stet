@@ -1,19 +1,12 @@
 // Runs the built server through an outage by the real clock, with a flood of samples and a kill. It
 // then fills the record of outages, and reads it back through a kill and a clean restart.
-import exec
-import net
-import settings
 import tasks
 import time
-import ./built_server { connect, sign_in }
-
-fn start(port: net.Port) -> exec.Child {
-  built_server.start_with(port, "--nameplate-wh 10000 --rated-watts 1000")
-}
+import ./built_server { connect, sign_in, ten_kwh }
 
 // The outage began between these times, with ten hours left.
-fn check_countdown(port: net.Port, earliest: MonotonicTime, latest: MonotonicTime) {
-  var client = connect(port)
+fn check_countdown(earliest: MonotonicTime, latest: MonotonicTime) {
+  var client = connect()
   least_passed = Clock.monotonic() - latest
   client.socket.add("RUNTIME\n")
   reply = client.reply()
@@ -26,8 +19,8 @@ fn check_countdown(port: net.Port, earliest: MonotonicTime, latest: MonotonicTim
 }
 
 // The first outage, which began some seconds before the others, has been dropped.
-fn check_record(port: net.Port, first_ended: Moment) {
-  var client = connect(port)
+fn check_record(first_ended: Moment) {
+  var client = connect()
   client.socket.add("OUTAGES\n")
   client.check_reply("OK rows=1000")
   for i in 1..=1000 {
@@ -40,9 +33,8 @@ fn check_record(port: net.Port, first_ended: Moment) {
 }
 
 fn main() {
-  port = settings.port("PORT") else panic("PORT isn't set")
-  var server = start(port)
-  var client = sign_in(port)
+  var server = built_server.start(ten_kwh)
+  var client = sign_in()
   client.check("SAMPLE a {Clock.now()} 1000", "OK")
   earliest = Clock.monotonic()
   client.check("MAINS lost", "OK")
@@ -55,26 +47,17 @@ fn main() {
     _ = tasks.sleep(50ms)
   }
 
-  check_countdown(port, earliest, latest)
-  _ = exec.stop(server, :kill, 10s)
-  _ = tasks.sleep(2s)
-  server = start(port)
-  check_countdown(port, earliest, latest)
+  check_countdown(earliest, latest)
+  server.kill_and_restart(down: 2s)
+  check_countdown(earliest, latest)
 
-  client = sign_in(port)
+  client = sign_in()
   first_ended = Clock.now()
   for _ in 0..1000 {
     client.check("MAINS back", "OK")
     client.check("MAINS lost", "OK")
   }
 
-  check_record(port, first_ended)
-  _ = exec.stop(server, :kill, 10s)
-  server = start(port)
-  check_record(port, first_ended)
-
-  if exec.stop(server, :term, 30s) is not :exited(0) { panic("it didn't stop cleanly") }
-  server = start(port)
-  check_record(port, first_ended)
-  if exec.stop(server, :term, 30s) is not :exited(0) { panic("it didn't stop cleanly") }
+  server.check_through_restarts(() => check_record(first_ended))
+  server.stop()
 }

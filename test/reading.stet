@@ -1,14 +1,6 @@
 // Gives the built server every reading that there is, and kills it. The longest outage that can be
 // reported is then drawn only from the last of them, by the real clock.
-import exec
-import net
-import settings
-import tasks
-import ./built_server { Client, sign_in }
-
-fn start(port: net.Port) -> exec.Child {
-  built_server.start_with(port, "--nameplate-wh 10000 --rated-watts 1000")
-}
+import ./built_server { Client, sign_in, ten_kwh }
 
 // The reading was taken between these times, and left ten hours.
 fn check_drawn_since(edit client: Client, earliest: MonotonicTime, latest: MonotonicTime) {
@@ -27,9 +19,8 @@ fn give_reading(edit client: Client, percent: Int, expected: Int) {
 }
 
 fn main() {
-  port = settings.port("PORT") else panic("PORT isn't set")
-  var server = start(port)
-  var client = sign_in(port)
+  var server = built_server.start(ten_kwh)
+  var client = sign_in()
   client.check("SAMPLE a {Clock.now()} 1000", "OK")
   for percent in 0..100 { give_reading(edit client, percent, expected: percent) }
 
@@ -37,18 +28,15 @@ fn main() {
   give_reading(edit client, 100, expected: 100)
   latest = Clock.monotonic()
 
-  _ = exec.stop(server, :kill, 10s)
-  _ = tasks.sleep(2s)
-  server = start(port)
-  client = sign_in(port)
+  server.kill_and_restart(down: 2s)
+  client = sign_in()
   client.check("MAINS lost 10000000", "OK")
   check_drawn_since(edit client, earliest, latest)
 
   give_reading(edit client, 100, expected: 99)
   give_reading(edit client, 25, expected: 25)
-  _ = exec.stop(server, :kill, 10s)
-  server = start(port)
-  client = sign_in(port)
+  server.kill_and_restart()
+  client = sign_in()
   give_reading(edit client, 100, expected: 24)
-  if exec.stop(server, :term, 30s) is not :exited(0) { panic("it didn't stop cleanly") }
+  server.stop()
 }

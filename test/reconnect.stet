@@ -1,25 +1,22 @@
 // Every collector connects at once, as they do after a restart. A shutdown script that comes just
 // behind them still has to be answered promptly. A scene can't show this, since work takes no time
 // there.
-import exec
-import settings
-import ./built_server { connect }
+import ./built_server { connect, largest_batteries }
 
 const collectors = 10_000
 const max_wait = 3s
 
 fn main() {
-  port = settings.port("PORT") else panic("PORT isn't set")
-  server = built_server.start(port)
+  server = built_server.start(largest_batteries)
   now = Clock.now()
   var clients = List.filled_by(collectors, i => {
-    client = connect(port)
+    client = connect()
     client.socket.add("SAMPLE pdu-{i} {now} 100\n")
     client
   })
 
   started = Clock.monotonic()
-  var script = connect(port)
+  var script = connect()
   script.check("RUNTIME", "OK seconds=")
   waited = Clock.monotonic() - started
   if waited > max_wait { panic("the script waited {waited}") }
@@ -27,5 +24,5 @@ fn main() {
   for edit client in clients { client.check_reply("OK") }
 
   script.check("STATUS", "OK load=1000000 collectors=10000 ")
-  if exec.stop(server, :term, 30s) is not :exited(0) { panic("it didn't stop cleanly") }
+  server.stop()
 }

@@ -1,16 +1,13 @@
 // Runs the built server at its largest size: every collector at its highest load, in bursts over
 // many real sockets. It then kills the server, and checks that nothing confirmed was lost.
-import exec
-import net
-import settings
-import ./built_server { Client, connect }
+import ./built_server { Client, connect, largest_batteries }
 
 const connections = 200
 const collectors_per_connection = 50
 const rounds = 10
 
-fn stream_samples(port: net.Port, now: Moment) {
-  var clients = List.filled_by(connections, _ => connect(port))
+fn stream_samples(now: Moment) {
+  var clients = List.filled_by(connections, _ => connect())
   for round in 0..rounds {
     for i, client in clients {
       lines = List.filled_by(
@@ -36,19 +33,17 @@ fn check_answers(edit client: Client) {
 }
 
 fn main() {
-  port = settings.port("PORT") else panic("PORT isn't set")
   now = Clock.now()
-  first_server = built_server.start(port)
-  stream_samples(port, now)
-  var client = connect(port)
+  var server = built_server.start(largest_batteries)
+  stream_samples(now)
+  var client = connect()
   client.check("SAMPLE one-more {now} 1", "ERR too_many_collectors")
   check_answers(edit client)
-  _ = exec.stop(first_server, :kill, 10s)
 
-  second_server = built_server.start(port)
-  client = connect(port)
+  server.kill_and_restart()
+  client = connect()
   check_answers(edit client)
   client.check("SAMPLE pdu-0-0 {now} 1", "OK ignored")
   client.check("HISTORY 0000-01-01T00:00:00Z 9999-12-31T23:59:59Z", "OK rows=")
-  if exec.stop(second_server, :term, 10s) is not :exited(0) { panic("it didn't stop cleanly") }
+  server.stop(grace: 10s)
 }
