@@ -2,30 +2,31 @@
 // longest lists. Each has to get its usual reply, while scripts and staff are answered promptly.
 //
 // It takes about seven minutes. README.md says how to run it.
-import /test/built_server { Client, sign_in }
+import /test/built_server { Client, long_name, sign_in }
 import /test/flood
-import /test/full_history
+import /test/saved_history
 
-// This many `clients` each send the line that many `times`, and each reply begins as given.
-data Flood { line: Text, reply: Text, clients: Size = 10_000, times: Size = 3 }
+// This many `clients` each send the line that many `times`.
+data Flood { line: Text, reply_start: Text, clients: Size = 10_000, times: Size = 3 }
 
 fn floods(now: Moment) -> List<Flood> {
   [
-    Flood { line: "SAMPLE {flood.name(0)} {now - 1h} 5", reply: "OK ignored", times: 100 },
-    Flood { line: "SAMPLE {flood.name(0)} {now + 1h} 5", reply: "ERR future", times: 100 },
-    Flood { line: "SAMPLE one-more {now} 5", reply: "ERR too_many_collectors", times: 100 },
-    Flood { line: "SAMPLE a {now} 1.5", reply: "ERR bad_argument", times: 100 },
-    Flood { line: "CHARGE 5", reply: "ERR denied", times: 100 },
-    Flood { line: "RUNTIME", reply: "OK seconds=" },
-    Flood { line: "RUNTIME 2000000", reply: "OK seconds=" },
-    Flood { line: "STATUS", reply: "OK load=" },
-    Flood { line: "OUTAGES", reply: "OK rows=1000" },
-    Flood { line: "HISTORY 2000-01-01T00:00:00Z {now}", reply: "OK rows=1000 next=" },
-    Flood { line: "COLLECTORS", reply: "OK rows=10000", clients: 2000, times: 2 },
+    Flood { line: "SAMPLE {long_name(0)} {now - 1h} 5", reply_start: "OK ignored", times: 100 },
+    Flood { line: "SAMPLE {long_name(0)} {now + 1h} 5", reply_start: "ERR future", times: 100 },
+    Flood { line: "SAMPLE one-more {now} 5", reply_start: "ERR too_many_collectors", times: 100 },
+    Flood { line: "SAMPLE a {now} 1.5", reply_start: "ERR bad_argument", times: 100 },
+    Flood { line: "CHARGE 5", reply_start: "ERR denied", times: 100 },
+    Flood { line: "RUNTIME", reply_start: "OK seconds=" },
+    Flood { line: "RUNTIME 2000000", reply_start: "OK seconds=" },
+    Flood { line: "STATUS", reply_start: "OK load=" },
+    Flood { line: "OUTAGES", reply_start: "OK rows=1000" },
+    Flood { line: "HISTORY 2000-01-01T00:00:00Z {now}", reply_start: "OK rows=1000 next=" },
+    Flood { line: "COLLECTORS", reply_start: "OK rows=10000", clients: 2000, times: 2 },
   ]
 }
 
-fn check_reply(edit client: Client, start: Str) {
+// Checks how the reply starts, and reads any rows.
+fn check_reply_start(edit client: Client, start: Str) {
   reply = client.reply()
   if not reply.starts_with(start) { panic("expected {start}, but got {reply}") }
   rows = reply.strip_prefix("OK rows=")?.cut(' ').0.to_int() else 0
@@ -41,7 +42,7 @@ fn fill_record_of_outages() {
 }
 
 fn main() {
-  full_history.save_400_days(first: Clock.now().round_down(15m) - 24h * 401)
+  saved_history.save_400_days(first: Clock.now().round_down(15m) - 24h * 401)
   server = flood.start_in_outage()
   fill_record_of_outages()
 
@@ -53,7 +54,7 @@ fn main() {
       each.clients,
       _ => "{each.line}\n".repeat(each.times),
       replies: each.times,
-      client => check_reply(edit client, each.reply),
+      client => check_reply_start(edit client, each.reply_start),
     )
   }
 

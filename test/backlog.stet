@@ -7,8 +7,7 @@ fn main() {
   server = flood.start_in_outage()
   flood.send_backlogs(60, end: Clock.now())
   var client = connect()
-  client.socket.add("STATUS\n")
-  status = client.reply()
+  status = client.ask("STATUS")
   if not (status.starts_with("OK load=1000000 collectors=10000 ")
       and status.contains(" ignored=0 ")) {
     panic("STATUS got {status}")

@@ -12,6 +12,9 @@ pub const ten_kwh = "--nameplate-wh 10000 --rated-watts 1000"
 
 pub fn port() -> net.Port { settings.port("PORT") else panic("PORT isn't set") }
 
+// Returns a name of the greatest length. Up to 9,999, a higher number's name sorts later.
+pub fn long_name(number: Int) -> Text { number.zero_pad(4).pad_start(64, 'x') }
+
 // ## Clients
 
 pub type Client { pub socket: net.Conn, lines: streams.LineReader }
@@ -31,15 +34,25 @@ pub fn Client.reply(edit self) -> Text {
   @lines.line().utf8_lossy()
 }
 
+pub fn Client.ask(edit self, request: Str) -> Text {
+  @socket.add("{request}\n")
+  @reply()
+}
+
+// A check wants the whole reply, unless its name ends in `start`.
+pub fn Client.check(edit self, request: Str, expected: Str) {
+  reply = @ask(request)
+  if reply != expected { panic("{request} got {reply}") }
+}
+
+pub fn Client.check_start(edit self, request: Str, expected_start: Str) {
+  reply = @ask(request)
+  if not reply.starts_with(expected_start) { panic("{request} got {reply}") }
+}
+
 pub fn Client.check_reply(edit self, expected: Str) {
   reply = @reply()
   if reply != expected { panic("expected {expected}, but got {reply}") }
-}
-
-pub fn Client.check(edit self, request: Str, expected_start: Str) {
-  @socket.add("{request}\n")
-  reply = @reply()
-  if not reply.starts_with(expected_start) { panic("{request} got {reply}") }
 }
 
 // ## The server

@@ -57,7 +57,10 @@ fn main() {
   fail_to_start_in_every_way()
   server = built_server.start(ten_kwh)
   client = connect()
-  client.check("STATUS", "OK load=1000 collectors=1 silent=0 ignored=0 capacity_wh=10000 ")
+  client.check(
+    "STATUS",
+    "OK load=1000 collectors=1 silent=0 ignored=0 capacity_wh=10000 nameplate_wh=10000",
+  )
   client.check("RUNTIME", "OK seconds=36000 load=1000 fitted_load=1000 silent=0")
   server.stop()
 }

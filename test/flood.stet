@@ -2,20 +2,17 @@
 // replies. A scene can't show this, since work takes no time there.
 import error
 import tasks
-import ./built_server { Client, Server, connect, sign_in }
+import ./built_server { Client, Server, connect, long_name, sign_in }
 
 // Each has its own connection, and is sent again a second after its reply.
 const timed_requests: List<Text> = List.filled(10, "RUNTIME") + ["STATUS", "CHARGE 100"]
 const max_wait = 2s
 
-// A name of the greatest length.
-pub fn name(number: Int) -> Text { number.zero_pad(64) }
-
 // Starts the server in an outage, with batteries for 10,000 collectors of 100 W.
 pub fn start_in_outage() -> Server {
   server = built_server.start("--nameplate-wh 10000000 --rated-watts 1000000")
   var staff = sign_in()
-  staff.check("SAMPLE {name(0)} {Clock.now() - 1h} 100", "OK")
+  staff.check("SAMPLE {long_name(0)} {Clock.now() - 1h} 100", "OK")
   staff.check("MAINS lost", "OK")
   server
 }
@@ -25,7 +22,7 @@ pub fn send_backlogs(seconds: Size, end: Moment) {
   times = List.filled_by(seconds, i => "{end - 1s * (seconds - i)}")
   run(
     10_000,
-    i => times.map(taken => "SAMPLE {name(i)} {taken} 100\n").join(""),
+    i => times.map(taken => "SAMPLE {long_name(i)} {taken} 100\n").join(""),
     replies: seconds,
     client => client.check_reply("OK"),
   )
@@ -72,7 +69,7 @@ fn keep_asking() {
 
 // It waits for its reply even if the flood ends meanwhile.
 fn check_promptly(edit client: Client, request: Str) {
-  tasks.uncanceled(max_wait, () => client.check(request, "OK ")) catch e {
+  tasks.uncanceled(max_wait, () => client.check_start(request, "OK ")) catch e {
     panic("{request} wasn't answered within {max_wait}: {e}")
   }
 }

@@ -1,69 +1,11 @@
 // Runs the built server with a full 400 days of history and every collector, through a kill and a
 // clean restart, and reads every row back each time.
-//
-// The server files samples by its own clock. So this script makes the 400 days by running the model
-// itself, and saves them where the server will find them.
-import time { Date }
-import server/state_machine
-import /src/battery { Datasheet }
-import /src/collectors { Name, Sample }
-import /src/model { Model, Oracle, Settings }
-import /src/peukert { Curve }
-import /src/units { max_joules, max_watts }
-import ./built_server { connect, largest_batteries }
+import ./built_server { connect, largest_batteries, long_name }
+import ./saved_history { other_watts, quarters, save_400_days }
 
-const quarters = 400 * 96
 const page_size = 1000
 const dashboards = 10
 const end_of_time = "9999-12-31T23:59:59Z"
-
-// All the collectors but one stay at their highest load, so that the rows are as long as can be.
-const other_collectors = 9999
-const other_watts = other_collectors * 10_000_000
-
-// A name of the greatest length.
-fn name(number: Int) -> Name { number.zero_pad(64) }
-
-fn add_sample(edit model: Model, collector: Int, now: Moment, watts: Int) {
-  _ = model.execute(:sample(name(collector), Sample { taken: now, watts }, now)) catch refusal {
-    panic("a sample was refused as {refusal.name}")
-  }
-}
-
-// The other collectors report a day before `first`, and so their row has been dropped by the end.
-fn model_after_400_days(first: Moment) -> Model {
-  datasheet = Datasheet {
-    nameplate: max_joules,
-    curve: Curve { rated_watts: max_watts, exponent: 1.2 },
-    installed: Date { year: 2020, month: 1, day: 1 },
-    yearly_fade: 0,
-  }
-
-  var model = Model.new(Settings { datasheet, tolerance: 100 })
-  for collector in 1..=other_collectors {
-    add_sample(edit model, collector, first - 24h, 10_000_000)
-  }
-
-  for i in 0..quarters {
-    add_sample(edit model, 0, first + 15m * i, i)
-    add_sample(edit model, 0, first + 15m * i + 14m, i + 21)
-  }
-
-  model
-}
-
-pub fn save_400_days(first: Moment) {
-  with Oracle = state_machine.new() {
-    state_machine.run(
-      Oracle,
-      "data",
-      () => model_after_400_days(first),
-      execute: Model.handle,
-      look_up: Model.find,
-      serve: () => {},
-    )
-  }
-}
 
 data Row { start: Moment, figures: Text }
 
@@ -80,7 +22,7 @@ fn check_history(rows: [Row]) {
 
   // That holds up no shutdown script, and there's nothing from before the first row.
   var script = connect()
-  script.check("RUNTIME", "OK seconds=3 ")
+  script.check_start("RUNTIME", "OK seconds=3 ")
   script.check("HISTORY 0000-01-01T00:00:00Z {rows[0].start}", "OK rows=0")
 
   for edit client in clients {
@@ -97,12 +39,12 @@ fn check_history(rows: [Row]) {
 fn send_sample() -> Row {
   var client = connect()
   sent = Clock.now()
-  client.check("SAMPLE {name(0)} {sent} 7", "OK")
+  client.check("SAMPLE {long_name(0)} {sent} 7", "OK")
 
   // The next quarter of an hour may have begun before the sample arrived.
   quarter = sent.round_down(15m)
-  client.socket.add("HISTORY {quarter} {quarter + 15m}\n")
-  start = if client.reply() == "OK rows=1" { quarter } else { Clock.now().round_down(15m) }
+  is_in_quarter = client.ask("HISTORY {quarter} {quarter + 15m}") == "OK rows=1"
+  start = if is_in_quarter { quarter } else { Clock.now().round_down(15m) }
   load = other_watts + 7
   Row { start, figures: "low={load} mean={load} peak={load} samples=1" }
 }
@@ -119,6 +61,6 @@ fn main() {
   rows.remove(0)
   server.check_through_restarts(() => check_history(rows))
   var client = connect()
-  client.check("STATUS", "OK load={other_watts + 7} collectors=10000 ")
+  client.check_start("STATUS", "OK load={other_watts + 7} collectors=10000 ")
   server.stop()
 }

@@ -1,16 +1,8 @@
 // Lists the collectors of the built server when there are as many as there can be, with the longest
 // rows, for several dashboards at once and through a kill and a clean restart. One has no sample.
-import ./built_server { Client, connect, largest_batteries }
+import ./built_server { Client, connect, largest_batteries, long_name }
 
 const dashboards = 20
-
-// Returns a name of 64 letters. A higher number's name sorts later.
-fn name(number: Int) -> Text {
-  var letters = "x".repeat(60)
-  for digit in number.zero_pad(4).bytes { letters.push(digit - '0' + 'a') }
-
-  letters
-}
 
 fn send_samples(edit client: Client, names: [Text], now: Moment) {
   for batch in names.chunks(200) {
@@ -26,7 +18,7 @@ fn check_list(rows: [Text]) {
 
   // That holds up no shutdown script.
   var script = connect()
-  script.check("RUNTIME", "OK seconds=3 ")
+  script.check_start("RUNTIME", "OK seconds=3 ")
 
   for edit client in clients {
     for _ in 0..2 {
@@ -42,18 +34,17 @@ fn main() {
   now = Clock.now().round_down(1s)
 
   // They're sent out of order.
-  send_samples(edit client, List.filled_by(9999, i => name(i * 5003 % 9999)), now)
+  send_samples(edit client, List.filled_by(9999, i => long_name(i * 5003 % 9999)), now)
   client.check("SAMPLE y {now + 1h} 5", "ERR future")
   client.check("SAMPLE z {now + 1h} 5", "ERR future")
   client.check("SAMPLE z {now} 5", "ERR too_many_collectors")
-  var rows = List.filled_by(9999, i => "{name(i)} watts=10000000 taken={now} silent=0")
+  var rows = List.filled_by(9999, i => "{long_name(i)} watts=10000000 taken={now} silent=0")
   rows.push("y watts=0 taken=never silent=1")
   server.check_through_restarts(() => check_list(rows))
 
   client = connect()
-  client.check("STATUS", "OK load=99990000000 collectors=10000 silent=1 ")
-  client.socket.add("SAMPLE y {now} 5\n")
-  client.check_reply("OK")
-  client.check("STATUS", "OK load=99990000005 collectors=10000 silent=0 ")
+  client.check_start("STATUS", "OK load=99990000000 collectors=10000 silent=1 ")
+  client.check("SAMPLE y {now} 5", "OK")
+  client.check_start("STATUS", "OK load=99990000005 collectors=10000 silent=0 ")
   server.stop()
 }

@@ -3,26 +3,14 @@
 import tasks
 import time
 import ./built_server { connect, sign_in, ten_kwh }
+import ./countdown
 
-// The outage began between these times, with ten hours left.
-fn check_countdown(earliest: MonotonicTime, latest: MonotonicTime) {
-  var client = connect()
-  least_passed = Clock.monotonic() - latest
-  client.socket.add("RUNTIME\n")
-  reply = client.reply()
-  most_passed = Clock.monotonic() - earliest
-  (figure, rest) = reply.trim_prefix("OK seconds=").cut(' ')
-  is_right = figure.to_int() is some(seconds)
-    and (10h - most_passed).seconds() <= seconds <= (10h - least_passed).seconds()
-    and rest == "load=1000 fitted_load=1000 silent=0 mains=lost charge=99"
-  if not is_right { panic("after {least_passed}, RUNTIME got {reply}") }
-}
+const runtime_ending = "load=1000 fitted_load=1000 silent=0 mains=lost charge=99"
 
 // The first outage, which began some seconds before the others, has been dropped.
 fn check_record(first_ended: Moment) {
   var client = connect()
-  client.socket.add("OUTAGES\n")
-  client.check_reply("OK rows=1000")
+  client.check("OUTAGES", "OK rows=1000")
   for i in 1..=1000 {
     row = client.reply()
     began = time.parse(row.cut(' ').0) else panic("{row} has no time")
@@ -36,9 +24,7 @@ fn main() {
   var server = built_server.start(ten_kwh)
   var client = sign_in()
   client.check("SAMPLE a {Clock.now()} 1000", "OK")
-  earliest = Clock.monotonic()
-  client.check("MAINS lost", "OK")
-  latest = Clock.monotonic()
+  ten_hours = countdown.start(edit client, "MAINS lost", "OK")
 
   for _ in 0..100 {
     client.socket.add("SAMPLE a {Clock.now()} 1000\n".repeat(500))
@@ -47,9 +33,9 @@ fn main() {
     _ = tasks.sleep(50ms)
   }
 
-  check_countdown(earliest, latest)
+  ten_hours.check("RUNTIME", runtime_ending)
   server.kill_and_restart(down: 2s)
-  check_countdown(earliest, latest)
+  ten_hours.check("RUNTIME", runtime_ending)
 
   client = sign_in()
   first_ended = Clock.now()

@@ -17,12 +17,12 @@ fn main() {
 
   started = Clock.monotonic()
   var script = connect()
-  script.check("RUNTIME", "OK seconds=")
+  script.check_start("RUNTIME", "OK seconds=")
   waited = Clock.monotonic() - started
   if waited > max_wait { panic("the script waited {waited}") }
 
   for edit client in clients { client.check_reply("OK") }
 
-  script.check("STATUS", "OK load=1000000 collectors=10000 ")
+  script.check_start("STATUS", "OK load=1000000 collectors=10000 ")
   server.stop()
 }

@@ -18,18 +18,16 @@ fn stream_samples(now: Moment) {
     }
 
     for edit client in clients {
-      for _ in 0..collectors_per_connection {
-        if client.reply() != "OK" { panic("a sample wasn't accepted") }
-      }
+      for _ in 0..collectors_per_connection { client.check_reply("OK") }
     }
   }
 }
 
 fn check_answers(edit client: Client) {
-  client.check("RUNTIME", "OK seconds=3 load=100000000000 fitted_load=100000000000 ")
+  client.check_start("RUNTIME", "OK seconds=3 load=100000000000 fitted_load=100000000000 ")
   client.check("RUNTIME 0", "OK seconds=360000000000 load=0")
-  client.check("RUNTIME 100000000000", "OK seconds=3 ")
-  client.check("STATUS", "OK load=100000000000 collectors=10000 ")
+  client.check("RUNTIME 100000000000", "OK seconds=3 load=100000000000")
+  client.check_start("STATUS", "OK load=100000000000 collectors=10000 ")
 }
 
 fn main() {
@@ -44,6 +42,6 @@ fn main() {
   client = connect()
   check_answers(edit client)
   client.check("SAMPLE pdu-0-0 {now} 1", "OK ignored")
-  client.check("HISTORY 0000-01-01T00:00:00Z 9999-12-31T23:59:59Z", "OK rows=")
+  client.check_start("HISTORY 0000-01-01T00:00:00Z 9999-12-31T23:59:59Z", "OK rows=")
   server.stop(grace: 10s)
 }
