@@ -118,6 +118,7 @@ pub fn Curve.capacity_from(self, load: Watts, delivered: Int, limit: Joules) -> 
   bound = @bound_from(load, delivered)
   var low: Joules = 0, high = Joules(min(ceiling, limit))
   while low < high {
+    // The law allows `low`, and nothing between `high` and the limit.
     invariant low <= high <= min(ceiling, limit) and @allows(low, load, delivered)
     invariant high == limit or not @allows(high + 1, load, delivered)
 
@@ -156,7 +157,7 @@ proof fn law_has_a_ceiling(curve: Curve, load: Watts, delivered: Int, times: Int
     power_grows(times, excess, 1000)
   }
 
-  prove 0 <= power(delivered, 1000) by { power_keeps_order(delivered, delivered, 1000) }
+  prove 0 <= power(delivered, 1000)
   prove power(delivered, 1000) * power(times, 1000) < power(delivered * times + 1, 1000) by {
     power_keeps_order(delivered * times, delivered * times + 1, 1000)
     power_splits(delivered, times, 1000)
