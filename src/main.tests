@@ -1,5 +1,5 @@
 // Scenes run the real main on a simulated network, disk and clock. This file has their helpers, and
-// the scenes of connections and the disk. The rest are in scenes/, by subject.
+// the scenes of connections and the disk. The rest are in *_scenes.tests, by subject.
 import server/scenarios {
   checkpoint, kill, power_loss, send_sigterm, set_disk_fault, start, wait, write_bytes,
 }

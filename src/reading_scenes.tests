@@ -1,7 +1,7 @@
 // Scenes of readings of the UPS's own gauge.
 import tasks
 import server/scenarios { checkpoint, move_clock, set_disk_fault, wait, write_bytes }
-import /src/main {
+import ./main {
   Ending, as_staff, ask, field, now, restart_after, sample, seconds, token, with_new_batteries,
 }
 

@@ -1,7 +1,7 @@
 // Scenes of samples, and of what STATUS, COLLECTORS and HISTORY say about them.
 import tasks
 import server/scenarios { move_clock, wait }
-import /src/main {
+import ./main {
   Ending, as_staff, ask, field, now, restart_after, sample, status, with_new_batteries, with_server,
 }
 

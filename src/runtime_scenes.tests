@@ -1,7 +1,7 @@
 // Scenes of the runtime on mains, as the batteries age, are tested and get new settings.
 import tasks
 import server/scenarios { checkpoint, move_clock, wait, write_bytes }
-import /src/main {
+import ./main {
   Ending, as_staff, ask, field, flags, now, restart_after, restart_with, run_scene, sample, seconds,
   status, token, with_new_batteries, with_server,
 }

@@ -2,7 +2,7 @@
 // that much too.
 import tasks
 import server/scenarios { move_clock, set_disk_fault, start, wait, write_bytes }
-import /src/main {
+import ./main {
   Ending, as_staff, ask, end_by, field, flags, now, restart_after, restart_with, sample, seconds,
   status, token, with_new_batteries,
 }
