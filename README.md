@@ -1,86 +1,94 @@
 # Battery backup runtime oracle
 
-A TCP server that says how long the backup batteries would carry the load if mains power failed.
-Collectors stream load samples to it, and dashboards and shutdown scripts ask for the runtime. The
-UPS monitor tells it of outages, so that it counts down during one and recharges afterwards. Staff
-can correct the charge from the UPS's own gauge.
+This TCP server tells facilities staff how long their backup batteries would carry the load if mains
+power failed. A collector on each power distribution unit sends it load samples, and dashboards and
+shutdown scripts ask it for the runtime. It allows for the batteries' age and for how fast they're
+drained. When the UPS monitor reports an outage, it counts down, and afterwards it follows the
+recharge.
+
+## Running it
+Run this in bash. It starts a server for new batteries that deliver 10 kWh at 1,000 W, reports a
+load of 2,000 W, and asks for the runtime at that load and at twice as much.
 
     stet build
-    STAFF_TOKENS=ann:use-a-long-random-token tmp/main --listen 127.0.0.1:7000 --data data \
-        --nameplate-wh 10000 --rated-watts 1000 --installed 2026-03-01
-
-`--rated-watts` is the load at which the nameplate was measured. `--help` describes `--peukert`
-(1.2), `--yearly-fade` (4%), `--tolerance` (100 W) and `--recharge-seconds` (28,800). Then, in bash:
-
+    tmp/main --listen 127.0.0.1:7000 --data "$(mktemp -d)" \
+        --nameplate-wh 10000 --rated-watts 1000 --installed "$(date -u +%F)" &
+    sleep 2
     exec 3<>/dev/tcp/127.0.0.1/7000
     printf 'SAMPLE pdu-1 %s 2000\nRUNTIME\nRUNTIME 4000\n' "$(date -u +%FT%TZ)" >&3
     head -n 3 <&3
+    kill $!
 
-To upgrade, stop the old build with SIGTERM. If it was killed, the new one won't open its data until
-the old one has been started and stopped again, or `DATA_NEW_RULES=1` is set for one start. That
-setting measures any test from the last minutes before the kill afresh, by the new rules. Data from
-before outages were followed starts full and on mains. An earlier build can't always read
-the data once this one has run.
+The replies say that the batteries would last over four hours, or under two at 4,000 W.
+
+    OK
+    OK seconds=15669 load=2000 fitted_load=2000 silent=0
+    OK seconds=6820 load=4000
+
+For real use, give a lasting `--data` folder and the day on which your batteries were installed. Set
+`STAFF_TOKENS=ann:a-long-random-token` in the environment, or nobody can send staff's commands.
+`--help` describes the other flags, whose defaults are a Peukert exponent of 1.2, a yearly fade of
+4%, a tolerance of 100 W and eight hours to recharge.
+
+**Listen only on a trusted network.** Nothing is encrypted, and samples and queries need no token. A
+stranger's sample can hide a unit's load for five minutes, or run the charge down in an outage.
 
 ## The protocol
-A request is one line, and each gets a reply, in order. Collectors have to read theirs too. Numbers
-are whole, and times are RFC 3339.
+A request is one line of up to 256 bytes. Each gets a reply, in order, which even a collector has to
+read. Numbers are whole, and times are in RFC 3339.
 
-| Request | Reply |
-|-|-|
-| `SAMPLE name time watts` | `OK`, or `OK ignored` if it's older than that collector's last |
-| `RUNTIME` | `OK seconds=15043 load=1950 fitted_load=2000 silent=0`, which may end in ` unheld=30325` |
-| `RUNTIME watts` | `OK seconds=6547 load=4000`, for a hypothetical total load |
-| `STATUS` | `OK load=1950 collectors=1 silent=0 ignored=0 capacity_wh=9600 nameplate_wh=10000` |
-| `COLLECTORS` | `OK rows=2`, and then a line for every collector in byte order of name, with its latest sample, such as `a watts=800 taken=2027-03-01T09:00:00.000Z silent=0`, or `b watts=0 taken=never silent=1` if it has none |
-| `HISTORY from to` | `OK rows=1`, and then a line for each quarter of an hour that starts at or after `from` and before `to`, such as `2027-03-01T09:00:00.000Z low=1950 mean=1975 peak=2000 samples=2`. After 1,000 rows, the first line also has `next=time`, to ask from |
-| `OUTAGES` | `OK rows=1`, and then a line for each of the latest 1,000, oldest first, such as `2027-03-01T09:00:00.000Z seconds=8820 charge=75 ended=1`. That's when it began, its length and the charge at its end. One that's still going on has `ended=0`, and the figures so far |
-| `STAFF token` | `OK`, which allows the rest of these on this connection |
-| `TEST watts seconds` | `OK capacity_wh=9000`. It records that the full batteries carried that load for that long |
-| `RETIRE name` | `OK`. It forgets a collector and its load |
-| `MAINS lost`, `MAINS lost N` | `OK`. An outage starts now, or began N seconds ago (up to 10,000,000), though never before the last one ended. In an outage, it changes nothing unless it makes the outage over 60 seconds longer. While no collector has a sample, one that would start or lengthen an outage gets `ERR no_samples` |
-| `MAINS back` | `OK`. It ends the outage, if there is one |
-| `CHARGE percent` | `OK charge=60`, with the charge that the server then has. It passes on a reading of the UPS's own gauge, from 0 to 100. In an outage, it can only lower the charge |
+| Request | What it does | A reply |
+|-|-|-|
+| `SAMPLE name time watts` | Reports one unit's load. | `OK`, or `OK ignored` if it's older than that unit's last |
+| `RUNTIME` | Gives the runtime at the present load. | `OK seconds=15669 load=1950 fitted_load=2000 silent=0` |
+| `RUNTIME watts` | Gives the runtime at a hypothetical total load. | `OK seconds=6820 load=4000` |
+| `STATUS` | Sums up the collectors and the full batteries' capacity. | `OK load=1950 collectors=1 silent=0 ignored=0 capacity_wh=9600 nameplate_wh=10000` |
+| `COLLECTORS` | Lists each collector's latest sample, in byte order of name. | `a watts=800 taken=2027-03-01T09:00:00.000Z silent=0`, or `b watts=0 taken=never silent=1` |
+| `HISTORY from to` | Lists the load in each quarter of an hour that starts at or after `from` and before `to`. It keeps 400 days. | `2027-03-01T09:00:00.000Z low=1950 mean=1975 peak=2000 samples=2` |
+| `OUTAGES` | Lists the latest 1,000 outages, oldest first, with the start, the length and the last charge of each. | `2027-03-01T09:00:00.000Z seconds=8820 charge=75 ended=1` |
+| `STAFF token` | Allows the commands below on this connection. | `OK` |
+| `TEST watts seconds` | Records that the full batteries carried that load for that long. | `OK capacity_wh=9000` |
+| `RETIRE name` | Forgets a collector and its load. | `OK` |
+| `MAINS lost`, `MAINS lost N` | Reports an outage that starts now, or began up to 10,000,000 seconds ago. | `OK` |
+| `MAINS back` | Ends the outage, if there is one. | `OK` |
+| `CHARGE percent` | Passes on what the UPS's own gauge says, from 0 to 100. | `OK charge=60` |
 
-Unless the batteries are full and on mains, `RUNTIME` (with no watts) and `STATUS` end in
-` mains=lost charge=75` or ` mains=back charge=75`, after any `unheld`. That's in whole percent,
-rounded down.
-
-`silent` counts the collectors whose latest sample was taken, or arrived, over two minutes ago. Their
-last load still counts. It also counts those that have no sample yet, because all of theirs were
-over five minutes ahead and got `ERR future`. Their load is missing. So a script should distrust a
-runtime whose `silent` isn't 0. `COLLECTORS` says which ones to mend or retire.
-
-The server isn't told its collectors in advance, so a unit that has never sent a sample is unknown
-to it, and isn't counted as silent. The same goes for one that there was no room for, or that has
-only ever got errors other than `future`. So check the list against the room.
-
-`seconds` never rises while the load is steady, even as the batteries recharge, or after a higher
-reading or a good capacity test, as when they've been replaced or a mistyped test put right.
-`RUNTIME` then has `unheld`, which is the longer time that they would now carry the `fitted_load`.
-**Dashboards and shutdown scripts should use `unheld` when it's there,** and otherwise `seconds`.
-After an outage that emptied the batteries, `seconds` stays at 0 even once they're full again.
-`unheld` goes away when the load moves enough to start a new step, since `seconds` then catches up.
-It also goes once it's no longer more than `seconds`, through an outage, aging, a poorer test, a lower
-reading, lower battery figures or a higher `fitted_load`.
+A list starts with a line such as `OK rows=2`, and the table shows one of the rows that follow.
+`HISTORY` stops at 1,000 rows, and its first line then ends in `next=time`, to ask from.
 
 A failure is `ERR word`, with `bad_argument`, `denied` or a word from src/refusal.stet. After
-`unavailable` (the disk is full or slow) a write may have been saved, and is safe to send again.
-`unknown_request`, `too_long`, `busy` and a wrong token close the connection.
+`unavailable`, which means that the disk is full or slow, a write may have been saved and is safe to
+send again. `unknown_request`, `too_long`, `busy` and a wrong token close the connection.
 
-Samples, lists (`COLLECTORS`, `HISTORY` and `OUTAGES`), `RUNTIME` and `STATUS`, and staff's commands
-wait their turns in separate lines. So on a healthy disk, scripts and staff are answered within
-two seconds even as 10,000 collectors catch up, and every sample and list is served, however long
-that takes. Give those no short timeout. A script does share its line with dashboards' `RUNTIME` and
-`STATUS`, and 10,000 of them at once take most of the two seconds. On a slow disk, a query can get
-`unavailable` whenever a write is waiting. That's five seconds after its turn came, and only 2 lists
-and 512 other queries have a turn at once.
+On a healthy disk, scripts and staff are answered within two seconds, even as 10,000 collectors catch
+up. Samples and lists are all served too, however long that takes, so give them no short timeout.
+Scripts do wait in line with dashboards' `RUNTIME` and `STATUS`, and 10,000 of those at once take
+most of the two seconds. On a slow disk, a reply can be five seconds out of date, and a query can get
+`unavailable` whenever a write is waiting.
 
-Nothing is encrypted, and samples and queries need no token, so listen only on a trusted network.
+## Reading a runtime
+`load` is the sum of each collector's latest sample. The server fits it with flat steps. A step lasts
+while the load stays within the tolerance of one level, and `fitted_load` is its peak. `seconds` is
+the shortest runtime that there has been in the step, so it never rises while the load is steady.
 
-## An outage
-New batteries of 10 kWh are carrying 1,000 W. Mains fails at 09:00, and the monitor, which has sent
-`STAFF`, gets through a minute later.
+After a recharge, a higher reading or a good test, the batteries may do better than that. `RUNTIME`
+then adds `unheld`, which is how long they would now carry the `fitted_load`. **Use `unheld` when
+it's there,** and otherwise `seconds`. That catches up only when the next step starts, so it can stay
+at 0 even though the batteries are full again.
+
+**Distrust a runtime whose `silent` isn't 0.** It counts the collectors whose latest sample was taken,
+or arrived, over two minutes ago, and whose last load still counts. It also counts those whose load
+is missing, because all their samples were over five minutes ahead and got `ERR future`.
+`COLLECTORS` shows which ones to mend or retire. Check that list against the room too, since the
+server knows nothing of a unit that has sent nothing, has only got other errors or came after the
+first 10,000.
+
+Unless the batteries are full and on mains, `RUNTIME` (with no watts) and `STATUS` end in
+`mains=lost charge=75` or `mains=back charge=75`. The charge is in whole percent, rounded down.
+
+## Outages
+Here the same batteries carry 1,000 W. Mains fails at 09:00, and the monitor, which has sent `STAFF`,
+gets through a minute later.
 
     09:01  MAINS lost 60  OK
     09:01  RUNTIME        OK seconds=35940 load=1000 fitted_load=1000 silent=0 mains=lost charge=99
@@ -89,181 +97,96 @@ New batteries of 10 kWh are carrying 1,000 W. Mains fails at 09:00, and the moni
     11:30  MAINS back     OK
     12:30  RUNTIME        OK seconds=27000 load=1000 fitted_load=1000 silent=0 unheld=31500 mains=back charge=87
     13:30  RUNTIME        OK seconds=27000 load=1000 fitted_load=1000 silent=0 unheld=36000
-    13:30  OUTAGES        OK rows=1
-                          2027-03-01T09:00:00.000Z seconds=9000 charge=75 ended=1
 
-Between readings the charge is worked out, and not measured, so it has these limits.
-- **The server knows only of outages that it's told about.** One that starts and ends while the
-  server is down is missed, and a missed `MAINS back` leaves it counting down. So have the monitor
-  repeat the present state, with N.
-- A `MAINS` message that can't be saved, as on a full disk, gets `ERR unavailable`, and nothing
-  counts down from it. **Replies then take no account of that outage until a repeat is saved.**
-- While no collector has a sample, `MAINS lost` gets `ERR no_samples` and changes nothing, so **the
-  monitor has to repeat it.** The N seconds are then drawn for only the units that have been heard
-  from by that time, and too little is drawn if others report later.
-- While no samples come, the disk is full or the server is down, it draws at the last known load.
-  `MAINS lost N` draws all N seconds at the present load, whatever the load was then.
-- A reply has the figures for when its turn came, and a slow disk can delay it five seconds more.
-- **A wrong clock** gives an outage a wrong date. While the server runs, it changes neither the
-  charge nor an outage's length, since those go by a timer. That timer may stop if the machine sleeps.
-- The time that the server was down comes from the clock as it starts, so get that right first. If
-  it has jumped ahead, too much is drawn in an outage, and on mains **too much is recharged**. If it
-  has been set back, too little time is counted, and in an outage **too little is drawn**.
-- Until the batteries are full and on mains, the time is saved every second, and a restart never
-  goes back before that. If the clock is behind it, an outage is taken to have gone on two seconds
-  more. So a restart under a clock that's been set back can undo only what wasn't saved: under a
-  second's draw if the clock went back about as long as the server was down, or the draw since a
-  full or slow disk last took a write.
+The charge is worked out, and not measured. In an outage it's drawn at the last known load, even
+while the server is down, and on mains it rises evenly.
 
-## Correcting an outage's length
-The monitor's repeats make up for time that the server missed, as when its clock stood still while it
-was down. In an outage, N is cut short at the last outage's end. If it's then over 60 seconds more
-than the length so far, it becomes the length, and the row is dated that long ago. The extra seconds
-are drawn at the present `load`.
-- Until that repeat is saved, replies promise too much. A length that's up to a minute short stays so.
-- An outage is never shortened. So an N that's too large draws too much, and that stands until
-  `MAINS back`.
-- The extra seconds are drawn **even if a reading has already allowed for them,** and then count
-  twice. Any recharging that the server had counted in them isn't taken back, and nor is it known
-  what the load was then, so the charge may also be left too high.
-- The time since the last outage is as the server counted it, without any that it missed. So if that
-  one ended an hour before this one began, **at most an hour is made up.** Give a reading for the rest.
+**Have the monitor keep repeating the state of the mains, with N.** The server knows only what it's
+told, and takes no account of a message that's refused, as on a full disk. `MAINS lost` is also
+refused, with `ERR no_samples`, while no collector has a sample. A repeat lengthens the outage if it
+makes it over 60 seconds longer, and until then replies promise too much. N has these limits.
+- Its seconds are drawn at the present load, whatever the load was then, so too little is drawn if
+  some units haven't reported yet.
+- It never shortens an outage, so an N that's too large stands until `MAINS back`.
+- It reaches back only to the last outage's end, as the server counted it. If that was an hour before
+  this one began, at most an hour is made up, so give a reading for the rest.
+- A new outage is drawn only from the latest reading. But the seconds that a repeat adds are drawn
+  even if a reading has allowed for them, and any recharging in them isn't taken back.
 
-## Correcting the charge
-After a false alarm, or an outage that the server never heard of, staff can pass on what the gauge on
-the UPS's panel says. The server takes that exact share of full, and draws or recharges from there.
-It needs no sample. With the same batteries and load:
+**Correct the charge with `CHARGE`,** after a false alarm or an outage that the server missed. In an
+outage the charge never rises, so check the reply. If a wrong reading, sample or test has left it too
+low, send `MAINS back`, the reading and `MAINS lost`, which splits the outage's row in two.
 
-    09:00  CHARGE 60        OK charge=60
-    09:00  RUNTIME          OK seconds=21600 load=1000 fitted_load=1000 silent=0 mains=back charge=60
-    09:01  MAINS lost 9000  OK
-    09:01  RUNTIME          OK seconds=21540 load=1000 fitted_load=1000 silent=0 mains=lost charge=59
-    09:01  CHARGE 80        OK charge=59
-    09:01  CHARGE 25        OK charge=25
+**Get the clock right before a start,** since it says how long the server was down. If it's ahead,
+too much is drawn in an outage, and too much is recharged on mains. If it's behind, too little time
+is counted, and a draw that wasn't saved can be undone, so that the charge and `seconds` rise. That's
+under a second's draw, unless the disk was full or slow. While the server runs, the charge and an
+outage's length go by a timer, and the clock only dates the outage. That timer may stop if the
+machine sleeps.
 
-- **In an outage the charge never rises,** so a reading that's over the server's charge leaves it as
-  it is. Check the reply. After a false alarm, send `MAINS back` first, and then the reading.
-- To raise a charge that's too low in a real outage, send `MAINS back`, the reading and `MAINS lost`.
-  That splits the outage's row in two. The monitor's repeats then go back no further than the split.
-- `MAINS lost N` dates the outage as usual. But if there's been a reading since that date, the charge
-  becomes the latest one, less what the present load would have drawn since it.
-- A higher reading lengthens `RUNTIME watts` at once. While the load is steady it shows in `unheld`,
-  and `seconds` stays where it was.
+## The batteries
+The runtime is charge × capacity × min(1, (rated load / load) ^ (exponent − 1)) / load, rounded down.
+The capacity falls from the nameplate in a straight line, day by day.
 
-## The model
-- **Load** is the sum of each collector's latest sample. Its curve is fitted with flat steps: a step
-  lasts while its loads are within the tolerance of one level, and `fitted_load` is its peak.
-- **Capacity** falls from the nameplate in a straight line, day by day. A test sets it to what was
-  measured, and the yearly loss to the average since installation, if that's over `--yearly-fade`.
-- **A test** measures watts × seconds × (watts / rated load) ^ (exponent − 1), up to the nameplate.
-  Runtimes gain nothing under the rated load, so after a test there, the runtime at its own load may
-  be well short of what it lasted: `TEST 250 114000` leaves 86,395 seconds at 250 W.
-- **Charge** is a share of full. In an outage, each second draws 1/R, where R is the unrounded
-  runtime of full batteries at the `load`. On mains it goes evenly from empty to full in
-  `--recharge-seconds`, and a new value counts from the start that brings it. `capacity_wh` is that
-  of full batteries.
-- **Runtime** is charge × capacity × min(1, (rated load / load) ^ (exponent − 1)) / load, rounded
-  down. For the present load, it's the shortest that there has been in the step.
+A test sets the capacity to watts × seconds × (watts / rated load) ^ (exponent − 1), up to the
+nameplate. It sets the yearly loss to the average since installation, if that's over the yearly fade.
+Runtimes gain nothing under the rated load, so they can be well short of a test there:
+`TEST 250 114000` leaves 86,395 seconds at 250 W.
 
-After replacing the batteries, restart with their figures, and then record a test. Until then, new
-figures can only lower the capacity. `seconds` rises only when the next step starts, and until then
-the new runtime is in `unheld`. So check the flags: a mistyped figure costs capacity until the next
-test, unless that start exits with `couldn't listen`, which leaves the data as it was.
+**Only a test can raise the capacity.** After replacing the batteries, restart with their figures and
+then record one. A mistyped flag costs capacity until the next test, unless that start exits with
+`couldn't listen`. So does a clock that's ahead. A test that's recorded under such a clock stops the
+aging until its date really comes, so record it again once the clock is right.
+
+## Upgrades and the data folder
+Stop the old build with SIGTERM before you start a new one. After a kill, the new build won't open
+the data until the old one has been started and stopped again. Setting `DATA_NEW_RULES=1` for one
+start overrides that, and measures any test from the last minutes by the new build's rules. An
+earlier build can't read the data once this one has run.
+
+Leave the folder alone. If it's removed or replaced while in use, the server stops taking writes, and
+a log that's cut short after a kill loses its last commands.
 
 ## What's proved
-These hold for the model's commands and queries, in src/model.stet and what it imports, from a new
-model and through any number of commands. src/promises.stet states the main ones for a client.
+These are proved of the model, through any number of commands, for calls that return. Those that
+compare two replies assume that time doesn't go back between them, as it can at a restart under a
+clock that's been set back. src/promises.stet has the main claims.
+- **A steady load's runtime never rises.** `seconds` rises only when a step starts, and never while
+  the load then stays within the tolerance of one level. A load that settles partway through a step
+  can still start a new one, by as little as a watt, and so can a new tolerance.
+- **No runtime takes more energy than the charge has.** `unheld` is there just when the runtime at
+  the fitted load is longer than `seconds`. At any one moment, a higher hypothetical load never gets
+  a longer runtime than a lower one.
+- **The charge never rises in an outage.** Once the server has been told of one, the charge falls by
+  at least what the load uses, until it's empty, and time alone doesn't empty it sooner than was
+  promised. Only `MAINS` changes the state of the mains. While mains stays on, only a reading lowers
+  the charge.
+- **A reading sets the charge exactly,** unless that would raise it in an outage. It never changes
+  the capacity or the row of an outage that has ended.
+- **The capacity is never over the nameplate,** and at any one load, only a test raises it. Aging
+  takes off at least the yearly fade, counting from the last test's date or from installation.
+- **Just after a test,** the runtime at its load is no longer than it lasted, and the runtime at the
+  rated load is no longer than Peukert's law gives from it.
+- **A sample that's older than its collector's last is counted, and changes nothing else.** Any other
+  is taken, unless it's over five minutes ahead or from a 10,001st collector.
+- **`STATUS`, `COLLECTORS` and `HISTORY` agree with the samples that were taken,** and `silent` counts
+  the collectors that are described above. Only the oldest history is dropped, past 400 days' worth.
+- **The replies** to `RUNTIME`, `STATUS`, `TEST` and `CHARGE` give the model's figures under the right
+  names. Every command but `SAMPLE` is marked as needing staff.
 
-Those that compare two replies take it that the model's time doesn't go back between them. It can go
-back at a restart under a clock that's been set back. Any draw that wasn't saved is then undone, so
-both the charge and `seconds` can rise (see "An outage").
+## What's only tested
+- The share of the capacity at each load follows Peukert's law. The proofs show only that it never
+  rises with the load.
+- The batteries age no faster than they should, and a poor test speeds that up.
+- The charge falls no faster than it should, recharges at the right rate, and is right after
+  `MAINS lost N` and its repeats. These and `OUTAGES` are compared with a plain version.
+- The server's time runs forward when the clock is set, and goes on after a restart.
+- Requests are read and passed on correctly, lists and errors are written correctly, and staff's
+  commands are denied to others.
+- Scripts and staff are answered promptly in a flood, and every sample and list is served.
+- The flags take effect, the batteries are aged every ten minutes, and a start that can't listen
+  changes nothing.
+- What was confirmed outlasts a crash or a power failure, and an earlier build's data is read as it
+  was saved. So the proved rules rely on tests to hold across a restart.
 
-**Runtime**
-- A step starts at the first sample, and at each load that's too far from the step's to be within
-  the tolerance of one level with them. It starts with just that load, and that load's runtime.
-- The runtime at the present load (`seconds`) rises only when a step starts. It then never rises
-  while the load stays within the tolerance of one level, through any outages, recharging, readings,
-  tests and changes of battery figures. But a load that settles partway through a step can still
-  start a new one, by as little as a watt, and so can a new `--tolerance`. Its runtime may rise that
-  once.
-- No runtime takes more energy than the charge's share of the derated capacity at its load.
-- `unheld` is there just when the hypothetical runtime at the fitted load is longer than `seconds`,
-  and is that runtime. It never takes more energy than the charge has at the present load.
-- At any one moment, a higher hypothetical load never gets a longer runtime than a lower one.
-  It can get a longer one than the present load, whose runtime is held down.
-
-**Charge**
-- Once the server has been told of an outage, the charge never rises until it ends, whatever is sent.
-  From then on it falls by at least the energy that the load uses, until it's empty. The draw for
-  the N seconds before `MAINS lost N`, or for those that a repeat adds, is only tested.
-- In an outage at a constant load, the charge lasts for the `seconds` or `unheld` that was promised.
-  What's proved is that time alone doesn't empty it sooner. That samples, other commands and the
-  save each second take nothing extra is only tested.
-- The charge rises only on mains, by recharging or by a reading. `MAINS lost N` never raises it.
-  While mains stays on, only a reading lowers it.
-- Only `MAINS` changes the state of the mains.
-- A reading makes the charge exactly that share of full, unless that would raise it in an outage,
-  when it stays as it is. The answer is the charge that it leaves, rounded down.
-- A reading never changes the capacity, the state of the mains or the row of an outage that has ended.
-- `RUNTIME` and `STATUS` give the state of the mains and the charge, rounded down, just when the
-  batteries aren't full and on mains.
-
-**Capacity**
-- Derated capacity is never over the nameplate. At any one load, only a capacity test raises it.
-- `RUNTIME watts` gets longer only through a test, recharging or a reading on mains. A change of
-  battery figures never lengthens it.
-- Just after a test, full batteries' runtime at its load is no longer than it lasted, and at most a
-  second shorter unless the capacity is the whole nameplate or just what Peukert's law gives,
-  rounded down. A test of 0 seconds leaves no capacity.
-- Just after a test at any load, the runtime at the rated load is no longer than the law gives from
-  that test, in exact arithmetic.
-- Aging takes off at least the yearly fade, counting from the last test's date or from new. That's
-  nothing while the date is still to come, as after a test that was recorded under a wrong clock.
-
-**Samples, collectors, `STATUS` and history**
-- A sample that's older than its collector's last is counted, and changes nothing else. Any other is
-  taken, unless it's over five minutes ahead or from a 10,001st collector, and isn't counted.
-- A name that has sent a sample, even one that was refused as `future`, is a collector until it's
-  retired, if there was room for it. A refusal changes nothing else.
-- `STATUS` gives the sum of the latest samples, the numbers of collectors, silent ones and ignored
-  samples, the model's capacity and the nameplate. Only a test raises the capacity that it gives.
-- A collector is silent unless its latest sample arrived within two minutes of the server's time, and
-  was taken at most two minutes ago, so one with no sample is always silent. `RUNTIME` gives the
-  same count as `STATUS`.
-- `COLLECTORS` has one true row for each collector, in byte order of name. The rows add up to the
-  `load`, `collectors` and `silent` of `STATUS` at that moment.
-- The reply lines of `RUNTIME`, `STATUS`, `TEST` and `CHARGE` have the model's figures under the
-  right names.
-- Each sample that's taken adds the total load to its quarter of an hour, and nothing else changes
-  the history. Only the oldest row is ever dropped, when there would be more than 38,400.
-- A page of history has a true row for each recorded quarter of an hour that starts in its range, in
-  order, and no others. If it stops short, it has 1,000 rows, and `next` is the first that it left out.
-- Every request that changes anything, apart from `SAMPLE`, is marked as needing staff. That others
-  are then denied it is only tested.
-
-The proofs are about calls that return, and so leave out running out of memory. These are only
-tested:
-- That the share of the capacity at each load follows Peukert's law. The proofs take the curve as
-  it's computed, and show only that it never rises with the load.
-- That the batteries age no faster than the line, and how a poor test steepens it.
-- That the charge falls no faster than it should, recharges at the right rate, and goes back to the
-  right figure for `MAINS lost N`, with or without a reading, and which repeats lengthen an outage.
-  These and `OUTAGES` are compared with a plain version.
-- That the model's time runs forward when the clock is set, and goes on after a restart.
-- Reading a request's words and numbers, the text of `COLLECTORS`, `HISTORY`, `OUTAGES` and errors,
-  checking staff's tokens, denying their commands to others, and passing requests to the model and
-  its replies back.
-- That scripts and staff are answered promptly in a flood, and that every sample and list is served.
-- That `main` passes on the flags, ages the batteries every ten minutes, and changes nothing if it
-  can't listen.
-- That the model is read back as it was saved, and that what was confirmed outlasts a crash or a
-  power failure. So the rules above rely on tests to hold across a restart.
-
-The scripts in test/ run the built server with 10,000 collectors, with 1,000 outages, with every
-reading and with 400 days of history, through a kill. Those days are made by running the model, since
-the server uses its own clock. Two scripts connect all 10,000 at once, so they need a limit of about
-14,000 open files. slow/floods.stet floods the server with every kind of request that needs no token.
-It takes about seven minutes, so run it by hand:
-
-    stet build && stet build slow/floods.stet -o tmp/floods
-    (cd "$(mktemp -d)" && PROGRAM="$OLDPWD/tmp/main" PORT=7000 "$OLDPWD/tmp/floods")
+AGENTS.md says how to run the proofs and the tests. NOTES.md has the finer rules.

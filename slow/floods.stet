@@ -1,7 +1,7 @@
 // Floods the built server with each kind of request that needs no token, in an outage and with the
 // longest lists. Each has to get its usual reply, while scripts and staff are answered promptly.
 //
-// It takes about seven minutes. README.md says how to run it.
+// It takes about seven minutes. AGENTS.md says how to run it.
 import /test/built_server { Client, long_name, sign_in }
 import /test/flood
 import /test/saved_history

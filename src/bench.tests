@@ -38,6 +38,13 @@ fn Bench.sample(edit self, watts: Int) { @tell("SAMPLE a {@now} {watts}") }
 
 // ## Samples
 
+test "the first example in README.md" {
+  var bench = Bench.new()
+  bench.sample(2000)
+  expect bench.ask("RUNTIME") == "OK seconds=15669 load=2000 fitted_load=2000 silent=0"
+  expect bench.ask("RUNTIME 4000") == "OK seconds=6820 load=4000"
+}
+
 test "a slow fall raises the runtime at the watt that's over twice the tolerance below the peak" {
   var bench = Bench.new()
   for watts in [1000, 801, 800] { bench.sample(watts) }
@@ -318,7 +325,7 @@ test "a charge that's too low is raised by ending the outage, and repeats don't 
   expect bench.ask("OUTAGES").starts_with("OK rows=2\n")
 }
 
-test "the readings in README.md" {
+test "an outage is drawn only from the latest reading, and later readings only lower the charge" {
   var bench = Bench.new()
   bench.sample(1000)
   at_1000 = "load=1000 fitted_load=1000 silent=0"
